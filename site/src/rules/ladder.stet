@@ -1,0 +1,88 @@
+// What the designer chooses to build. Pools and openings are counted from the downstream end, in
+// the order that a fish meets them, so opening 0 leads into pool 0.
+import json { Json }
+import ./river { Month }
+import ./units { Meters }
+
+pub const max_pools = 40
+
+// A slot reaches the bed, and a notch stops at a sill above it.
+pub table OpeningKind | label: Str | plural: Str {
+  slot                | "Slot"     | "Slots"
+  notch               | "Notch"    | "Notches"
+}
+
+// A resting bend spans two flights of the ladder, so it's the size of two pools.
+pub table PoolKind | label: Str | spans: Int {
+  straight         | "Pool"     | 1
+  bend             | "Bend"     | 2
+}
+
+pub OpeningKind is Json
+pub PoolKind is Json
+
+pub type PoolCount = Int where 1 <= it <= max_pools
+pub type PoolLength = Meters where 1 <= it <= 6
+pub type PoolWidth = Meters where 0.8 <= it <= 4
+pub type PoolDepth = Meters where 0.4 <= it <= 2.5
+pub type OpeningWidth = Meters where 0.1 <= it <= 0.8
+pub type SillHeight = Meters where 0.1 <= it <= 1.5
+
+// In `design_month`, every drop is the same and every pool is `pool_depth` deep.
+pub data Ladder {
+  pools: List<PoolKind>,
+  pool_length: PoolLength,
+  pool_width: PoolWidth,
+  pool_depth: PoolDepth,
+  opening: OpeningKind,
+  opening_width: OpeningWidth,
+  notch_sill: SillHeight,
+  design_month: Month,
+} where 1 <= pools.size <= max_pools
+
+pub Ladder is Json
+
+pub fn Ladder.bend_count(self) -> Int { @pools.count(kind => kind == :bend) }
+
+pub fn Ladder.length_of(self, kind: PoolKind) -> Meters { @pool_length * kind.spans }
+
+// The length of the channel, with its bends unfolded.
+pub fn Ladder.length(self) -> Meters { @pools.sum(kind => @length_of(kind)) }
+
+pub fn Ladder.sill_height(self) -> Meters {
+  if @opening == :notch { @notch_sill } else { 0 }
+}
+
+// How many openings a fish has climbed without a rest, once it's through this one.
+pub fn Ladder.run_at(self, opening: Size) -> Int {
+  require opening <= @pools.size
+  claim 1 <= result <= opening + 1
+  claim every pool in (opening + 1 - result)..opening { @pools[pool] == :straight }
+  claim result == opening + 1 or @pools[opening - result] == :bend
+
+  last_rest = @pools[..opening].find_last_where(kind => kind == :bend) else return opening + 1
+  opening - last_rest
+}
+
+// Lays out pools so that the bends cut the climb into runs that are as even as they can be. If
+// there are more bends than pools, every pool is a bend.
+pub fn evenly_spaced(count: PoolCount, bends: Int) -> List<PoolKind> {
+  claim result.size == count
+
+  (runs, openings) = (bends.clamp(0, count) + 1, count + 1)
+  List.filled_by(count, pool => {
+    ends_a_run = (pool + 1) * runs / openings > pool * runs / openings
+    if ends_a_run { PoolKind.bend } else { PoolKind.straight }
+  })
+}
+
+pub fn Ladder.set_pool_count(edit self, count: PoolCount) {
+  @pools = evenly_spaced(count, @bend_count())
+}
+
+pub fn Ladder.set_bend_count(edit self, bends: Int) { @pools = evenly_spaced(@pools.size, bends) }
+
+pub fn Ladder.toggle_bend(edit self, pool: Size) {
+  kind = @pools.get(pool) else return
+  @pools[pool] = if kind == :bend { :straight } else { :bend }
+}

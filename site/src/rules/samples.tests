@@ -1,0 +1,16 @@
+// Round numbers for the tests, so that their answers can be worked out by hand.
+import ./ladder { Ladder }
+
+// Four pools of 3 m by 2 m by 1 m, of which the third is a bend.
+pub fn sample_ladder() -> Ladder {
+  Ladder {
+    pools: [:straight, :straight, :bend, :straight],
+    pool_length: 3,
+    pool_width: 2,
+    pool_depth: 1,
+    opening: :slot,
+    opening_width: 0.3,
+    notch_sill: 0.5,
+    design_month: :august,
+  }
+}

@@ -1,0 +1,23 @@
+// People enter lengths to the centimeter, and water levels are worked out to the millimeter. Both
+// are exact, so that sums and comparisons can be proved.
+
+pub type Meters = Decimal(2)
+pub type MetersPerSecond = Decimal(2)
+pub type Millimeters = Int
+pub type WattsPerCubicMeter = Int
+
+pub fn millimeters(length: Meters) -> Millimeters { length.units * 10 }
+
+pub fn nearest_millimeter(meters: F64) -> Millimeters { nearest(meters * 1000.0) }
+
+pub fn nearest_centimeter(length: Millimeters) -> Meters {
+  Meters.units((length + 5).floor_div(10))
+}
+
+pub fn in_meters(length: Millimeters) -> F64 { F64(length) / 1000.0 }
+
+pub fn nearest(number: F64) -> Int { number.round().to_int() else panic("a figure isn't finite") }
+
+expect nearest_centimeter(994) == 0.99 and nearest_centimeter(995) == 1.00
+expect nearest_centimeter(-16) == -0.02
+expect nearest_millimeter(12.3456) == 12_346
