@@ -1,5 +1,6 @@
 // Round numbers for the tests, so that their answers can be worked out by hand.
 import ./ladder { Ladder }
+import ./river { Levels, River }
 
 // Four pools of 3 m by 2 m by 1 m, of which the third is a bend.
 pub fn sample_ladder() -> Ladder {
@@ -13,4 +14,9 @@ pub fn sample_ladder() -> Ladder {
     notch_sill: 0.5,
     design_month: :august,
   }
+}
+
+// The fall is 1 m in every month, so the sample ladder has five drops of 200 mm.
+pub fn sample_river() -> River {
+  River { months: List.filled(12, Levels { upstream: 11, downstream: 10 }) }
 }

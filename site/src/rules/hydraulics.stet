@@ -1,0 +1,66 @@
+// Works out where the water settles in a ladder. The concrete stays put while the river moves, so
+// outside the design month the drops differ: a high river below drowns the lowest openings, and a
+// low one leaves the entrance with more than its share.
+import ./formulas
+import ./ladder { Ladder }
+import ./river { Levels, River }
+import ./roots { find_root }
+
+// A ladder that has been set into its site. Heights are in meters above the datum.
+pub data Channel { ladder: Ladder, entrance_bed: F64, rise_per_pool: F64 }
+
+pub fn Channel.new(ladder: Ladder, river: River) -> Channel {
+  levels = river.at(ladder.design_month)
+  fall = max(F64(levels.upstream) - F64(levels.downstream), 0.0)
+  rise_per_pool = fall / F64(ladder.pools.size + 1)
+
+  // The bed slopes, and a pool's depth is measured at its middle.
+  first_pool_bed = F64(levels.downstream) + rise_per_pool - F64(ladder.pool_depth)
+  Channel { ladder, entrance_bed: first_pool_bed - rise_per_pool / 2.0, rise_per_pool }
+}
+
+pub fn Channel.bed_at_opening(self, opening: Int) -> F64 {
+  @entrance_bed + @rise_per_pool * F64(opening)
+}
+
+pub fn Channel.bed_of_pool(self, pool: Int) -> F64 { @bed_at_opening(pool) + @rise_per_pool / 2.0 }
+
+pub fn Channel.sill(self, opening: Int) -> F64 {
+  @bed_at_opening(opening) + F64(@ladder.sill_height())
+}
+
+// `flow` is in cubic meters a second.
+pub data Settled { flow: F64, pool_levels: List<F64> }
+
+// The same flow passes every opening, so this looks for the one that backs the water up from the
+// river below to just the level of the river above.
+pub fn Channel.settle(self, levels: Levels) -> Settled {
+  (downstream, upstream) = (F64(levels.downstream), F64(levels.upstream))
+  exit = @ladder.pools.size
+  if upstream < downstream {
+    // A ladder that runs backward passes no fish, so there's no need for a closer answer.
+    share = (upstream - downstream) / F64(exit + 1)
+    return Settled {
+      flow: 0.0,
+      pool_levels: List.filled_by(exit, i => downstream + share * F64(i + 1)),
+    }
+  }
+
+  width = F64(@ladder.opening_width)
+  most = formulas.discharge(@ladder.opening, width, upstream - @sill(exit), 0.0)
+  flow = find_root(0.0, most, tried => @backwater(tried, downstream)[exit] - upstream)
+  Settled { flow, pool_levels: @backwater(flow, downstream)[..exit] }
+}
+
+// The level on the upstream side of each opening.
+fn Channel.backwater(self, flow: F64, downstream: F64) -> List<F64> {
+  var level = downstream, levels = List<F64>()
+  for opening in 0..=@ladder.pools.size {
+    sill = @sill(opening)
+    level =
+      sill + formulas.head_for(@ladder.opening, F64(@ladder.opening_width), flow, level - sill)
+    levels.push(level)
+  }
+
+  levels
+}
