@@ -1,6 +1,8 @@
 // Round numbers for the tests, so that their answers can be worked out by hand.
+import ./climb { Climb }
+import ./hydraulics { Channel }
 import ./ladder { Ladder }
-import ./river { Levels, River }
+import ./river { Level, Levels, River }
 
 // Four pools of 3 m by 2 m by 1 m, of which the third is a bend.
 pub fn sample_ladder() -> Ladder {
@@ -19,4 +21,12 @@ pub fn sample_ladder() -> Ladder {
 // The fall is 1 m in every month, so the sample ladder has five drops of 200 mm.
 pub fn sample_river() -> River {
   River { months: List.filled(12, Levels { upstream: 11, downstream: 10 }) }
+}
+
+pub fn sample_climb(
+  built: Ladder = sample_ladder(),
+  upstream: Level = 11,
+  downstream: Level = 10,
+) -> Climb {
+  Climb(Channel(built, sample_river()), Levels { upstream, downstream })
 }

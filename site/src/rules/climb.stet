@@ -1,0 +1,108 @@
+// What a fish meets on its way up the ladder, at one pair of river levels.
+import ./formulas
+import ./hydraulics { Channel }
+import ./ladder { OpeningKind, PoolKind }
+import ./profile
+import ./river { Levels }
+import ./units {
+  Meters, MetersPerSecond, Millimeters, WattsPerCubicMeter, in_meters, millimeters, nearest,
+  nearest_centimeter, nearest_millimeter,
+}
+
+// Each figure is rounded as the page shows it, so a verdict never disagrees with the schedule.
+pub data Opening {
+  kind: OpeningKind,
+  width: Meters,
+  sill: Millimeters,
+  water_over_sill: Meters,
+  drop: Millimeters,
+  speed: MetersPerSecond,
+  run: Int,  // The openings climbed since the last rest, counting this one.
+}
+
+pub data Pool {
+  kind: PoolKind,
+  length: Meters,
+  bed: Millimeters,
+  depth: Meters,
+  churn: WattsPerCubicMeter,
+}
+
+// `surface` has the level of the river below, of each pool, and of the river above.
+pub type Climb {
+  pub readonly levels: Levels,
+  pub readonly liters_per_second: Int,
+  pub readonly surface: List<Millimeters>,
+  pub readonly openings: List<Opening>,
+  pub readonly pools: List<Pool>,
+}
+  // There's always one more drop than pools.
+  claim @openings.size == @pools.size + 1
+  // The drops add up to the difference between the river levels.
+  claim @openings.sum(opening => opening.drop) == @levels.fall()
+  // Each drop is the step in the water's surface at its opening.
+  claim @surface.size == @openings.size + 1
+  claim every i, opening in @openings { opening.drop == @surface[i + 1] - @surface[i] }
+  // Water never runs uphill to make the sum come out.
+  claim if @levels.fall() >= 0 {
+    every opening in @openings { opening.drop >= 0 }
+  }
+
+pub fn Climb.new(channel: Channel, levels: Levels) -> Climb {
+  claim result.levels == levels
+  claim result.pools.size == channel.ladder.pools.size
+
+  settled = channel.settle(levels)
+  pool_count = channel.ladder.pools.size
+  proposed = List.filled_by(pool_count, i => nearest_millimeter(settled.pool_levels[i]))
+  surface = profile.surface(millimeters(levels.downstream), proposed, millimeters(levels.upstream))
+  drops = profile.drops(surface)
+
+  var openings = List<Opening>()
+  for i, drop in drops {
+    openings.push(measure_opening(channel, i, surface[i + 1], drop))
+  }
+
+  pools = List.filled_by(
+    pool_count,
+    i => measure_pool(channel, i, surface[i + 1], drops[i + 1], settled.flow),
+  )
+  Climb { levels, liters_per_second: nearest(settled.flow * 1000.0), surface, openings, pools }
+}
+
+fn measure_opening(
+  channel: Channel,
+  index: Size,
+  level_above: Millimeters,
+  drop: Millimeters,
+) -> Opening {
+  sill = nearest_millimeter(channel.sill(index))
+  is_wet = level_above > sill
+  speed = if is_wet { formulas.jet_speed(in_meters(drop.abs())) } else { 0.0 }
+  Opening {
+    kind: channel.ladder.opening,
+    width: channel.ladder.opening_width,
+    sill,
+    water_over_sill: nearest_centimeter(max(level_above - sill, 0)),
+    drop,
+    speed: MetersPerSecond.units(nearest(speed * 100.0)),
+    run: channel.ladder.run_at(index),
+  }
+}
+
+// A pool is churned by the water that falls into it, from the opening at its upstream end.
+fn measure_pool(
+  channel: Channel,
+  index: Size,
+  level: Millimeters,
+  drop_in: Millimeters,
+  flow: F64,
+) -> Pool {
+  kind = channel.ladder.pools[index]
+  length = channel.ladder.length_of(kind)
+  bed = nearest_millimeter(channel.bed_of_pool(index))
+  depth = max(level - bed, 0)
+  volume = F64(length) * F64(channel.ladder.pool_width) * in_meters(depth)
+  churn = nearest(formulas.churn(flow, in_meters(drop_in), volume))
+  Pool { kind, length, bed, depth: nearest_centimeter(depth), churn }
+}
