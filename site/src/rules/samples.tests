@@ -3,6 +3,7 @@ import ./climb { Climb }
 import ./hydraulics { Channel }
 import ./ladder { Ladder }
 import ./river { Level, Levels, River }
+import ./species { Limits }
 
 // Four pools of 3 m by 2 m by 1 m, of which the third is a bend.
 pub fn sample_ladder() -> Ladder {
@@ -29,4 +30,19 @@ pub fn sample_climb(
   downstream: Level = 10,
 ) -> Climb {
   Climb(Channel(built, sample_river()), Levels { upstream, downstream })
+}
+
+// A fish that can only just make the sample climb, on every count.
+pub fn tight_limits() -> Limits {
+  Limits {
+    max_drop: 200,
+    max_speed: 1.98,
+    max_churn: 150,
+    max_run: 3,
+    min_opening_width: 0.3,
+    min_water_over_sill: 1.1,
+    min_pool_depth: 1,
+    min_pool_length: 3,
+    keeps_to_bed: true,
+  }
 }

@@ -1,0 +1,105 @@
+// Whether a fish can make a climb, and if not, what stops it first.
+import ./climb { Climb, Opening, Pool }
+import ./species { Limits }
+import ./units { Meters, MetersPerSecond, Millimeters, WattsPerCubicMeter }
+
+pub type Place = opening(Size) | pool(Size)
+
+pub type Fault =
+  | backflow
+  | little_water(found: Meters, limit: Meters)
+  | narrow(found: Meters, limit: Meters)
+  | off_the_bed
+  | high(found: Millimeters, limit: Millimeters)
+  | fast(found: MetersPerSecond, limit: MetersPerSecond)
+  | tiring(found: Int, limit: Int)
+  | shallow(found: Meters, limit: Meters)
+  | short(found: Meters, limit: Meters)
+  | rough(found: WattsPerCubicMeter, limit: WattsPerCubicMeter)
+
+pub data Obstacle { place: Place, fault: Fault }
+
+pub spec fn opening_suits(opening: Opening, limits: Limits) -> Bool {
+  0 <= opening.drop <= limits.max_drop
+    and opening.speed <= limits.max_speed
+    and opening.width >= limits.min_opening_width
+    and opening.water_over_sill >= limits.min_water_over_sill
+    and opening.run <= limits.max_run
+    and (opening.kind == :slot or not limits.keeps_to_bed)
+}
+
+pub spec fn pool_suits(pool: Pool, limits: Limits) -> Bool {
+  pool.depth >= limits.min_pool_depth
+    and pool.length >= limits.min_pool_length
+    and pool.churn <= limits.max_churn
+}
+
+// Returns none if the fish passes.
+pub fn first_obstacle(route: Climb, limits: Limits) -> Obstacle? {
+  // A fish passes if, and only if, every pool and opening meets its limits.
+  claim (result is none)
+    == (route.openings.all(it => opening_suits(it, limits))
+      and route.pools.all(it => pool_suits(it, limits)))
+
+  // The place that's named does stop the fish, and nothing downstream of it does.
+  claim if result is some(found) and found.place is :opening(at) {
+    at < route.openings.size
+      and not opening_suits(route.openings[at], limits)
+      and opening_fault(route.openings[at], limits) == found.fault
+      and (every i in 0..at { opening_suits(route.openings[i], limits) })
+      and (every i in 0..at { pool_suits(route.pools[i], limits) })
+  }
+
+  claim if result is some(found) and found.place is :pool(at) {
+    at < route.pools.size
+      and not pool_suits(route.pools[at], limits)
+      and pool_fault(route.pools[at], limits) == found.fault
+      and (every i in 0..=at { opening_suits(route.openings[i], limits) })
+      and (every i in 0..at { pool_suits(route.pools[i], limits) })
+  }
+
+  for i, opening in route.openings {
+    if opening_fault(opening, limits) is some(fault) {
+      return Obstacle { place: :opening(i), fault }
+    }
+
+    if route.pools.get(i) is some(pool) and pool_fault(pool, limits) is some(fault) {
+      return Obstacle { place: :pool(i), fault }
+    }
+  }
+
+  none
+}
+
+// Whatever the rules above say, no fish is promised a way through a dry ladder, or over a barrier
+// that's higher than all its leaps put together.
+pub proof fn no_false_promise(route: Climb, limits: Limits) {
+  require first_obstacle(route, limits) is none
+  claim every opening in route.openings { opening.water_over_sill > 0 }
+  claim every pool in route.pools { pool.depth > 0 }
+  claim route.levels.fall() <= (route.pools.size + 1) * limits.max_drop
+}
+
+fn opening_fault(opening: Opening, limits: Limits) -> Fault? {
+  if opening.drop < 0 { return :backflow }
+  if opening.water_over_sill < limits.min_water_over_sill {
+    return :little_water(opening.water_over_sill, limits.min_water_over_sill)
+  }
+
+  if opening.width < limits.min_opening_width {
+    return :narrow(opening.width, limits.min_opening_width)
+  }
+
+  if opening.kind == :notch and limits.keeps_to_bed { return :off_the_bed }
+  if opening.drop > limits.max_drop { return :high(opening.drop, limits.max_drop) }
+  if opening.speed > limits.max_speed { return :fast(opening.speed, limits.max_speed) }
+  if opening.run > limits.max_run { return :tiring(opening.run, limits.max_run) }
+  none
+}
+
+fn pool_fault(pool: Pool, limits: Limits) -> Fault? {
+  if pool.depth < limits.min_pool_depth { return :shallow(pool.depth, limits.min_pool_depth) }
+  if pool.length < limits.min_pool_length { return :short(pool.length, limits.min_pool_length) }
+  if pool.churn > limits.max_churn { return :rough(pool.churn, limits.max_churn) }
+  none
+}

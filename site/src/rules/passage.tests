@@ -1,0 +1,55 @@
+import ./ladder { Ladder }
+import ./samples { sample_climb, sample_ladder, tight_limits }
+import ./wording
+
+fn verdict(limits: Limits, route: Climb = sample_climb()) -> Text {
+  found = first_obstacle(route, limits) else return "passes"
+  place =
+    wording.place_name(found.place, Ladder { ..sample_ladder(), opening: route.openings[0].kind })
+  "{place}, {wording.keyword(found.fault)}: {wording.reason(found.fault)}"
+}
+
+test "a figure that's exactly at its limit passes" { expect verdict(tight_limits()) == "passes" }
+
+test "each limit stops a fish by itself" {
+  tight = tight_limits()
+  expect verdict(Limits { ..tight, max_drop: 199 })
+    == "Slot 1, drop: The drop is 200 mm, and its limit is 199 mm."
+  expect verdict(Limits { ..tight, max_speed: 1.97 })
+    == "Slot 1, speed: The jet runs at 1.98 m/s, and its limit is 1.97 m/s."
+  expect verdict(Limits { ..tight, max_churn: 149 })
+    == "Pool 1, churn: The pool churns at 150 W/m³, and its limit is 149 W/m³."
+  expect verdict(Limits { ..tight, max_run: 2 })
+    == "Slot 3, no rest: That makes 3 openings without a rest, and its limit is 2."
+  expect verdict(Limits { ..tight, min_opening_width: 0.31 })
+    == "Slot 1, narrow: The opening is 0.30 m wide, and it needs 0.31 m."
+  expect verdict(Limits { ..tight, min_water_over_sill: 1.11 })
+    == "Slot 1, sill: There's 1.10 m of water over the sill, and it needs 1.11 m."
+  expect verdict(Limits { ..tight, min_pool_depth: 1.01 })
+    == "Pool 1, shallow: The pool is 1.00 m deep, and it needs 1.01 m."
+  expect verdict(Limits { ..tight, min_pool_length: 3.01 })
+    == "Pool 1, short: The pool is 3.00 m long, and it needs 3.01 m."
+}
+
+test "a notch stops only a fish that keeps to the bed" {
+  route = sample_climb(built: Ladder { ..sample_ladder(), opening: :notch })
+  limits = Limits { ..tight_limits(), min_water_over_sill: 0.2 }
+  expect verdict(limits, route: route).starts_with("Notch 1, raised")
+  expect verdict(Limits { ..limits, keeps_to_bed: false }, route: route) == "passes"
+}
+
+test "the exit is judged, though no pool follows it" {
+  // The drops are 72, 85, 99, 115 and 129 mm.
+  route = sample_climb(downstream: 10.5)
+  expect verdict(Limits { ..tight_limits(), max_drop: 120 }, route: route)
+    .starts_with("Slot 5, drop")
+}
+
+test "a pool is named before an opening that's further up" {
+  expect verdict(Limits { ..tight_limits(), max_run: 1, max_churn: 100 }).starts_with("Pool 1")
+}
+
+test "no fish passes a ladder that runs backward" {
+  expect verdict(tight_limits(), route: sample_climb(downstream: 11.5))
+    .starts_with("Slot 1, backflow")
+}

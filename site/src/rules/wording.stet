@@ -1,0 +1,52 @@
+// Obstacles in the designer's words. People count pools and openings from 1.
+import ./ladder { Ladder }
+import ./passage { Fault, Place }
+
+pub fn place_name(place: Place, built: Ladder) -> Text {
+  match place {
+    :opening(index) => "{built.opening.label} {index + 1}"
+    :pool(index) => "Pool {index + 1}"
+  }
+}
+
+// One word, for a cell of the chart.
+pub table keyword(fault: Fault) -> Str {
+  :backflow           => "backflow"
+  :little_water(_, _) => "sill"
+  :narrow(_, _)       => "narrow"
+  :off_the_bed        => "raised"
+  :high(_, _)         => "drop"
+  :fast(_, _)         => "speed"
+  :tiring(_, _)       => "no rest"
+  :shallow(_, _)      => "shallow"
+  :short(_, _)        => "short"
+  :rough(_, _)        => "churn"
+}
+
+pub fn reason(fault: Fault) -> Text {
+  match fault {
+    :backflow => "The river is higher below the barrier than above it, so the ladder runs backward."
+    :little_water(found, limit) =>
+      "There's {found} m of water over the sill, and it needs {limit} m."
+    :narrow(found, limit) => "The opening is {found} m wide, and it needs {limit} m."
+    :off_the_bed => "It keeps to the bed, and a notch doesn't reach that far down."
+    :high(found, limit) => "The drop is {found} mm, and its limit is {limit} mm."
+    :fast(found, limit) => "The jet runs at {found} m/s, and its limit is {limit} m/s."
+    :tiring(found, limit) => "That makes {found} openings without a rest, and its limit is {limit}."
+    :shallow(found, limit) => "The pool is {found} m deep, and it needs {limit} m."
+    :short(found, limit) => "The pool is {found} m long, and it needs {limit} m."
+    :rough(found, limit) => "The pool churns at {found} W/m³, and its limit is {limit} W/m³."
+  }
+}
+
+pub table remedy(fault: Fault) -> Str {
+  :backflow                  => "Check this month's river levels."
+  :little_water(_, _)        => "Try deeper pools, or a drier design month."
+  :narrow(_, _)              => "Try wider openings."
+  :off_the_bed               => "Try slots."
+  :high(_, _) or :fast(_, _) => "Try more pools, or a design month when the river below is lower."
+  :tiring(_, _)              => "Try a resting bend before this opening."
+  :shallow(_, _)             => "Try deeper pools, or a drier design month."
+  :short(_, _)               => "Try longer pools."
+  :rough(_, _)               => "Try longer or wider pools, or narrower openings."
+}
