@@ -1,9 +1,10 @@
 // Round numbers for the tests, so that their answers can be worked out by hand.
 import ./climb { Climb }
+import ./design { Design }
 import ./hydraulics { Channel }
 import ./ladder { Ladder }
 import ./river { Level, Levels, River }
-import ./species { Limits }
+import ./species { Limits, Species }
 
 // Four pools of 3 m by 2 m by 1 m, of which the third is a bend.
 pub fn sample_ladder() -> Ladder {
@@ -45,4 +46,22 @@ pub fn tight_limits() -> Limits {
     min_pool_length: 3,
     keeps_to_bed: true,
   }
+}
+
+// The river below is 0.5 m higher in January, and 0.2 m lower in May. Trout pass in January and
+// August, but May's entrance is too high for them. Minnows tire before the bend in every month.
+pub fn sample_design() -> Design {
+  var site = sample_river()
+  site.set(:january, Levels { upstream: 11, downstream: 10.5 })
+  site.set(:may, Levels { upstream: 11, downstream: 9.8 })
+  limits = Limits { ..tight_limits(), min_water_over_sill: 0.3, min_pool_depth: 0.5 }
+  trout = Species { name: "Trout", shape: :sleek, season: [:january, :may, :august], limits }
+  minnow = Species {
+    name: "Minnow",
+    shape: :deep,
+    season: [:june],
+    limits: Limits { ..limits, max_drop: 300, max_speed: 2.5, max_churn: 250, max_run: 2 },
+  }
+
+  Design { site: "Test Weir", river: site, species: [trout, minnow], ladder: sample_ladder() }
 }

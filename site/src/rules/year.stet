@@ -1,0 +1,63 @@
+// Who can pass, month by month.
+import ./climb { Climb }
+import ./hydraulics { Channel }
+import ./ladder { Ladder }
+import ./passage { Obstacle, first_obstacle }
+import ./river { Month, River }
+import ./species { Species }
+import ./units { Millimeters }
+
+const freeboard: Millimeters = 300
+
+pub type Year { pub readonly climbs: List<Climb> } where climbs.size == 12
+
+pub fn Year.new(built: Ladder, site: River) -> Year {
+  // Each month has that month's levels, and the pools that were asked for.
+  claim every month: Month { result.at(month).levels == site.at(month) }
+  claim every month: Month { result.at(month).pools.size == built.pools.size }
+
+  channel = Channel(built, site)
+  Year { climbs: site.months.map(levels => Climb(channel, levels)) }
+}
+
+pub fn Year.at(self, month: Month) -> read Climb { @climbs[Int(month)] }
+
+// A wall clears the year's highest water, so that all the flow goes through its opening.
+pub fn Year.wall_top(self, opening: Size) -> Millimeters {
+  var highest = @climbs[0].openings[opening].sill
+  for route in @climbs {
+    highest = max(highest, max(route.surface[opening], route.surface[opening + 1]))
+  }
+
+  highest + freeboard
+}
+
+pub data Verdict { month: Month, is_in_season: Bool, obstacle: Obstacle? }
+
+pub fn Year.verdict(self, fish: Species, month: Month) -> Verdict {
+  claim result.obstacle == first_obstacle(@at(month), fish.limits)
+
+  Verdict {
+    month,
+    is_in_season: fish.season.has(month),
+    obstacle: first_obstacle(@at(month), fish.limits),
+  }
+}
+
+// Migration months, counted once for each species that migrates in them.
+pub data Tally { passable: Int = 0, wanted: Int = 0 }
+
+pub fn Tally.is_full(self) -> Bool { @passable == @wanted }
+
+pub fn Year.tally(self, all_fish: [Species]) -> Tally {
+  var counted = Tally {}
+  for fish in all_fish {
+    for month in Month.all {
+      if not fish.season.has(month) { continue }
+      counted.wanted += 1
+      if @verdict(fish, month).obstacle is none { counted.passable += 1 }
+    }
+  }
+
+  counted
+}

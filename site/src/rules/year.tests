@@ -1,0 +1,15 @@
+import ./samples { sample_design }
+
+test "only the months of a species' season are counted" {
+  sample = sample_design()
+  found = Year(sample.ladder, sample.river)
+  expect found.tally(sample.species[..1]) == Tally { passable: 2, wanted: 3 }
+  expect found.tally(sample.species) == Tally { passable: 2, wanted: 4 }
+  expect found.tally([]) == Tally {}
+}
+
+test "a wall clears the highest water of any month" {
+  sample = sample_design()
+  found = Year(sample.ladder, sample.river)
+  expect found.wall_top(0) == 10_572 + 300 and found.wall_top(4) == 11_300
+}
