@@ -1,6 +1,7 @@
 // Obstacles in the designer's words. People count pools and openings from 1.
 import ./ladder { Ladder }
 import ./passage { Fault, Place }
+import ./year { Verdict }
 
 pub fn place_name(place: Place, built: Ladder) -> Text {
   match place {
@@ -49,4 +50,10 @@ pub table remedy(fault: Fault) -> Str {
   :shallow(_, _)             => "Try deeper pools, or a drier design month."
   :short(_, _)               => "Try longer pools."
   :rough(_, _)               => "Try longer or wider pools, or narrower openings."
+}
+
+pub fn outcome(verdict: Verdict, built: Ladder) -> Text {
+  season = if verdict.is_in_season { "" } else { ", not migrating" }
+  found = verdict.obstacle else return "passes{season}"
+  "stopped at {place_name(found.place, built)} ({keyword(found.fault)}){season}"
 }

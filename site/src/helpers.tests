@@ -1,0 +1,15 @@
+import json
+import test_tabs { BrowserTab, css, open_blank_tab }
+import ./rules/design { Design }
+import ./rules/samples { sample_design }
+
+// Opens the page on a design whose figures are known.
+pub fn open_design(saved: Design = sample_design()) -> BrowserTab {
+  tab = open_blank_tab()
+  tab.store(:local, "design", json.encode(saved))
+  tab.set_reduced_motion(true)
+  tab.visit("/")
+  tab
+}
+
+pub fn score(tab: BrowserTab) -> Text { tab.texts(css(".score strong")).join("") }

@@ -1,0 +1,23 @@
+import test_tabs { css }
+import ../helpers { open_design, score }
+
+with test_tabs
+
+test "the chart names the first obstacle in each migration month" {
+  tab = open_design()
+  expect tab.texts(css("button.verdict.in-season:not(.passes)"))
+    == ["Slot 1 drop", "Slot 3 no rest"]
+  expect tab.count(css("button.verdict.in-season.passes")) == 2
+  expect tab.name_of(css(".chart tbody td:nth-child(6) .in-season"))
+    == "Trout, May: stopped at Slot 1 (drop)"
+  expect tab.is_visible("Trout, January: passes")
+  expect tab.is_visible("Trout, June: passes, not migrating")
+  expect tab.texts(css(".chart tbody td:nth-child(14)")) == ["2 of 3", "0 of 1"]
+  expect score(tab) == "2 of 4"
+}
+
+test "another bend lets the minnows through" {
+  tab = open_design()
+  tab.type("Resting bends", "2")
+  expect tab.is_visible("Minnow, June: passes") and score(tab) == "3 of 4"
+}

@@ -1,0 +1,146 @@
+// The choices that make up a ladder.
+import ../rules/ladder { OpeningKind, max_pools }
+import ../rules/river { Month }
+import ../rules/units { Meters }
+import ../state/project
+
+pub view Controls() {
+  <PoolControls/>
+  <OpeningControls/>
+  <label>
+    "Design month"
+    <select
+      aria-label="Design month"
+      value={project.ladder.design_month}
+      on.change={project.change(it => it.ladder.design_month = value)}
+    >
+      for month in Month.all { <option value={month.name}>{month.label}</option> }
+    </select>
+    <small>"The bed is set for equal drops, and the depth above, in this month."</small>
+  </label>
+}
+
+view PoolControls() {
+  built = project.ladder
+
+  <fieldset>
+    <legend>"Pools"</legend>
+    <Slider
+      label="Pool count"
+      shown="{built.pools.size}"
+      amount={built.pools.size}
+      least={1}
+      most={max_pools}
+      on.slide={project.change(it => it.ladder.set_pool_count(value))}
+    />
+    <Slider
+      label="Resting bends"
+      shown="{built.bend_count()}"
+      amount={built.bend_count()}
+      least={0}
+      most={built.pools.size}
+      on.slide={project.change(it => it.ladder.set_bend_count(value))}
+    />
+    <Length
+      label="Pool length"
+      amount={built.pool_length}
+      least={1}
+      most={6}
+      on.slide={project.change(it => it.ladder.pool_length = value)}
+    />
+    <Length
+      label="Pool width"
+      amount={built.pool_width}
+      least={0.8}
+      most={4}
+      on.slide={project.change(it => it.ladder.pool_width = value)}
+    />
+    <Length
+      label="Pool depth"
+      amount={built.pool_depth}
+      least={0.4}
+      most={2.5}
+      on.slide={project.change(it => it.ladder.pool_depth = value)}
+    />
+  </fieldset>
+}
+
+view OpeningControls() {
+  built = project.ladder
+
+  <fieldset>
+    <legend>"Openings"</legend>
+    <div class="kinds">
+      for kind in OpeningKind.all {
+        <button
+          aria-pressed={built.opening == kind}
+          on.click={project.change(it => it.ladder.opening = kind)}
+        >
+          <svg viewBox="0 0 28 20" aria-hidden="true">
+            <rect class="wet" y="7" width="28" height="13"/>
+            <path
+              d={
+                if kind == :slot { "M0 0h16v20H0zM21 0h7v20h-7z" } else { "M0 0h9v13h10V0h9v20H0z" }
+              }
+            />
+          </svg>
+          {kind.plural}
+        </button>
+      }
+    </div>
+    <Length
+      label="Opening width"
+      amount={built.opening_width}
+      least={0.1}
+      most={0.8}
+      on.slide={project.change(it => it.ladder.opening_width = value)}
+    />
+    if built.opening == :notch {
+      <Length
+        label="Sill height"
+        amount={built.notch_sill}
+        least={0.1}
+        most={1.5}
+        on.slide={project.change(it => it.ladder.notch_sill = value)}
+      />
+    }
+  </fieldset>
+}
+
+// The slider counts in centimeters.
+view Length(label: Str, amount: Meters, least: Meters, most: Meters, on.slide: Meters) {
+  <Slider
+    label={label}
+    shown="{amount} m"
+    amount={amount.units}
+    least={least.units}
+    most={most.units}
+    step={5}
+    on.slide={on.slide(Meters.units(value))}
+  />
+}
+
+view Slider(
+  label: Str,
+  shown: Str,
+  amount: Int,
+  least: Int,
+  most: Int,
+  step: Int = 1,
+  on.slide: Int,
+) {
+  <label class="slider">
+    <span>{label}</span>
+    <b>{shown}</b>
+    <input
+      type="range"
+      aria-label={label}
+      aria-valuetext={shown}
+      min={least}
+      max={most}
+      step={step}
+      value={amount}
+      on.input={on.slide(value)}
+    />
+  </label>
+}

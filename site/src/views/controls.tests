@@ -1,0 +1,30 @@
+import test_tabs { css }
+import ../helpers { open_design }
+
+with test_tabs
+
+test "each control sets its own part of the ladder" {
+  tab = open_design()
+  expect not tab.is_visible("Sill height")
+  tab.click("Notches")
+  tab.type("Pool count", "9")
+  tab.type("Resting bends", "2")
+  tab.type("Pool length", "350")
+  tab.type("Pool width", "225")
+  tab.type("Pool depth", "140")
+  tab.type("Opening width", "45")
+  tab.type("Sill height", "70")
+  expect tab.texts(css(".slider b")) == ["9", "2", "3.50 m", "2.25 m", "1.40 m", "0.45 m", "0.70 m"]
+}
+
+test "every slider can go to both of its ends" {
+  tab = open_design()
+  tab.click("Notches")
+  for end in ["max", "min"] {
+    for label in tab.texts(css(".slider span")) {
+      wanted = tab.attribute(label, end) else panic("a slider has both ends")
+      tab.type(label, wanted)
+      expect tab.value(label) == wanted
+    }
+  }
+}
