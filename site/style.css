@@ -33,10 +33,13 @@ main { max-width: 100rem; margin: auto; padding: 1rem }
   padding: 1rem; border: 1px solid var(--border); border-radius: 12px; background: var(--card);
 }
 .panel > header { display: flex; flex-wrap: wrap; align-items: center; justify-content: space-between; gap: 0.5rem 1rem }
-.panel h2 { margin: 0; font-size: 1.2rem }
+.panel h2 { margin: 0; font: 600 1.35rem var(--font-heading) }
 .panel p { margin-top: 0 }
 .hint { margin: 0; font-size: 0.82rem; color: var(--muted-foreground) }
 
 .legend { display: flex; flex-wrap: wrap; gap: 0.25rem 1rem; margin: 0; padding: 0; font-size: 0.8rem; color: var(--muted-foreground) }
 .legend li { display: flex; align-items: center; gap: 0.35rem; margin: 0 }
 .legend i { width: 0.9rem; height: 0.9rem; border-radius: 4px }
+
+/* The section's sky is empty at the top left. */
+.zoomable-buttons { inset: 0.5rem auto auto 0.5rem }

@@ -13,3 +13,7 @@ pub fn open_design(saved: Design = sample_design()) -> BrowserTab {
 }
 
 pub fn score(tab: BrowserTab) -> Text { tab.texts(css(".score strong")).join("") }
+
+pub fn number_in(tab: BrowserTab, selector: Str, attribute: Str) -> F64 {
+  tab.attribute(css(selector), attribute)?.to_float() else panic("that isn't a number")
+}

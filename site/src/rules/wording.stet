@@ -1,6 +1,8 @@
 // Obstacles in the designer's words. People count pools and openings from 1.
+import ./climb { Climb }
 import ./ladder { Ladder }
 import ./passage { Fault, Place }
+import ./units { nearest_centimeter }
 import ./year { Verdict }
 
 pub fn place_name(place: Place, built: Ladder) -> Text {
@@ -56,4 +58,10 @@ pub fn outcome(verdict: Verdict, built: Ladder) -> Text {
   season = if verdict.is_in_season { "" } else { ", not migrating" }
   found = verdict.obstacle else return "passes{season}"
   "stopped at {place_name(found.place, built)} ({keyword(found.fault)}){season}"
+}
+
+// The fall is added up from the drops, and not taken from the river.
+pub fn totals(route: Climb) -> Text {
+  fall = nearest_centimeter(route.openings.sum(opening => opening.drop))
+  "{route.pools.size.with_noun("pool")} · {route.openings.size} drops add up to {fall} m · {route.liters_per_second} L/s"
 }

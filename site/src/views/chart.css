@@ -1,4 +1,4 @@
-.chart :global(td.month) { width: 6.6%; padding: 2px }
+.chart :global(td.month) { padding: 2px }
 .chart :global(th:not(:first-child, :last-child)) { text-align: center }
 .chart :global(td) { border: 0 }
 

@@ -17,11 +17,17 @@ pub view Chart() {
     Line { index, name: project.species[index].name, score: "{tally.passable} of {tally.wanted}" }
   })
 
-  live columns = [data_table.column("name", "Species", sortable: false)]
+  live columns = [data_table.column("name", "Species", sortable: false, width: 130)]
     + Month.all.map(
-      month => data_table.column(month.name, month.short, cell_class: "month", has_data: false)
+      month => data_table.column(
+        month.name,
+        month.short,
+        width: 64,
+        cell_class: "month",
+        has_data: false,
+      )
     )
-    + [data_table.column("score", "Season", sortable: false, numeric: true)]
+    + [data_table.column("score", "Season", sortable: false, width: 84, numeric: true)]
   live table = data_table.table(@lines, line => "{line.index}", @columns, is_paged: false)
 
   <section class="panel chart">

@@ -2,6 +2,7 @@
 import ../state/project
 import ./chart { Chart }
 import ./controls { Controls }
+import ./trial { Trial }
 
 pub view Workbench() {
   <div class="workbench">
@@ -10,7 +11,7 @@ pub view Workbench() {
       <Controls/>
     </aside>
     <div class="panels">
-      <Chart/>
+      <Trial/><Chart/>
     </div>
   </div>
 }

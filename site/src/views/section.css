@@ -1,0 +1,15 @@
+.section { display: block; width: 100%; background: var(--card); font-variant-numeric: tabular-nums }
+text { text-anchor: middle; fill: var(--foreground) }
+
+.sky { fill: light-dark(#e6f2f3, #0f2229) }
+.hills { fill: light-dark(#8fb98f, #2f5a48); opacity: 0.28 }
+.far-wall { fill: var(--concrete); stroke: var(--wall); stroke-opacity: 0.5 }
+.ground { fill: var(--ground) }
+.slab { fill: none; stroke: var(--wall); stroke-width: 4; transform: translateY(2px) }
+.cobbles { fill: none; stroke: var(--wall); stroke-width: 4; stroke-linecap: round; stroke-dasharray: 1 7 3 9 0 6 }
+.wall { stroke: var(--wall) }
+.wall .open { opacity: 0.6 }
+
+.bend-name { font-style: italic }
+.river-name { font-size: 11px }
+.river-level { font-size: 14px; font-weight: 700 }

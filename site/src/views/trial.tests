@@ -1,0 +1,31 @@
+import test_tabs { css }
+import ../helpers { open_design }
+
+with test_tabs
+
+test "the section draws each pool's water at its own level" {
+  tab = open_design()
+  tab.click("May")
+  expect tab.texts(css(".totals")) == ["4 pools · 5 drops add up to 1.20 m · 477 L/s"]
+  expect tab.texts(css(".river-level")) == ["9.80 m", "11.00 m"]
+
+  waters = tab.bounding_boxes(css("rect.water"))
+  expect waters.size == 6
+  per_millimeter = (waters[0].y - waters[5].y) / 1200.0
+  for i, drop in [276.0, 249.0, 234.0, 224.0, 217.0] {
+    expect ((waters[i].y - waters[i + 1].y) / per_millimeter).is_near(drop, 0.5)
+  }
+
+  // The third pool is the bend.
+  expect waters[3].width.is_near(2.0 * waters[2].width, 0.1)
+}
+
+test "a cell of the chart brings up its species and month" {
+  tab = open_design()
+  expect tab.texts(css(".outcome"))
+    == ["Trout passes. Every pool and opening is within its limits."]
+  tab.click("Minnow, June: stopped at Slot 3 (no rest)")
+  expect tab.is_visible("The climb in June") and tab.is_visible("Minnow is stopped at Slot 3.")
+  tab.click("Follow Trout")
+  expect tab.has_text(css(".outcome"), "It doesn't migrate in June.")
+}
