@@ -13,3 +13,7 @@ text { text-anchor: middle; fill: var(--foreground) }
 .bend-name { font-style: italic }
 .river-name { font-size: 11px }
 .river-level { font-size: 14px; font-weight: 700 }
+
+.flag line { stroke: var(--stop); stroke-width: 2.5; stroke-dasharray: 6 4 }
+.flag rect { fill: #c2410c }
+.flag text { fill: white; font-size: 12.5px; font-weight: 700 }

@@ -2,8 +2,11 @@
 import extra/zoomable { Zoomable }
 import ../geometry/section_layout { Layout, Reach, ground_bottom, width }
 import ../rules/hydraulics { Channel }
+import ../rules/passage { Obstacle }
+import ../rules/wording
 import ../state/focus
 import ../state/project
+import ./gauges { Gauges }
 import ./water { Churn, Jet, Water }
 
 pub view Section() {
@@ -13,7 +16,7 @@ pub view Section() {
   <Zoomable label="Section">
     <svg
       class="section"
-      viewBox="0 0 {width} {ground_bottom}"
+      viewBox="0 0 {width} {ground_bottom + gauges.height}"
       role="img"
       aria-label="The ladder in {focus.month.label}. The concept sheet lists its figures."
     >
@@ -28,6 +31,8 @@ pub view Section() {
         }
       }
       <Labels reaches={@reaches} font_size={@layout.font_size()}/>
+      <Gauges layout={@layout}/>
+      if focus.obstacle is some(found) { <Flag x={@layout.x(found.place)} obstacle={found}/> }
     </svg>
   </Zoomable>
 }
@@ -90,4 +95,14 @@ view Labels(reaches: [Reach], font_size: F64) {
 view RiverLabel(reach: Reach, name: Str, level: Str) {
   <text class="river-name" x={reach.middle()} y={reach.surface - 21.0}>{name}</text>
   <text class="river-level" x={reach.middle()} y={reach.surface - 6.0}>{level}</text>
+}
+
+view Flag(x: F64, obstacle: Obstacle) {
+  <g class="flag" transform="translate({x} 0)">
+    <line y1="20" y2={ground_bottom}/>
+    <rect x="-66" y="4" width="132" height="21" rx="10.5"/>
+    <text y="19">
+      "{wording.place_name(obstacle.place, project.ladder)}: {wording.keyword(obstacle.fault)}"
+    </text>
+  </g>
 }
