@@ -7,6 +7,7 @@ import ../rules/wording
 import ../state/focus
 import ../state/project
 import ./gauges { Gauges }
+import ./swimmer { Swimmer }
 import ./water { Churn, Jet, Water }
 
 pub view Section() {
@@ -33,6 +34,13 @@ pub view Section() {
       <Labels reaches={@reaches} font_size={@layout.font_size()}/>
       <Gauges layout={@layout}/>
       if focus.obstacle is some(found) { <Flag x={@layout.x(found.place)} obstacle={found}/> }
+      if focus.species is some(fish) {
+        <Swimmer
+          key="{focus.species_index} {focus.month.name}"
+          layout={@layout}
+          shape={fish.shape}
+        />
+      }
     </svg>
   </Zoomable>
 }

@@ -4,6 +4,7 @@ import ../rules/river { Month }
 import ../rules/wording
 import ../state/focus
 import ../state/project
+import ./fish { Portrait }
 import ./section { Section }
 
 pub view Trial() {
@@ -46,6 +47,7 @@ view SpeciesPicker() {
         aria-pressed={focus.species_index == i}
         on.click={focus.show_species(i)}
       >
+        <Portrait shape={fish.shape} index={i}/>
         {fish.name}
       </button>
     }
