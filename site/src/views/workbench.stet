@@ -2,6 +2,7 @@
 import ../state/project
 import ./chart { Chart }
 import ./controls { Controls }
+import ./plan { Plan }
 import ./trial { Trial }
 
 pub view Workbench() {
@@ -11,7 +12,7 @@ pub view Workbench() {
       <Controls/>
     </aside>
     <div class="panels">
-      <Trial/><Chart/>
+      <Trial/><Chart/><Plan/>
     </div>
   </div>
 }

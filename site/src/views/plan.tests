@@ -1,0 +1,24 @@
+import test_tabs { css }
+import ../helpers { open_design }
+
+with test_tabs
+
+test "the plan is to scale, and turns back at a bend" {
+  tab = open_design()
+  expect tab.texts(css(".footprint")) == ["The pools take up 9.00 × 4.00 m."]
+  [first, second, bend, last] =
+    tab.bounding_boxes(css(".plan .pool rect")) else panic("there are four")
+  expect (first.width / first.height).is_near(1.5, 0.01)
+  expect bend.height.is_near(2.0 * first.height, 0.1)
+  expect last.x.is_near(second.x, 0.1) and last.y.is_near(bend.y, 0.1)
+}
+
+test "a click or a key moves a bend, and the chart follows" {
+  tab = open_design()
+  tab.click("Bend at pool 2")
+  expect tab.value("Resting bends") == "2" and tab.is_visible("Minnow, June: passes")
+  tab.press_in("Bend at pool 3", "enter")
+  tab.click("Minnow, June: stopped at Slot 5 (no rest)")
+  expect tab.count(css(".plan .obstacle")) == 1
+    and tab.is_visible(css(".plan .obstacle:last-child"))
+}
