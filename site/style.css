@@ -26,6 +26,7 @@ main { max-width: 100rem; margin: auto; padding: 1rem }
 .masthead h1 { display: flex; align-items: center; gap: 0.5rem; margin: 0; font-size: 1.25rem; white-space: nowrap }
 .masthead h1 svg { color: #7fd6e0 }
 .site-name { width: 12rem; border-color: #ffffff40; background: #ffffff10 }
+.tools { display: flex; gap: 0.25rem; margin-inline-start: auto }
 
 .panels { display: grid; grid-template-columns: minmax(0, 1fr); gap: 1rem }
 .panel {

@@ -1,20 +1,70 @@
 // A designer for a ladder of pools that takes fish around a weir.
 import icons { Icon }
+import widgets/shortcuts
+import widgets/tooltips
 import ./state/project
 import ./views/workbench { Workbench }
 
+type Command = undo | redo
+
+const commands = [
+  shortcuts.Command { id: Command.undo, label: "Undo", keys: "mod+z" },
+  shortcuts.Command { id: Command.redo, label: "Redo", keys: "mod+shift+z" },
+]
+
 view Page() {
-  <div class="app">
-    <header class="masthead dark">
-      <h1><Icon name={icons.fish}/>"Fish Pass Designer"</h1>
-      <input
-        class="site-name"
-        aria-label="Site name"
-        placeholder="Name this site"
-        value={project.current.site}
-        on.input={project.change(it => it.site = copy value)}
-      />
-    </header>
-    <main><Workbench/></main>
+  var listener = shortcuts.Listener()
+
+  <div
+    on.keydown={match @listener.press(event, commands) {
+      some(:undo) => project.undo_change()
+      some(:redo) => project.redo_change()
+      none => {}
+    }}
+  >
+    <Masthead/>
+    <main>
+      if project.is_unreadable {
+        <p class="alert warning" role="alert">
+          "The saved design couldn't be read, so this is an example."
+        </p>
+      }
+      <Workbench/>
+    </main>
+    <tooltips.Tooltips/>
   </div>
+}
+
+view Masthead() {
+  <header class="masthead dark screen-only">
+    <h1><Icon name={icons.fish}/>"Fish Pass Designer"</h1>
+    <input
+      class="site-name"
+      aria-label="Site name"
+      placeholder="Name this site"
+      value={project.current.site}
+      on.input={project.adjust(it => it.site = copy value)}
+      on.blur={project.finish_adjusting()}
+    />
+    <div class="tools">
+      <button
+        class="ghost icon"
+        aria-label="Undo"
+        data-tip="Undo"
+        disabled={not project.can_undo}
+        on.click={project.undo_change()}
+      >
+        <Icon name={icons.undo_2}/>
+      </button>
+      <button
+        class="ghost icon"
+        aria-label="Redo"
+        data-tip="Redo"
+        disabled={not project.can_redo}
+        on.click={project.redo_change()}
+      >
+        <Icon name={icons.redo_2}/>
+      </button>
+    </div>
+  </header>
 }

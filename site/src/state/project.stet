@@ -1,10 +1,17 @@
-// The design that's open, which is saved in the browser.
+// The design that's open, which is saved in the browser, and its history for Undo.
 import storage
+import extra/undo { History }
 import ../rules/design { Design }
 import ../rules/examples
 import ../rules/year { Year }
 
-live store = storage.slot("design", examples.mill_weir)
+// Undo would erase another tab's work, so that tab's changes end the history.
+live store = storage.slot("design", examples.mill_weir, on.outside_change: forget_history())
+
+var history = History<Design>.new()
+
+// Whether a drag or a burst of typing is under way, and already has its step in the history.
+var is_adjusting = false
 
 pub live current = @store.value
 pub live ladder = @current.ladder
@@ -12,5 +19,41 @@ pub live river = @current.river
 pub live species = @current.species
 pub live flows = Year(@ladder, @river)
 pub live tally = @flows.tally(@species)
+pub live can_undo = @history.can_undo()
+pub live can_redo = @history.can_redo()
+pub live is_unreadable = @store.is_unreadable
 
-pub fn change(make_change: pure fn(edit Design)) { @store.change(make_change) }
+// Makes a change that's one step for Undo.
+pub fn change(make_change: pure fn(edit Design)) {
+  finish_adjusting()
+  adjust(make_change)
+  finish_adjusting()
+}
+
+// Makes a change that shares its step with the others before the next `finish_adjusting`.
+pub fn adjust(make_change: pure fn(edit Design)) {
+  before = copy @store.value
+  @store.change(make_change)
+  if @is_adjusting or @store.value == before { return }
+  @history.record(before)
+  @is_adjusting = true
+}
+
+pub fn finish_adjusting() { @is_adjusting = false }
+
+pub fn undo_change() {
+  var restored = copy @current
+  if @history.undo(edit restored) { @store.set(restored) }
+  finish_adjusting()
+}
+
+pub fn redo_change() {
+  var restored = copy @current
+  if @history.redo(edit restored) { @store.set(restored) }
+  finish_adjusting()
+}
+
+fn forget_history() {
+  @history.clear()
+  finish_adjusting()
+}

@@ -31,7 +31,7 @@ view PoolControls() {
       amount={built.pools.size}
       least={1}
       most={max_pools}
-      on.slide={project.change(it => it.ladder.set_pool_count(value))}
+      on.slide={project.adjust(it => it.ladder.set_pool_count(value))}
     />
     <Slider
       label="Resting bends"
@@ -39,28 +39,28 @@ view PoolControls() {
       amount={built.bend_count()}
       least={0}
       most={built.pools.size}
-      on.slide={project.change(it => it.ladder.set_bend_count(value))}
+      on.slide={project.adjust(it => it.ladder.set_bend_count(value))}
     />
     <Length
       label="Pool length"
       amount={built.pool_length}
       least={1}
       most={6}
-      on.slide={project.change(it => it.ladder.pool_length = value)}
+      on.slide={project.adjust(it => it.ladder.pool_length = value)}
     />
     <Length
       label="Pool width"
       amount={built.pool_width}
       least={0.8}
       most={4}
-      on.slide={project.change(it => it.ladder.pool_width = value)}
+      on.slide={project.adjust(it => it.ladder.pool_width = value)}
     />
     <Length
       label="Pool depth"
       amount={built.pool_depth}
       least={0.4}
       most={2.5}
-      on.slide={project.change(it => it.ladder.pool_depth = value)}
+      on.slide={project.adjust(it => it.ladder.pool_depth = value)}
     />
   </fieldset>
 }
@@ -93,7 +93,7 @@ view OpeningControls() {
       amount={built.opening_width}
       least={0.1}
       most={0.8}
-      on.slide={project.change(it => it.ladder.opening_width = value)}
+      on.slide={project.adjust(it => it.ladder.opening_width = value)}
     />
     if built.opening == :notch {
       <Length
@@ -101,7 +101,7 @@ view OpeningControls() {
         amount={built.notch_sill}
         least={0.1}
         most={1.5}
-        on.slide={project.change(it => it.ladder.notch_sill = value)}
+        on.slide={project.adjust(it => it.ladder.notch_sill = value)}
       />
     }
   </fieldset>
@@ -141,6 +141,8 @@ view Slider(
       step={step}
       value={amount}
       on.input={on.slide(value)}
+      on.change={project.finish_adjusting()}
+      on.pointerup={project.finish_adjusting()}
     />
   </label>
 }
