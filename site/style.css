@@ -16,8 +16,9 @@
   --stop-text: light-dark(#8f2f08, #ffc5a6);
 }
 
-body { background: var(--paper) }
+html, body { background: var(--paper) }
 main { max-width: 100rem; margin: auto; padding: 1rem }
+[role="tabpanel"] { margin: 0; padding: 0 }
 
 .masthead {
   display: flex; flex-wrap: wrap; align-items: center; gap: 0.5rem 1.25rem;
@@ -26,6 +27,7 @@ main { max-width: 100rem; margin: auto; padding: 1rem }
 .masthead h1 { display: flex; align-items: center; gap: 0.5rem; margin: 0; font-size: 1.25rem; white-space: nowrap }
 .masthead h1 svg { color: #7fd6e0 }
 .site-name { width: 12rem; border-color: #ffffff40; background: #ffffff10 }
+.masthead [role="tablist"] { border: 0; box-shadow: none }
 .tools { display: flex; gap: 0.25rem; margin-inline-start: auto }
 
 .panels { display: grid; grid-template-columns: minmax(0, 1fr); gap: 1rem }

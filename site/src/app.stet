@@ -1,9 +1,16 @@
 // A designer for a ladder of pools that takes fish around a weir.
 import icons { Icon }
 import widgets/shortcuts
+import widgets/tabs
 import widgets/tooltips
 import ./state/project
+import ./views/levels { RiverLevels }
 import ./views/workbench { Workbench }
+
+table Screen | label: Str {
+  ladder     | "Ladder"
+  river      | "River levels"
+}
 
 type Command = undo | redo
 
@@ -11,6 +18,8 @@ const commands = [
   shortcuts.Command { id: Command.undo, label: "Undo", keys: "mod+z" },
   shortcuts.Command { id: Command.redo, label: "Redo", keys: "mod+shift+z" },
 ]
+
+var screen = Screen.ladder
 
 view Page() {
   var listener = shortcuts.Listener()
@@ -29,7 +38,12 @@ view Page() {
           "The saved design couldn't be read, so this is an example."
         </p>
       }
-      <Workbench/>
+      <tabs.Panel id="screens">
+        match @screen {
+          :ladder => <Workbench/>
+          :river => <RiverLevels/>
+        }
+      </tabs.Panel>
     </main>
     <tooltips.Tooltips/>
   </div>
@@ -46,6 +60,15 @@ view Masthead() {
       on.input={project.adjust(it => it.site = copy value)}
       on.blur={project.finish_adjusting()}
     />
+    <tabs.Tabs
+      id="screens"
+      aria-label="Screens"
+      items={Screen.all}
+      selected={@screen}
+      on.select={@screen = value}
+    >
+      view label(item) { {item.label} }
+    </tabs.Tabs>
     <div class="tools">
       <button
         class="ghost icon"

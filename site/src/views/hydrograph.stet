@@ -1,0 +1,127 @@
+// A graph of the river's levels, whose points can be dragged.
+import ../rules/river { Level, Levels, Month, River }
+import ../rules/units { Meters, nearest }
+import ../state/project
+
+const width = 840.0
+const height = 500.0
+const left = 64.0
+const top = 14.0
+const bottom = 466.0
+const max_gridlines = 8
+
+type Side = upstream | downstream
+
+fn Side.level(self, levels: Levels) -> Level {
+  if self == :upstream { levels.upstream } else { levels.downstream }
+}
+
+// In centimeters.
+data Axis { low: Int, high: Int, step: Int }
+
+fn Axis.new(site: River) -> Axis {
+  all = site.months.flat_map(it => [it.upstream.units, it.downstream.units]).sorted()
+  (low, high) = (all[0], all[all.size - 1])
+  var step = 25
+  while step * max_gridlines < high - low { step *= 2 }
+  Axis { low: (low - step / 2).round_down(step), high: (high + step / 2).round_up(step), step }
+}
+
+fn Axis.y(self, level: Meters) -> F64 {
+  bottom - (bottom - top) * F64(level.units - @low) / F64(@high - @low)
+}
+
+fn Axis.level_at(self, y: F64) -> Level? {
+  share = ((bottom - y) / (bottom - top)).clamp(0.0, 1.0)
+  Level.of(Meters.units(@low + nearest(share * F64(@high - @low))))
+}
+
+fn month_x(month: Month) -> F64 { left + (width - left) * (F64(Int(month)) + 0.5) / 12.0 }
+
+fn points(side: Side, axis: Axis) -> List<Text> {
+  Month.all.map(month => "{month_x(month)},{axis.y(side.level(project.river.at(month)))}")
+}
+
+// The axis stays as it was when the point was picked up, or the point would slip from the pointer.
+data Drag { month: Month, side: Side, axis: Axis }
+
+fn Drag.move_to(self, y: F64) {
+  level = @axis.level_at(y) else return
+  project.adjust(it => {
+    edit levels = it.river.months[Int(@month)]
+    if @side == :upstream { levels.upstream = level } else { levels.downstream = level }
+  })
+}
+
+pub view Hydrograph() {
+  var drag: Drag? = none
+  live axis = @drag?.axis else Axis(project.river)
+
+  fn let_go() {
+    @drag = none
+    project.finish_adjusting()
+  }
+
+  <svg
+    class="hydrograph"
+    viewBox="0 0 {width} {height}"
+    role="img"
+    aria-label="A graph of the levels in the table"
+    on.pointermove={if @drag is some(drag) { drag.move_to(event.y * height / event.height) }}
+    on.pointerup={let_go()}
+    on.pointercancel={let_go()}
+  >
+    <Rulings axis={@axis}/>
+    <polygon
+      class="band"
+      points={(points(:upstream, @axis) + points(:downstream, @axis).reversed()).join(" ")}
+    />
+    for side in Side.all {
+      <polyline class={side.name} points={points(side, @axis).join(" ")}/>
+      for month in Month.all {
+        <circle
+          class="{side.name} {month.name}"
+          cx={month_x(month)}
+          cy={@axis.y(side.level(project.river.at(month)))}
+          r="7"
+          on.pointerdown={if event.button == 0 { @drag = Drag { month, side, axis: @axis } }}
+          on.pointermove={}
+        />
+      }
+    }
+    <Falls axis={@axis}/>
+  </svg>
+}
+
+view Rulings(axis: Axis) {
+  for i in 0..=(axis.high - axis.low) / axis.step {
+    level = Meters.units(axis.low + i * axis.step)
+    <line x1={left} x2={width} y1={axis.y(level)} y2={axis.y(level)}/>
+    <text class="tick" x={left - 6.0} y={axis.y(level)}>"{level} m"</text>
+  }
+  for month in Month.all {
+    <text x={month_x(month)} y={bottom + 20.0}>{month.short}</text>
+  }
+}
+
+view Falls(axis: Axis) {
+  for month in Month.all {
+    levels = project.river.at(month)
+    <text
+      class="fall"
+      x={month_x(month)}
+      y={(axis.y(levels.upstream) + axis.y(levels.downstream)) / 2.0}
+    >
+      "{levels.upstream - levels.downstream}"
+    </text>
+  }
+
+  july = project.river.at(:july)
+
+  <text class="upstream" x={month_x(:july)} y={axis.y(july.upstream) - 24.0}>
+    "Above the barrier"
+  </text>
+  <text class="downstream" x={month_x(:july)} y={axis.y(july.downstream) + 26.0}>
+    "Below the barrier"
+  </text>
+}

@@ -1,0 +1,6 @@
+.levels { display: grid; grid-template-columns: 28rem minmax(0, 1fr); gap: 1rem }
+.levels :global(:is(td, th)) { padding-inline: 0.6rem }
+
+@media (max-width: 60rem) {
+  .levels { grid-template-columns: minmax(0, 1fr) }
+}

@@ -1,0 +1,47 @@
+import test_tabs { css, role }
+import ../helpers { number_in, open_design, score }
+
+with test_tabs
+
+test "a typed level changes the fall, and who can pass" {
+  tab = open_design()
+  tab.click(role(:tab, "River levels"))
+  expect tab.texts(css(".fall"))[..5] == ["0.50", "1.00", "1.00", "1.00", "1.20"]
+  tab.double_click(css("td", text: "9.80"))
+  tab.type(css("td input"), "10")
+  tab.press("enter")
+  expect tab.texts(css(".fall"))[4] == "1.00"
+  tab.click(role(:tab, "Ladder"))
+  expect score(tab) == "3 of 4"
+}
+
+test "levels can be pasted, and a river that runs backward is pointed out" {
+  tab = open_design()
+  tab.click(role(:tab, "River levels"))
+  tab.click(css("td", text: "10.50"))
+  tab.press("left")
+  tab.paste(css(":focus"), "3.5\t2.25\n3.1\t3.4\n")
+  expect tab.texts(css("td"))[..8]
+    == ["January", "3.50", "2.25", "1.25", "February", "3.10", "3.40", "-0.30"]
+  expect tab.is_visible("The river is higher downstream in February, so no fish passes then.")
+  tab.paste(css(":focus"), "7\thigh\n")
+  expect tab.texts(css(".fall"))[..2] == ["1.25", "-0.30"]
+  tab.click("Undo")
+  expect tab.texts(css(".fall"))[..2] == ["0.50", "1.00"]
+}
+
+test "a point follows the pointer until it's let go" {
+  tab = open_design()
+  tab.click(role(:tab, "River levels"))
+  graph = css(".hydrograph")
+  january_y = number_in(tab, ".downstream.january", "cy")
+  tab.hover(css(".upstream.march"))
+  tab.pointer_down()
+  tab.point_at(graph, 200.0, 5.0)
+  tab.point_at(graph, 200.0, january_y)
+  tab.pointer_up()
+  tab.point_at(graph, 200.0, 5.0)
+  expect tab.texts(css("td"))[8..12] == ["March", "10.50", "10.00", "0.50"]
+  tab.click("Undo")
+  expect tab.is_disabled("Undo")
+}
