@@ -2,14 +2,17 @@
 import icons { Icon }
 import widgets/shortcuts
 import widgets/tabs
+import widgets/toasts
 import widgets/tooltips
 import ./state/project
 import ./views/levels { RiverLevels }
+import ./views/roster { Roster }
 import ./views/workbench { Workbench }
 
 table Screen | label: Str {
   ladder     | "Ladder"
   river      | "River levels"
+  species    | "Species"
 }
 
 type Command = undo | redo
@@ -42,9 +45,11 @@ view Page() {
         match @screen {
           :ladder => <Workbench/>
           :river => <RiverLevels/>
+          :species => <Roster/>
         }
       </tabs.Panel>
     </main>
+    <toasts.ToastList/>
     <tooltips.Tooltips/>
   </div>
 }

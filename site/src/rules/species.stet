@@ -3,12 +3,12 @@ import json { Json }
 import ./river { Month }
 import ./units { Meters, MetersPerSecond }
 
-pub type Name = Text where not it.is_blank(), "Give it a name."
-pub type DropLimit = Int where 10 <= it <= 3000, "Enter 10 to 3000 mm."
-pub type SpeedLimit = MetersPerSecond where 0.1 <= it <= 10, "Enter 0.1 to 10 m/s."
-pub type ChurnLimit = Int where 10 <= it <= 1000, "Enter 10 to 1000 W/m³."
-pub type RunLimit = Int where 1 <= it <= 99, "Enter 1 to 99 openings."
-pub type Room = Meters where 0.01 <= it <= 20, "Enter 0.01 to 20 m."
+pub type Name = Text where not it.is_blank(), "must not be blank"
+pub type DropLimit = Int where 10 <= it <= 3000, "must be from 10 to 3000 mm"
+pub type SpeedLimit = MetersPerSecond where 0.1 <= it <= 10, "must be from 0.1 to 10 m/s"
+pub type ChurnLimit = Int where 10 <= it <= 1000, "must be from 10 to 1000 W/m³"
+pub type RunLimit = Int where 1 <= it <= 99, "must be from 1 to 99 openings"
+pub type Room = Meters where 0.01 <= it <= 20, "must be from 0.01 to 20 m"
 
 pub data Limits {
   max_drop: DropLimit,
@@ -35,3 +35,7 @@ pub data Species { name: Name, shape: Shape, season: List<Month>, limits: Limits
 pub Limits is Json
 pub Shape is Json
 pub Species is Json
+
+pub fn Species.toggle_month(edit self, month: Month) {
+  @season = Month.all.filter(other => @season.has(other) != (other == month))
+}

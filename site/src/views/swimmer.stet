@@ -3,7 +3,7 @@ import ../geometry/section_layout { Layout }
 import ../geometry/swim
 import ../rules/species { Shape }
 import ../state/focus
-import ./fish { Fish, drawn_length }
+import ./fish_art { Fish, drawn_length }
 
 const units_per_millisecond = 0.17
 

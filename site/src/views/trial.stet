@@ -4,7 +4,7 @@ import ../rules/river { Month }
 import ../rules/wording
 import ../state/focus
 import ../state/project
-import ./fish { Portrait }
+import ./fish_art { Portrait }
 import ./section { Section }
 
 pub view Trial() {

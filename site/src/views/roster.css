@@ -1,0 +1,4 @@
+.roster {
+  display: grid; grid-template-columns: repeat(auto-fill, minmax(min(23rem, 100%), 1fr)); gap: 1rem;
+  margin: 0; padding: 0; outline: none;
+}
