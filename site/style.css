@@ -46,3 +46,10 @@ main { max-width: 100rem; margin: auto; padding: 1rem }
 
 /* The section's sky is empty at the top left. */
 .zoomable-buttons { inset: 0.5rem auto auto 0.5rem }
+
+@media print {
+  html, body { background: none }
+  main { padding: 0 }
+  .panel { break-inside: avoid }
+  .screen-only, .zoomable-buttons { display: none !important }
+}

@@ -7,12 +7,14 @@ import widgets/tooltips
 import ./state/project
 import ./views/levels { RiverLevels }
 import ./views/roster { Roster }
+import ./views/sheet { Sheet }
 import ./views/workbench { Workbench }
 
 table Screen | label: Str {
   ladder     | "Ladder"
   river      | "River levels"
   species    | "Species"
+  sheet      | "Concept sheet"
 }
 
 type Command = undo | redo
@@ -46,6 +48,7 @@ view Page() {
           :ladder => <Workbench/>
           :river => <RiverLevels/>
           :species => <Roster/>
+          :sheet => <Sheet/>
         }
       </tabs.Panel>
     </main>

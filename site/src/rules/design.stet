@@ -6,3 +6,7 @@ import ./species { Species }
 
 pub data Design { site: Text, river: River, species: List<Species>, ladder: Ladder }
 pub Design is Json
+
+pub fn Design.title(self) -> Text {
+  if @site.is_blank() { "Unnamed site" } else { @site.trim() }
+}

@@ -1,0 +1,127 @@
+// The tables of the concept sheet, as text. The page and the CSV file both show these.
+import csv
+import ./design { Design }
+import ./ladder { Ladder }
+import ./limit_text { Limit }
+import ./river { Month }
+import ./species { Species }
+import ./units { Millimeters, in_meters, nearest_centimeter }
+import ./wording { place_name }
+import ./year { Year }
+
+pub data Listing { title: Text, headings: List<Text>, rows: List<List<Text>> = [] }
+
+fn level(height: Millimeters) -> Text { in_meters(height).to_fixed(3) }
+
+pub fn openings(built: Ladder, flows: Year, month: Month) -> Listing {
+  var listing = Listing {
+    title: "Openings in {month.label}",
+    headings: [
+      "Opening", "Width (m)", "Sill level (m)", "Wall top (m)", "Over sill (m)", "Drop (mm)",
+      "Speed (m/s)",
+    ],
+  }
+
+  for i, opening in flows.at(month).openings {
+    listing.rows.push([
+      place_name(:opening(i), built),
+      "{opening.width}",
+      level(opening.sill),
+      level(flows.wall_top(i)),
+      "{opening.water_over_sill}",
+      "{opening.drop}",
+      "{opening.speed}",
+    ])
+  }
+
+  listing
+}
+
+pub fn pools(built: Ladder, flows: Year, month: Month) -> Listing {
+  var listing = Listing {
+    title: "Pools in {month.label}",
+    headings: [
+      "Pool", "Length (m)", "Width (m)", "Bed level (m)", "Water level (m)", "Depth (m)",
+      "Churn (W/m³)",
+    ],
+  }
+
+  route = flows.at(month)
+  for i, pool in route.pools {
+    note = if pool.kind == :bend { " (bend)" } else { "" }
+    listing.rows.push([
+      "{place_name(:pool(i), built)}{note}",
+      "{pool.length}",
+      "{built.pool_width}",
+      level(pool.bed),
+      level(route.surface[i + 1]),
+      "{pool.depth}",
+      "{pool.churn}",
+    ])
+  }
+
+  listing
+}
+
+pub fn river_levels(flows: Year) -> Listing {
+  Listing {
+    title: "River levels and flows",
+    headings: monthly("Month", month => month.short),
+    rows: [
+      monthly("Upstream (m)", month => "{flows.at(month).levels.upstream}"),
+      monthly("Downstream (m)", month => "{flows.at(month).levels.downstream}"),
+      monthly("Fall (m)", month => "{nearest_centimeter(flows.at(month).levels.fall())}"),
+      monthly("Ladder flow (L/s)", month => "{flows.at(month).liters_per_second}"),
+    ],
+  }
+}
+
+pub fn species_limits(all_fish: [Species]) -> Listing {
+  var listing = Listing { title: "Species' limits", headings: ["Species", "Keeps to the bed"] }
+  for limit in Limit.all { listing.headings.push("{limit.label} ({limit.unit})") }
+  for fish in all_fish {
+    var row: List<Text> = [fish.name, if fish.limits.keeps_to_bed { "Yes" } else { "No" }]
+    for limit in Limit.all { row.push(limit.text_in(fish.limits)) }
+    listing.rows.push(row)
+  }
+
+  listing
+}
+
+fn verdicts(drawn: Design, flows: Year) -> Listing {
+  Listing {
+    title: "Who can pass",
+    headings: monthly("Species", month => month.short),
+    rows: drawn.species.map(
+      fish => monthly(fish.name, month => wording.outcome(flows.verdict(fish, month), drawn.ladder))
+    ),
+  }
+}
+
+fn monthly(name: Str, cell: fn(Month) -> Text) -> List<Text> {
+  var row: List<Text> = [name]
+  for month in Month.all { row.push(cell(month)) }
+  row
+}
+
+// Every table, one under another.
+pub fn as_csv(drawn: Design, month: Month) -> Text {
+  flows = Year(drawn.ladder, drawn.river)
+  var writer = csv.Writer.for_people(',')
+  writer.write_row(["Site", drawn.site])
+  listings = [
+    openings(drawn.ladder, flows, month),
+    pools(drawn.ladder, flows, month),
+    verdicts(drawn, flows),
+    river_levels(flows),
+    species_limits(drawn.species),
+  ]
+  for listing in listings {
+    writer.write_row(["", ""])
+    writer.write_row([listing.title])
+    writer.write_row(listing.headings)
+    for row in listing.rows { writer.write_row(row) }
+  }
+
+  writer.take_text()
+}

@@ -1,0 +1,28 @@
+// What a reader of the concept sheet needs in order to check its figures.
+
+pub view Method() {
+  <section class="panel">
+    <h2>"How it's worked out"</h2>
+    <div class="method">
+      <p>
+        <b>"Levels. "</b>
+        "The bed is set so that the drops are equal in the design month. In each month, the pools settle where the same flow passes every opening. Walls clear the highest month's water by 0.30 m."
+      </p>
+      <p>
+        <b>"Flow. "</b>
+        "An opening of width b has a drop Δh, and water H above its sill upstream and T downstream. A slot passes 0.7 b H √(2gΔh), counting Δh only up to H/3. A notch passes 0.4 b H √(2gH), times (1 − (T/H)"
+        <sup>"1.5"</sup>")"
+        <sup>"0.385"</sup>
+        " when it's drowned."
+      </p>
+      <p>
+        <b>"Speed and churn. "</b>
+        "A jet runs at √(2gΔh). Churn is the power of the water that falls into a pool, ρgQΔh, divided by the pool's volume. A resting bend is the size of two pools, and gives a fish a full rest."
+      </p>
+      <p>
+        <b>"What's left out. "</b>
+        "Whether fish find the entrance, floods and droughts within a month, debris, water temperature, and the thickness of the walls. Figures are judged as they're shown, after rounding."
+      </p>
+    </div>
+  </section>
+}

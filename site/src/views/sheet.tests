@@ -1,0 +1,57 @@
+import test_tabs { BrowserTab, css, role }
+import ../helpers { open_design }
+
+with test_tabs
+
+fn rows(tab: BrowserTab, title: Str) -> List<Text> {
+  tab.texts(css("table[aria-label=\"{title}\"] tbody tr"))
+}
+
+test "the sheet has the figures that were worked out by hand" {
+  tab = open_design()
+  tab.click(role(:tab, "Concept sheet"))
+  expect tab.texts(css(".summary dd"))
+    == ["4, with 1 bend", "5, each 0.30 m", "15.00 m", "1 in 15.0", "368 to 477 L/s", "2 of 4"]
+  expect rows(tab, "Pools in August") == [
+    "Pool 1 3.00 2.00 9.200 10.200 1.00 150",
+    "Pool 2 3.00 2.00 9.400 10.400 1.00 150",
+    "Pool 3 (bend) 6.00 2.00 9.600 10.600 1.00 75",
+    "Pool 4 3.00 2.00 9.800 10.800 1.00 150",
+  ]
+  tab.click(role(:button, "May"))
+  expect rows(tab, "Openings in May") == [
+    "Slot 1 0.30 9.100 10.872 0.98 276 2.33",
+    "Slot 2 0.30 9.300 10.957 1.03 249 2.21",
+    "Slot 3 0.30 9.500 11.056 1.06 234 2.14",
+    "Slot 4 0.30 9.700 11.171 1.08 224 2.10",
+    "Slot 5 0.30 9.900 11.300 1.10 217 2.06",
+  ]
+  expect rows(tab, "Species' limits")[0] == "Trout Yes 200 1.98 150 3 0.30 0.30 0.50 3.00"
+  expect rows(tab, "River levels and flows")[3].starts_with("Ladder flow (L/s) 368 458 458 458 477")
+}
+
+test "the design month is the one whose drops are equal" {
+  tab = open_design()
+  tab.type("Design month", "May")
+  tab.click(role(:tab, "Concept sheet"))
+  expect rows(tab, "Openings in May").count(row => row.ends_with(" 240 2.17")) == 5
+}
+
+test "the longest ladder is listed in full" {
+  tab = open_design()
+  tab.type("Pool count", "40")
+  tab.click(role(:tab, "Concept sheet"))
+  expect rows(tab, "Pools in August").size == 40 and rows(tab, "Openings in August").size == 41
+}
+
+test "the CSV file has the schedule and the chart" {
+  tab = open_design()
+  tab.click(role(:tab, "Concept sheet"))
+  tab.click("Download CSV")
+  [file] = tab.downloads() else panic("there's one file")
+  expect file.name == "Test Weir.csv"
+  expect file.text().contains("\nSlot 5,0.30,9.900,11.300,1.10,200,1.98\r")
+  expect file.text().contains(`"passes, not migrating",stopped at Slot 1 (drop),`)
+  expect file.text().contains("\nDownstream (m),10.50,10.00,10.00,10.00,9.80,")
+  expect file.text().contains("\nFall (m),0.50,1.00,")
+}
