@@ -47,8 +47,6 @@ pub fn Year.verdict(self, fish: Species, month: Month) -> Verdict {
 // Migration months, counted once for each species that migrates in them.
 pub data Tally { passable: Int = 0, wanted: Int = 0 }
 
-pub fn Tally.is_full(self) -> Bool { @passable == @wanted }
-
 pub fn Year.tally(self, all_fish: [Species]) -> Tally {
   var counted = Tally {}
   for fish in all_fish {

@@ -3,6 +3,7 @@ import ../state/project
 import ./chart { Chart }
 import ./controls { Controls }
 import ./plan { Plan }
+import ./suggest { SuggestButton }
 import ./trial { Trial }
 
 pub view Workbench() {
@@ -10,6 +11,7 @@ pub view Workbench() {
     <aside class="panel" aria-label="The ladder">
       <Score/>
       <Controls/>
+      <SuggestButton/>
     </aside>
     <div class="panels">
       <Trial/><Chart/><Plan/>

@@ -1,0 +1,98 @@
+// Looks for a small ladder that passes many fish. It starts from a few oversized ladders, and trims
+// each for as long as it passes as many. That finds a good ladder, but maybe not the best.
+import ./design { Design }
+import ./ladder { Ladder, OpeningKind, PoolCount, evenly_spaced, max_pools }
+import ./river { Month }
+import ./species { Limits }
+import ./units { Meters }
+import ./year { Year }
+
+// In centimeters, the step of the page's sliders.
+const step = 5
+const spare_depths: [Meters] = [0, 0.15, 0.4, 0.9]
+
+pub fn passable(brief: Design, built: Ladder) -> Int {
+  Year(built, brief.river).tally(brief.species).passable
+}
+
+fn volume(built: Ladder) -> F64 {
+  F64(built.length()) * F64(built.pool_width) * F64(built.pool_depth)
+}
+
+// The rival wins if it opens more migration months, or as many with less to dig.
+pub fn better_of(brief: Design, best: Ladder, rival: Ladder) -> Ladder {
+  claim passable(brief, result) == max(passable(brief, best), passable(brief, rival))
+
+  (to_beat, score) = (passable(brief, best), passable(brief, rival))
+  is_cheaper = score == to_beat and score > 0 and volume(rival) < volume(best)
+  if score > to_beat or is_cheaper { rival } else { best }
+}
+
+pub fn starting_points(brief: Design) -> List<Ladder> {
+  var ladders = List<Ladder>()
+  for design_month in hardest_months(brief) {
+    for opening in OpeningKind.all {
+      for spare in spare_depths { ladders.push(oversized(brief, design_month, opening, spare)) }
+    }
+  }
+
+  ladders
+}
+
+// Of the months in which fish migrate, those with the least water and the greatest fall.
+fn hardest_months(brief: Design) -> List<Month> {
+  wanted = Month.all.filter(month => brief.species.any(fish => fish.season.has(month)))
+  driest = wanted.min_by(month => brief.river.at(month).upstream)
+  steepest = wanted.max_by(month => brief.river.at(month).fall())
+  wanted.filter(month => driest == month or steepest == month)
+}
+
+fn oversized(brief: Design, design_month: Month, opening: OpeningKind, spare: Meters) -> Ladder {
+  over_sill = most_needed(brief, it => it.min_water_over_sill) + spare
+  pool_depth = max(most_needed(brief, it => it.min_pool_depth) + spare, over_sill).clamp(0.4, 2.5)
+  Ladder {
+    pools: with_rests(brief, max_pools),
+    pool_length: 6,
+    pool_width: 4,
+    pool_depth,
+    opening,
+    opening_width: most_needed(brief, it => it.min_opening_width).clamp(0.1, 0.8),
+    notch_sill: (pool_depth - over_sill).clamp(0.1, 1.5),
+    design_month,
+  }
+}
+
+fn most_needed(brief: Design, need: fn(Limits) -> Meters) -> Meters {
+  Meters.units((brief.species.map(fish => need(fish.limits).units).max() else 0).round_up(step))
+}
+
+// Has just enough bends for the species that tires soonest.
+fn with_rests(brief: Design, count: PoolCount) -> List<ladder.PoolKind> {
+  longest_run = brief.species.map(fish => Int(fish.limits.max_run)).min() else (count + 1)
+  evenly_spaced(count, count / longest_run)
+}
+
+pub fn trimmed(brief: Design, start: Ladder) -> Ladder {
+  target = passable(brief, start)
+  too_few = (max_pools - 1).partition_point(
+    i => passable(brief, Ladder { ..start, pools: with_rests(brief, i + 1) }) < target
+  )
+  shortened = Ladder { ..start, pools: with_rests(brief, too_few + 1) }
+  sized(
+    shortened,
+    largest_size.partition_point(size => passable(brief, sized(shortened, size)) < target),
+  )
+}
+
+const shortest_pool = 120
+const largest_size = (600 - shortest_pool) / step
+
+// Pools keep the usual shape, which is two thirds as wide as it's long.
+fn sized(built: Ladder, size: Int) -> Ladder {
+  length = shortest_pool + size * step
+  Ladder {
+    ..built,
+    pool_length: Meters.units(length),
+    pool_width: Meters.units((length * 2 / 3).round_up(step)),
+  }
+}
