@@ -1,10 +1,12 @@
 // A designer for a ladder of pools that takes fish around a weir.
 import icons { Icon }
+import widgets/dialog
 import widgets/shortcuts
 import widgets/tabs
 import widgets/toasts
 import widgets/tooltips
 import ./state/project
+import ./views/file_tools { FileTools }
 import ./views/levels { RiverLevels }
 import ./views/roster { Roster }
 import ./views/sheet { Sheet }
@@ -52,6 +54,7 @@ view Page() {
         }
       </tabs.Panel>
     </main>
+    <dialog.ConfirmDialog/>
     <toasts.ToastList/>
     <tooltips.Tooltips/>
   </div>
@@ -78,6 +81,7 @@ view Masthead() {
       view label(item) { {item.label} }
     </tabs.Tabs>
     <div class="tools">
+      <FileTools/>
       <button
         class="ghost icon"
         aria-label="Undo"

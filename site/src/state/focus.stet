@@ -17,3 +17,5 @@ pub live obstacle = @species.map(fish => project.flows.verdict(fish, @month))?.o
 pub fn show_month(wanted: Month) { @chosen_month = wanted }
 
 pub fn show_species(index: Size) { @chosen_species = index }
+
+pub fn reset() { (@chosen_month, @chosen_species) = (none, 0) }
