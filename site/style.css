@@ -44,8 +44,16 @@ main { max-width: 100rem; margin: auto; padding: 1rem }
 .legend li { display: flex; align-items: center; gap: 0.35rem; margin: 0 }
 .legend i { width: 0.9rem; height: 0.9rem; border-radius: 4px }
 
-/* The section's sky is empty at the top left. */
-.zoomable-buttons { inset: 0.5rem auto auto 0.5rem }
+/* A table's columns share its spare width, which would otherwise all go to the last one. */
+.panel table { --background: var(--card) }
+.panel table :is(col, th):not(:first-child) { width: auto !important }
+
+@media (max-width: 40rem) {
+  main { padding: 0.5rem }
+  .masthead { gap: 0.25rem 0.75rem; padding-inline: 0.75rem }
+  .masthead h1 { font-size: 1.05rem }
+  .site-name { flex: 1; width: 7rem }
+}
 
 @media print {
   html, body { background: none }

@@ -1,4 +1,4 @@
-import test_tabs { open_blank_tab, open_tab, role }
+import test_tabs { css, open_blank_tab, open_tab, role }
 import ./helpers { open_design }
 
 with test_tabs
@@ -45,4 +45,13 @@ test "a saved design that can't be read is reported" {
   tab.store(:local, "design", "nonsense")
   tab.visit("/")
   expect tab.has_text(role(:alert), "couldn't be read")
+}
+
+test "every screen fits a phone" {
+  tab = open_tab("/")
+  tab.resize(390, 800)
+  for shown in Screen.all {
+    tab.click(role(:tab, shown.label))
+    expect not tab.overflows_horizontally(css("html"))
+  }
 }

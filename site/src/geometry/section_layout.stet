@@ -9,7 +9,7 @@ import ../rules/year { Year }
 pub const width = 1060.0
 pub const ground_bottom = 290.0
 const river_width = 100.0
-const highest_y = 30.0
+const highest_y = 34.0
 const lowest_y = 262.0
 
 // However low a river gets, it's drawn with this much water under it.

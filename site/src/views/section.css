@@ -11,9 +11,20 @@ text { text-anchor: middle; fill: var(--foreground) }
 .wall .open { opacity: 0.6 }
 
 .bend-name { font-style: italic }
+.note { font-size: 10px; font-style: italic; text-anchor: end; opacity: 0.7 }
 .river-name { font-size: 11px }
 .river-level { font-size: 14px; font-weight: 700 }
 
 .flag line { stroke: var(--stop); stroke-width: 2.5; stroke-dasharray: 6 4 }
 .flag rect { fill: #c2410c }
 .flag text { fill: white; font-size: 12.5px; font-weight: 700 }
+
+/* The zoom buttons sit on the ground, clear of the gauges and the flag. */
+.frame :global(.zoomable-buttons) { inset: auto 0.4rem 36% auto }
+
+/* A phone can't show it all at a size that can be read, so there it scrolls sideways instead. */
+@media screen and (max-width: 40rem) {
+  .frame { overflow-x: auto }
+  .frame :global(.zoomable) { min-width: 52rem; pointer-events: none }
+  .frame :global(.zoomable-buttons) { display: none }
+}

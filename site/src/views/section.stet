@@ -14,35 +14,39 @@ pub view Section() {
   live layout = Layout(Channel(project.ladder, project.river), project.flows)
   live reaches = @layout.reaches(focus.climb)
 
-  <Zoomable label="Section">
-    <svg
-      class="section"
-      viewBox="0 0 {width} {ground_bottom + gauges.height}"
-      role="img"
-      aria-label="The ladder in {focus.month.label}. The concept sheet lists its figures."
-    >
-      <Backdrop reaches={@reaches}/>
-      <Water reaches={@reaches}/>
-      for i, pool in focus.climb.pools key i { <Churn reach={@reaches[i + 1]} churn={pool.churn}/> }
-      <Ground reaches={@reaches}/>
-      <Walls layout={@layout}/>
-      for i, opening in focus.climb.openings key i {
-        if opening.drop > 0 and opening.speed > 0 {
-          <Jet below={@reaches[i]} above={@reaches[i + 1]} speed={opening.speed}/>
+  <div class="frame">
+    <Zoomable label="Section">
+      <svg
+        class="section"
+        viewBox="0 0 {width} {ground_bottom + gauges.height}"
+        role="img"
+        aria-label="The ladder in {focus.month.label}. The concept sheet lists its figures."
+      >
+        <Backdrop reaches={@reaches}/>
+        <Water reaches={@reaches}/>
+        for i, pool in focus.climb.pools key i {
+          <Churn reach={@reaches[i + 1]} churn={pool.churn}/>
         }
-      }
-      <Labels reaches={@reaches} font_size={@layout.font_size()}/>
-      <Gauges layout={@layout}/>
-      if focus.obstacle is some(found) { <Flag x={@layout.x(found.place)} obstacle={found}/> }
-      if focus.species is some(fish) {
-        <Swimmer
-          key="{focus.species_index} {focus.month.name}"
-          layout={@layout}
-          shape={fish.shape}
-        />
-      }
-    </svg>
-  </Zoomable>
+        <Ground reaches={@reaches}/>
+        <Walls layout={@layout}/>
+        for i, opening in focus.climb.openings key i {
+          if opening.drop > 0 and opening.speed > 0 {
+            <Jet below={@reaches[i]} above={@reaches[i + 1]} speed={opening.speed}/>
+          }
+        }
+        <Labels reaches={@reaches} font_size={@layout.font_size()}/>
+        <Gauges layout={@layout}/>
+        if focus.obstacle is some(found) { <Flag x={@layout.x(found.place)} obstacle={found}/> }
+        if focus.species is some(fish) {
+          <Swimmer
+            key="{focus.species_index} {focus.month.name}"
+            layout={@layout}
+            shape={fish.shape}
+          />
+        }
+      </svg>
+    </Zoomable>
+  </div>
 }
 
 // The sky, the far bank and the channel's far wall.
@@ -87,6 +91,7 @@ view Labels(reaches: [Reach], font_size: F64) {
     name="Upstream"
     level="{focus.climb.levels.upstream} m"
   />
+  <text class="note" x={width - 135.0} y={ground_bottom - 5.0}>"Unfolded, and not to scale"</text>
   for i, pool in focus.climb.pools key i {
     reach = reaches[i + 1]
     <text class="pool-number" x={reach.middle()} y={reach.bed() + 19.0} font-size={font_size}>
@@ -101,8 +106,8 @@ view Labels(reaches: [Reach], font_size: F64) {
 }
 
 view RiverLabel(reach: Reach, name: Str, level: Str) {
-  <text class="river-name" x={reach.middle()} y={reach.surface - 21.0}>{name}</text>
-  <text class="river-level" x={reach.middle()} y={reach.surface - 6.0}>{level}</text>
+  <text class="river-name" x={reach.middle()} y={reach.surface - 26.0}>{name}</text>
+  <text class="river-level" x={reach.middle()} y={reach.surface - 11.0}>{level}</text>
 }
 
 view Flag(x: F64, obstacle: Obstacle) {

@@ -27,7 +27,7 @@ pub view Water(reaches: [Reach]) {
 
 pub view Jet(below: Reach, above: Reach, speed: MetersPerSecond) {
   x = below.right.x
-  throw = min(below.width() * 0.6, F64(speed) * 19.0)
+  throw = min(min(below.width(), above.width()) * 0.6, F64(speed) * 19.0)
   bulge = x - throw * 0.6
 
   <path

@@ -10,6 +10,9 @@ pub view Workbench() {
   <div class="workbench">
     <aside class="panel" aria-label="The ladder">
       <Score/>
+      <p class="hint">
+        "Shape a ladder of pools around the weir, until every fish can climb it in its season."
+      </p>
       <Controls/>
       <SuggestButton/>
     </aside>
