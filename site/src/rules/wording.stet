@@ -42,16 +42,18 @@ pub fn reason(fault: Fault) -> Text {
   }
 }
 
-pub table remedy(fault: Fault) -> Str {
-  :backflow                  => "Check this month's river levels."
-  :little_water(_, _)        => "Try deeper pools, or a drier design month."
-  :narrow(_, _)              => "Try wider openings."
-  :off_the_bed               => "Try slots."
-  :high(_, _) or :fast(_, _) => "Try more pools, or a design month when the river below is lower."
-  :tiring(_, _)              => "Try a resting bend before this opening."
-  :shallow(_, _)             => "Try deeper pools, or a drier design month."
-  :short(_, _)               => "Try longer pools."
-  :rough(_, _)               => "Try longer or wider pools, or narrower openings."
+pub fn remedy(fault: Fault, is_design_month: Bool) -> Text {
+  or_move_bed = if is_design_month { "" } else { ", or make this the design month" }
+  match fault {
+    :backflow => "Check this month's river levels."
+    :little_water(_, _) | :shallow(_, _) => "Try deeper pools{or_move_bed}."
+    :narrow(_, _) => "Try wider openings."
+    :off_the_bed => "Try slots."
+    :high(_, _) | :fast(_, _) => "Try more pools{or_move_bed}."
+    :tiring(_, _) => "Try a resting bend before this opening."
+    :short(_, _) => "Try longer pools."
+    :rough(_, _) => "Try longer or wider pools, or narrower openings."
+  }
 }
 
 pub fn outcome(verdict: Verdict, built: Ladder) -> Text {

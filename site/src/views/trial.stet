@@ -22,7 +22,7 @@ pub view Trial() {
   </section>
 }
 
-pub view MonthPicker() {
+view MonthPicker() {
   <div class="months screen-only" role="group" aria-label="Month">
     for month in Month.all {
       <button
@@ -64,7 +64,8 @@ view Verdict() {
         <strong>
           "{fish.name} is stopped at {wording.place_name(found.place, project.ladder)}."
         </strong>
-        " {wording.reason(found.fault)} {wording.remedy(found.fault)}"
+        " {wording.reason(found.fault)}"
+        " {wording.remedy(found.fault, focus.month == project.ladder.design_month)}"
       } else {
         <strong>"{fish.name} passes."</strong>
         " Every pool and opening is within its limits."

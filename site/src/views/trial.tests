@@ -29,3 +29,16 @@ test "a cell of the chart brings up its species and month" {
   tab.click("Follow Trout")
   expect tab.has_text(css(".outcome"), "It doesn't migrate in June.")
 }
+
+test "the advice offers the design month only while it's another month" {
+  tab = open_design()
+  tab.click("May")
+  expect tab.has_text(css(".outcome"), "Try more pools, or make this the design month.")
+  tab.type("Design month", "May")
+  expect tab.has_text(
+    css(".outcome"),
+    "The drop is 240 mm, and its limit is 200 mm. Try more pools.",
+  )
+  tab.type("Pool count", "5")
+  expect tab.is_visible("Trout passes.")
+}
