@@ -1,5 +1,7 @@
 import test_tabs { css, open_blank_tab, open_tab, role }
 import ./helpers { open_design }
+import ./rules/river { Month }
+import ./rules/samples { sample_design }
 
 with test_tabs
 
@@ -54,4 +56,24 @@ test "every screen fits a phone" {
     tab.click(role(:tab, shown.label))
     expect not tab.overflows_horizontally(css("html"))
   }
+}
+
+test "every screen can draw a river that's dry, drowned, reversed or mistyped" {
+  set_time_limit(120s)
+  var odd = sample_design()
+  odd.river.months[Int(each(Month.may, Month.august))].upstream = each(9.85, 10, -500, 9000)
+  tab = open_design(saved: odd)
+  tab.click("May")
+  tab.click(role(:tab, "River levels"))
+  expect tab.count(css(".hydrograph circle")) == 24
+  tab.click(role(:tab, "Concept sheet"))
+  drops = tab.texts(css(".gauge-drop .reading")).filter_map(text => text.to_int())
+  expect drops.size == 5 and drops.sum() == odd.river.at(:may).fall()
+}
+
+test "random use never breaks the page" {
+  set_time_limit(120s)
+  tab = open_design()
+  tab.click(role(:tab, each("Ladder", "River levels", "Species")))
+  tab.run_random_steps(50)
 }
