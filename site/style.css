@@ -45,7 +45,7 @@ main { max-width: 100rem; margin: auto; padding: 1rem }
 .legend i { width: 0.9rem; height: 0.9rem; border-radius: 4px }
 
 /* A table's columns share its spare width, which would otherwise all go to the last one. */
-.panel table { --background: var(--card) }
+.panel table, .panel tr { --row-background: var(--card) }
 .panel table :is(col, th):not(:first-child) { width: auto !important }
 
 @media (max-width: 40rem) {

@@ -68,7 +68,7 @@ view Summary() {
     </div>
     <div><dt>"Unfolded length"</dt><dd>"{built.length()} m"</dd></div>
     <div>
-      <dt>"Slope, set for {built.design_month.label}"</dt>
+      <dt>"Overall slope in {built.design_month.label}"</dt>
       <dd>
         if fall > 0 {
           "1 in {(F64(built.length()) / in_meters(fall)).to_fixed(1)}"
