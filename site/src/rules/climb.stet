@@ -52,6 +52,13 @@ pub fn Climb.new(channel: Channel, levels: Levels) -> Climb {
   claim result.levels == levels
   claim result.pools.size == channel.ladder.pools.size
 
+  // The openings that are judged are the ones that were designed.
+  claim every i, opening in result.openings {
+    opening.kind == channel.ladder.opening
+      and opening.width == channel.ladder.opening_width
+      and opening.run == channel.ladder.run_at(i)
+  }
+
   settled = channel.settle(levels)
   pool_count = channel.ladder.pools.size
   proposed = List.filled_by(pool_count, i => nearest_millimeter(settled.pool_levels[i]))

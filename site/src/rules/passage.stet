@@ -81,6 +81,20 @@ pub proof fn no_false_promise(route: Climb, limits: Limits) {
 }
 
 fn opening_fault(opening: Opening, limits: Limits) -> Fault? {
+  // The reason that's given is true, and quotes the right figures.
+  claim match result {
+    none => opening_suits(opening, limits)
+    some(:backflow) => opening.drop < 0
+    some(:little_water(found, limit)) =>
+      opening.water_over_sill == found < limit == limits.min_water_over_sill
+    some(:narrow(found, limit)) => opening.width == found < limit == limits.min_opening_width
+    some(:off_the_bed) => opening.kind != :slot and limits.keeps_to_bed
+    some(:high(found, limit)) => opening.drop == found > limit == limits.max_drop
+    some(:fast(found, limit)) => opening.speed == found > limit == limits.max_speed
+    some(:tiring(found, limit)) => opening.run == found > limit == limits.max_run
+    else => false
+  }
+
   if opening.drop < 0 { return :backflow }
   if opening.water_over_sill < limits.min_water_over_sill {
     return :little_water(opening.water_over_sill, limits.min_water_over_sill)
@@ -98,6 +112,14 @@ fn opening_fault(opening: Opening, limits: Limits) -> Fault? {
 }
 
 fn pool_fault(pool: Pool, limits: Limits) -> Fault? {
+  claim match result {
+    none => pool_suits(pool, limits)
+    some(:shallow(found, limit)) => pool.depth == found < limit == limits.min_pool_depth
+    some(:short(found, limit)) => pool.length == found < limit == limits.min_pool_length
+    some(:rough(found, limit)) => pool.churn == found > limit == limits.max_churn
+    else => false
+  }
+
   if pool.depth < limits.min_pool_depth { return :shallow(pool.depth, limits.min_pool_depth) }
   if pool.length < limits.min_pool_length { return :short(pool.length, limits.min_pool_length) }
   if pool.churn > limits.max_churn { return :rough(pool.churn, limits.max_churn) }
