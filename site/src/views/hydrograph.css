@@ -12,3 +12,8 @@ polyline { fill: none; stroke: currentColor; stroke-width: 2.5 }
 /* The clear stroke makes a point easier to catch. */
 circle { fill: currentColor; stroke: transparent; stroke-width: 22; cursor: ns-resize }
 circle:hover { stroke: color-mix(in srgb, currentColor 20%, transparent) }
+
+@media (max-width: 40rem) {
+  text, .fall { font-size: 22px }
+  .tick { font-size: 16px }
+}

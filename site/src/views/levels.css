@@ -4,3 +4,7 @@
 @media (max-width: 60rem) {
   .levels { grid-template-columns: minmax(0, 1fr) }
 }
+
+@media (max-width: 40rem) {
+  .levels :global(th) { padding-inline-start: 0; font-size: 0.72rem }
+}

@@ -52,10 +52,10 @@ pub view RiverLevels() {
 view LevelGrid() {
   live lines = Month.all.map(month => line_for(month, project.river.at(month)))
   live columns = [
-    data_table.column("label", "Month", sortable: false, width: 110),
-    data_table.column("upstream", "Upstream", sortable: false, width: 100),
-    data_table.column("downstream", "Downstream", sortable: false, width: 116),
-    data_table.column("fall", "Fall", sortable: false, width: 76),
+    data_table.column("label", "Month", sortable: false, width: 92),
+    data_table.column("upstream", "Upstream", sortable: false, width: 80),
+    data_table.column("downstream", "Downstream", sortable: false, width: 80),
+    data_table.column("fall", "Fall", sortable: false, width: 80),
   ]
   live table = data_table.table(@lines, line => line.label, @columns, is_paged: false)
   live cursor = grid.cursor(

@@ -45,3 +45,12 @@ test "a point follows the pointer until it's let go" {
   tab.click("Undo")
   expect tab.is_disabled("Undo")
 }
+
+test "a level that's left half entered by changing screens is kept" {
+  tab = open_design()
+  tab.click(role(:tab, "River levels"))
+  tab.double_click(css("td", text: "9.80"))
+  tab.type(css("td input"), "10")
+  tab.click(role(:tab, "Ladder"))
+  expect score(tab) == "3 of 4"
+}
