@@ -30,3 +30,13 @@ test "the flag stands at the first obstacle" {
   third_pool = tab.bounding_boxes(css("rect.water"))[3]
   expect (flag.x + flag.width / 2.0).is_near(third_pool.x, 0.5)
 }
+
+test "drops stand under their walls, and churn under its pool" {
+  tab = open_design()
+  waters = tab.bounding_boxes(css("rect.water"))
+  drops = tab.bounding_boxes(css(".gauge-drop rect")).map(bar => bar.x + bar.width / 2.0)
+  churns = tab.bounding_boxes(css(".gauge-churn rect")).map(bar => bar.x + bar.width / 2.0)
+  for i, pool in waters[1..5] {
+    expect drops[i].is_near(pool.x, 0.5) and churns[i].is_near(pool.x + pool.width / 2.0, 0.5)
+  }
+}

@@ -22,3 +22,10 @@ test "a click or a key moves a bend, and the chart follows" {
   expect tab.count(css(".plan .obstacle")) == 1
     and tab.is_visible(css(".plan .obstacle:last-child"))
 }
+
+test "a pool that stops the fish is marked" {
+  tab = open_design()
+  tab.type("Pool width", "150")
+  expect tab.is_visible("Trout is stopped at Pool 1.")
+  expect tab.texts(css(".plan .obstacle")) == ["1"]
+}

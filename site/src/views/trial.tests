@@ -1,5 +1,5 @@
 import test_tabs { css }
-import ../helpers { open_design }
+import ../helpers { number_in, open_design }
 
 with test_tabs
 
@@ -41,4 +41,21 @@ test "the advice offers the design month only while it's another month" {
   )
   tab.type("Pool count", "5")
   expect tab.is_visible("Trout passes.")
+}
+
+test "a notch's wall is solid up to its sill" {
+  tab = open_design()
+  tab.click("Notches")
+  one_meter = number_in(tab, "rect.water:nth-of-type(2)", "y")
+    - number_in(tab, "rect.water:last-of-type", "y")
+  solid = ".cobbles + .wall line:not(.open)"
+  expect (number_in(tab, solid, "y2") - number_in(tab, solid, "y1")).is_near(0.5 * one_meter, 0.1)
+}
+
+test "each pool's bubbles are in that pool, and the bend has fewest" {
+  tab = open_design()
+  bubbles = tab.bounding_boxes(css(".churn circle"))
+  counts =
+    tab.bounding_boxes(css("rect.water")).map(water => bubbles.count(it => it.overlaps(water)))
+  expect counts == [0, 13, 13, 6, 13, 0]
 }
