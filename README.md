@@ -1,12 +1,57 @@
 # Fish Pass Designer
 
-A web page, written in Stet. Its tests and `stet run` need Node 22.15 or later.
+Sketch a ladder of pools around a weir, and see which fish could climb it in each month of their migration. It's a web page with no server, written in Stet. Stet's pages are experimental, and this one has been tried only in Chromium.
 
-    stet run --watch    # serves it at http://127.0.0.1:8080, and shows each change that you save
-    stet test           # checks the code and runs its tests
+It's for concepts, and not for construction. The example sites are made up, and the ready-made species' seasons and limits are only illustrations.
+
+## Using it
+
+    stet run --watch    # serves the page, and needs Node 22.15 or later
+    stet test           # runs the tests, which need Chromium
+    stet prove          # proves the claims
     stet release        # writes the site to site/dist
 
-- site/ is the page. There, src/app.stet is its code, src/app.tests has its tests, index.html has its title and style.css has its styles.
-- `stet new src server` adds a server, if you need one. `stet run --watch` then serves the app at http://127.0.0.1:8081, and the release is out/main.
-- package.stet limits what the page can access.
-- AGENTS.md has instructions for coding agents. `stet doc first page` prints the guide to the language and to pages.
+1. Under **River levels**, type, paste or drag each month's level above and below the barrier.
+2. Under **Species**, give each fish its migration months and its limits.
+3. Under **Ladder**, pick the pools, the slots or notches, and the resting bends. The section shows the drop, speed and churn of every step, and a fish swims up as far as it can. Click a cell of the chart to see that species in that month, or a pool in the plan to make it a bend. **Suggest a ladder** looks for a small one that opens more months.
+4. Print the **Concept sheet**, or download its schedule and chart as CSV.
+
+The browser keeps one design, and saves it as you go. **Save file** and **Open** are for keeping more. Undo lasts until the page is reloaded, or another tab changes the design.
+
+## The rules
+
+These are proved, for every design and every pair of river levels:
+
+- **The drops add up to the difference between the river levels,** to the millimeter. Unless the river is higher below the barrier, none of them is negative.
+- **There's always one more drop than pools,** and each month has the number of pools that was asked for.
+- **A species passes if, and only if, every pool and opening meets its limits,** going by the figures that were worked out for them.
+- **The first obstacle is named.** That place does break a limit, no place downstream of it does, and the reason carries the right figure and limit.
+- No fish passes a dry pool or sill, or a fall that's more than all its highest drops put together.
+- Of two ladders, the search keeps the one that it counts more passable months for.
+
+The proofs are about calculations that finish. That none of them panics is only tested, and so are these:
+
+- **The hydraulics:** how the fall is shared among the openings, and the flows, depths, speeds and churn. They're compared with answers worked out by hand and with two from a separate simulation. On generated ladders, every opening has to pass the same flow. Nothing has been compared with a real fish pass.
+- Counting the passable months, spacing the bends, and how good a suggestion is. It may not be the best.
+- All that the page shows and does, including its wording, drawings, schedule, files and Undo.
+
+## What was decided where the brief is silent
+
+- The bed is set so that the drops are equal, and the pools have their depth, in a *design month*. In other months the concrete stays put and the water finds its own levels. So changing the design month's levels moves the bed. The concept sheet gives the formulas, and what they leave out.
+- Steps are numbered from downstream, in the order that a fish meets them: Slot 1, Pool 1, Slot 2 and so on.
+- An opening is judged by the water over its sill, its width, whether it reaches the bed, its drop, its speed, and the openings since the last rest. A pool is judged by its depth, length and churn. If a place breaks several limits, the first in that order is given.
+- Figures are judged as they're shown, after rounding, and one that's exactly at its limit passes.
+- A resting bend is one of the pools. It's twice the size, and always counts as a full rest. Moving the slider for pools or bends spaces the bends evenly again.
+- A ladder has 1 to 40 pools, and its openings are all alike.
+- A month whose downstream level is the higher one is accepted, and no fish passes in it. If the levels are equal, the water is still, and is judged by the same limits as ever.
+- The score counts each month once for each species that migrates in it.
+
+## The code
+
+In site/src, rules/ has the model and its claims, with no vars or views. Start with climb.stet and passage.stet. geometry/ places things in the drawings, state/ has the open design, and views/ has the screens.
+
+The page uses Stet's look, data tables and their grid, zoomable, undo, uploads' file button, icons, tabs, menus, dialog, toasts, tooltips and shortcuts. It leaves out these:
+
+- **panes,** since the controls need just one width, and on a phone they go between two other panels.
+- **combobox and MultiSelect,** since nine species fit in a menu, and a season is quicker to read as twelve toggles in a row.
+- **zoomable on the plan,** where a double click would also toggle a bend. On a phone the section scrolls instead of zooming, since its frame would be too low to read.
