@@ -26,7 +26,7 @@ These are proved, for every design and every pair of river levels:
 - **There's always one more drop than pools,** and each month has the number of pools that was asked for.
 - **A species passes if, and only if, every pool and opening meets its limits,** going by the figures that were worked out for them.
 - **The first obstacle is named.** That place does break a limit, no place downstream of it does, and the reason carries the right figure and limit.
-- No fish passes a dry pool or sill, or a fall that's more than all its highest drops put together.
+- By those same figures, no fish passes a dry pool or sill, or a fall that's more than all its highest drops put together.
 - Of two ladders, the search keeps the one that it counts more passable months for.
 
 The proofs are about calculations that finish. That none of them panics is only tested, and so are these:
