@@ -34,6 +34,46 @@ pub spec fn pool_suits(pool: Pool, limits: Limits) -> Bool {
     and pool.churn <= limits.max_churn
 }
 
+// Whether a fault is true of an opening, and quotes the right figures.
+pub spec fn opening_has(opening: Opening, limits: Limits, fault: Fault) -> Bool {
+  match fault {
+    :backflow => opening.drop < 0
+    :little_water(found, limit) =>
+      opening.water_over_sill == found < limit == limits.min_water_over_sill
+    :narrow(found, limit) => opening.width == found < limit == limits.min_opening_width
+    :off_the_bed => opening.kind != :slot and limits.keeps_to_bed
+    :high(found, limit) => opening.drop == found > limit == limits.max_drop
+    :fast(found, limit) => opening.speed == found > limit == limits.max_speed
+    :tiring(found, limit) => opening.run == found > limit == limits.max_run
+    else => false
+  }
+}
+
+pub spec fn pool_has(pool: Pool, limits: Limits, fault: Fault) -> Bool {
+  match fault {
+    :shallow(found, limit) => pool.depth == found < limit == limits.min_pool_depth
+    :short(found, limit) => pool.length == found < limit == limits.min_pool_length
+    :rough(found, limit) => pool.churn == found > limit == limits.max_churn
+    else => false
+  }
+}
+
+// The order in which README.md says that one place's faults are named.
+pub spec fn rank(fault: Fault) -> Int {
+  match fault {
+    :backflow => 1
+    :little_water(_, _) => 2
+    :narrow(_, _) => 3
+    :off_the_bed => 4
+    :high(_, _) => 5
+    :fast(_, _) => 6
+    :tiring(_, _) => 7
+    :shallow(_, _) => 8
+    :short(_, _) => 9
+    :rough(_, _) => 10
+  }
+}
+
 // Returns none if the fish passes.
 pub fn first_obstacle(route: Climb, limits: Limits) -> Obstacle? {
   // A fish passes if, and only if, every pool and opening meets its limits.
@@ -81,18 +121,16 @@ pub proof fn no_false_promise(route: Climb, limits: Limits) {
 }
 
 fn opening_fault(opening: Opening, limits: Limits) -> Fault? {
-  // The reason that's given is true, and quotes the right figures.
+  // The reason that's given is true, and no true reason comes before it.
   claim match result {
     none => opening_suits(opening, limits)
-    some(:backflow) => opening.drop < 0
-    some(:little_water(found, limit)) =>
-      opening.water_over_sill == found < limit == limits.min_water_over_sill
-    some(:narrow(found, limit)) => opening.width == found < limit == limits.min_opening_width
-    some(:off_the_bed) => opening.kind != :slot and limits.keeps_to_bed
-    some(:high(found, limit)) => opening.drop == found > limit == limits.max_drop
-    some(:fast(found, limit)) => opening.speed == found > limit == limits.max_speed
-    some(:tiring(found, limit)) => opening.run == found > limit == limits.max_run
-    else => false
+    some(fault) => opening_has(opening, limits, fault)
+  }
+
+  claim if result is some(fault) {
+    every other: Fault {
+      if opening_has(opening, limits, other) { rank(fault) <= rank(other) }
+    }
   }
 
   if opening.drop < 0 { return :backflow }
@@ -114,10 +152,13 @@ fn opening_fault(opening: Opening, limits: Limits) -> Fault? {
 fn pool_fault(pool: Pool, limits: Limits) -> Fault? {
   claim match result {
     none => pool_suits(pool, limits)
-    some(:shallow(found, limit)) => pool.depth == found < limit == limits.min_pool_depth
-    some(:short(found, limit)) => pool.length == found < limit == limits.min_pool_length
-    some(:rough(found, limit)) => pool.churn == found > limit == limits.max_churn
-    else => false
+    some(fault) => pool_has(pool, limits, fault)
+  }
+
+  claim if result is some(fault) {
+    every other: Fault {
+      if pool_has(pool, limits, other) { rank(fault) <= rank(other) }
+    }
   }
 
   if pool.depth < limits.min_pool_depth { return :shallow(pool.depth, limits.min_pool_depth) }

@@ -31,6 +31,47 @@ test "each limit stops a fish by itself" {
     == "Pool 1, short: The pool is 3.00 m long, and it needs 3.01 m."
 }
 
+test "an opening that breaks every limit gives its reasons in order, as each is mended" {
+  limits = tight_limits()
+  var opening = Opening {
+    kind: :notch,
+    width: 0.2,
+    sill: 0,
+    water_over_sill: 0.5,
+    drop: -1,
+    speed: 3,
+    run: 4,
+  }
+
+  expect opening_fault(opening, limits) == :backflow
+  opening.drop = 400
+  expect opening_fault(opening, limits) == :little_water(0.5, 1.1)
+  opening.water_over_sill = 1.1
+  expect opening_fault(opening, limits) == :narrow(0.2, 0.3)
+  opening.width = 0.3
+  expect opening_fault(opening, limits) == :off_the_bed
+  opening.kind = :slot
+  expect opening_fault(opening, limits) == :high(400, 200)
+  opening.drop = 200
+  expect opening_fault(opening, limits) == :fast(3, 1.98)
+  opening.speed = 1.98
+  expect opening_fault(opening, limits) == :tiring(4, 3)
+  opening.run = 3
+  expect opening_fault(opening, limits) is none
+}
+
+test "a pool that breaks every limit gives its reasons in order, as each is mended" {
+  limits = tight_limits()
+  var pool = Pool { kind: :straight, length: 2, bed: 0, depth: 0.5, churn: 400 }
+  expect pool_fault(pool, limits) == :shallow(0.5, 1)
+  pool.depth = 1
+  expect pool_fault(pool, limits) == :short(2, 3)
+  pool.length = 3
+  expect pool_fault(pool, limits) == :rough(400, 150)
+  pool.churn = 150
+  expect pool_fault(pool, limits) is none
+}
+
 test "a notch stops only a fish that keeps to the bed" {
   route = sample_climb(built: Ladder { ..sample_ladder(), opening: :notch })
   limits = Limits { ..tight_limits(), min_water_over_sill: 0.2 }
