@@ -6,7 +6,7 @@ import ./profile
 import ./river { Levels }
 import ./units {
   Meters, MetersPerSecond, Millimeters, WattsPerCubicMeter, in_meters, millimeters, nearest,
-  nearest_centimeter, nearest_millimeter,
+  nearest_centimeter, nearest_millimeter, rounds_to,
 }
 
 // Each figure is rounded as the page shows it, so a verdict never disagrees with the schedule.
@@ -28,6 +28,11 @@ pub data Pool {
   churn: WattsPerCubicMeter,
 }
 
+// Whether `depth` is how far the water stands above the concrete, and nothing if it doesn't.
+pub spec fn is_depth(depth: Meters, water: Millimeters, concrete: Millimeters) -> Bool {
+  if water > concrete { rounds_to(water - concrete, depth) } else { depth == 0 }
+}
+
 // `surface` has the level of the river below, of each pool, and of the river above.
 pub type Climb {
   pub readonly levels: Levels,
@@ -46,6 +51,15 @@ pub type Climb {
   // Water never runs uphill to make the sum come out.
   claim if @levels.fall() >= 0 {
     every opening in @openings { opening.drop >= 0 }
+  }
+  // The surface begins and ends at the river's own levels.
+  claim @surface[0] == @levels.downstream.units * 10
+  claim @surface[@openings.size] == @levels.upstream.units * 10
+  // Each depth is measured from that surface down to the concrete. A sill goes by the water on its
+  // upstream side.
+  claim every i, pool in @pools { is_depth(pool.depth, @surface[i + 1], pool.bed) }
+  claim every i, opening in @openings {
+    is_depth(opening.water_over_sill, @surface[i + 1], opening.sill)
   }
 
 pub fn Climb.new(channel: Channel, levels: Levels) -> Climb {

@@ -33,6 +33,13 @@ test "nothing moves in a ladder that's dry, or drowned" {
   }
 }
 
+test "a pool or a sill that's above the water has none" {
+  found = sample_climb(upstream: 9.8, downstream: 9.35)
+  expect found.surface == [9350, 9350, 9350, 9500, 9700, 9800]
+  expect found.openings.map(it => it.water_over_sill) == [0.25, 0.05, 0, 0, 0]
+  expect found.pools.map(it => it.depth) == [0.15, 0, 0, 0]
+}
+
 test "any levels can be worked out, however odd" (built: Ladder, usual: Levels, levels: Levels) {
   found = Climb(Channel(built, River { months: List.filled(12, usual) }), levels)
   expect found.pools.all(it => it.depth >= 0 and it.churn >= 0)

@@ -111,12 +111,18 @@ pub fn first_obstacle(route: Climb, limits: Limits) -> Obstacle? {
   none
 }
 
-// Whatever the rules above say, no fish is promised a way through a dry ladder, or over a barrier
-// that's higher than all its leaps put together.
+// Whatever the rules above say, no fish is promised a way through a ladder that's dry or runs
+// backward, or over a barrier that's higher than all its leaps put together.
 pub proof fn no_false_promise(route: Climb, limits: Limits) {
   require first_obstacle(route, limits) is none
   claim every opening in route.openings { opening.water_over_sill > 0 }
   claim every pool in route.pools { pool.depth > 0 }
+  claim every i, opening in route.openings { route.surface[i + 1] > opening.sill }
+  claim every i, pool in route.pools { route.surface[i + 1] > pool.bed }
+
+  // This holds whatever levels the hydraulics propose for the pools.
+  claim every opening in route.openings { route.levels.upstream.units * 10 > opening.sill }
+  claim route.levels.downstream <= route.levels.upstream
   claim route.levels.fall() <= (route.pools.size + 1) * limits.max_drop
 }
 

@@ -94,3 +94,18 @@ test "no fish passes a ladder that runs backward" {
   expect verdict(tight_limits(), route: sample_climb(downstream: 11.5))
     .starts_with("Slot 1, backflow")
 }
+
+test "a fish that needs hardly any water is still stopped where there's none" {
+  limits = Limits { ..tight_limits(), min_water_over_sill: 0.01, min_pool_depth: 0.01 }
+  expect verdict(limits, route: sample_climb(upstream: 9.8, downstream: 9.35))
+    == "Pool 2, shallow: The pool is 0.00 m deep, and it needs 0.01 m."
+  expect verdict(limits, route: sample_climb(upstream: 8, downstream: 8))
+    == "Slot 1, sill: There's 0.00 m of water over the sill, and it needs 0.01 m."
+}
+
+test "still water is judged by the same limits as ever" {
+  route = sample_climb(downstream: 11)
+  expect verdict(tight_limits(), route: route) == "passes"
+  expect verdict(Limits { ..tight_limits(), max_run: 2 }, route: route)
+    .starts_with("Slot 3, no rest")
+}

@@ -16,6 +16,10 @@ pub fn surface(
     every i in 1..result.size { result[i - 1] <= result[i] }
   }
 
+  claim every i, level in proposed {
+    if downstream > upstream or result[i] <= level <= upstream { result[i + 1] == level }
+  }
+
   var levels: List<Millimeters> = [downstream]
   for i, level in proposed {
     levels.push(if downstream <= upstream { min(max(level, levels[i]), upstream) } else { level })

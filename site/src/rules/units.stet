@@ -8,9 +8,16 @@ pub type WattsPerCubicMeter = Int
 
 pub fn millimeters(length: Meters) -> Millimeters { length.units * 10 }
 
+// Whether `shown` is a number of millimeters to the nearest centimeter, with a half going up.
+pub spec fn rounds_to(exact: Int, shown: Meters) -> Bool {
+  shown.units * 10 - 5 <= exact < shown.units * 10 + 5
+}
+
 pub fn nearest_millimeter(meters: F64) -> Millimeters { nearest(meters * 1000.0) }
 
 pub fn nearest_centimeter(length: Millimeters) -> Meters {
+  claim rounds_to(length, result)
+
   Meters.units((length + 5).floor_div(10))
 }
 
