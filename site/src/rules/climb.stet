@@ -1,7 +1,7 @@
 // What a fish meets on its way up the ladder, at one pair of river levels.
 import ./formulas
 import ./hydraulics { Channel }
-import ./ladder { OpeningKind, PoolKind }
+import ./ladder { Ladder, OpeningKind, PoolKind }
 import ./profile
 import ./river { Levels }
 import ./units {
@@ -62,16 +62,32 @@ pub type Climb {
     is_depth(opening.water_over_sill, @surface[i + 1], opening.sill)
   }
 
+pub spec fn has_openings_of(route: Climb, built: Ladder) -> Bool {
+  route.openings.size == built.pools.size + 1 and every i, opening in route.openings {
+    opening.kind == built.opening
+      and opening.width == built.opening_width
+      and opening.run == built.run_at(i)
+  }
+}
+
+// The lengths are spelled out, so that a slip in `length_of` can't change this too.
+pub spec fn has_pools_of(route: Climb, built: Ladder) -> Bool {
+  route.pools.size == built.pools.size and every i, pool in route.pools {
+    pool.kind == built.pools[i]
+      and pool.length.units == built.pool_length.units * (if pool.kind == :bend { 2 } else { 1 })
+  }
+}
+
 pub fn Climb.new(channel: Channel, levels: Levels) -> Climb {
   claim result.levels == levels
-  claim result.pools.size == channel.ladder.pools.size
 
-  // The openings that are judged are the ones that were designed.
-  claim every i, opening in result.openings {
-    opening.kind == channel.ladder.opening
-      and opening.width == channel.ladder.opening_width
-      and opening.run == channel.ladder.run_at(i)
-  }
+  // The openings and pools that are judged are the ones that were designed.
+  claim has_openings_of(result, channel.ladder)
+  claim has_pools_of(result, channel.ladder)
+
+  // The concrete is where the channel has it, whatever the river does.
+  claim every i, opening in result.openings { opening.sill == nearest_millimeter(channel.sill(i)) }
+  claim every i, pool in result.pools { pool.bed == nearest_millimeter(channel.bed_of_pool(i)) }
 
   settled = channel.settle(levels)
   pool_count = channel.ladder.pools.size

@@ -1,5 +1,5 @@
 // Who can pass, month by month.
-import ./climb { Climb }
+import ./climb { Climb, has_openings_of, has_pools_of }
 import ./hydraulics { Channel }
 import ./ladder { Ladder }
 import ./passage { Obstacle, first_obstacle }
@@ -11,10 +11,23 @@ const freeboard: Millimeters = 300
 
 pub type Year { pub readonly climbs: List<Climb> } where climbs.size == 12
 
+pub spec fn has_same_concrete(route: Climb, other: Climb) -> Bool {
+  route.pools.size == other.pools.size
+    and (every i, pool in route.pools { pool.bed == other.pools[i].bed })
+    and (every i, opening in route.openings { opening.sill == other.openings[i].sill })
+}
+
 pub fn Year.new(built: Ladder, site: River) -> Year {
-  // Each month has that month's levels, and the pools that were asked for.
+  // Each month has that month's levels, and the openings and pools that were designed.
   claim every month: Month { result.at(month).levels == site.at(month) }
   claim every month: Month { result.at(month).pools.size == built.pools.size }
+  claim every month: Month { has_openings_of(result.at(month), built) }
+  claim every month: Month { has_pools_of(result.at(month), built) }
+
+  // The concrete stays put all year.
+  claim every month: Month {
+    has_same_concrete(result.at(month), result.at(built.design_month))
+  }
 
   channel = Channel(built, site)
   Year { climbs: site.months.map(levels => Climb(channel, levels)) }

@@ -13,3 +13,13 @@ test "a wall clears the highest water of any month" {
   found = Year(sample.ladder, sample.river)
   expect found.wall_top(0) == 10_572 + 300 and found.wall_top(4) == 11_300
 }
+
+test "a year of notches stops the fish that keep to the bed" {
+  sample = sample_design()
+  found = Year(Ladder { ..sample.ladder, opening: :notch }, sample.river)
+  for month in Month.all {
+    expect found.at(month).openings.map(it => it.sill) == [9600, 9800, 10_000, 10_200, 10_400]
+    expect found.verdict(sample.species[0], month).obstacle
+      == Obstacle { place: :opening(0), fault: :off_the_bed }
+  }
+}
