@@ -5,6 +5,7 @@ import ./formulas
 import ./ladder { Ladder }
 import ./river { Levels, River }
 import ./roots { find_root }
+import ./units { Meters, is_millimeter_of, nearest_millimeter, rounding_keeps_close }
 
 // A ladder that has been set into its site. Heights are in meters above the datum.
 pub data Channel { ladder: Ladder, entrance_bed: F64, rise_per_pool: F64 }
@@ -27,6 +28,50 @@ pub fn Channel.bed_of_pool(self, pool: Int) -> F64 { @bed_at_opening(pool) + @ri
 
 pub fn Channel.sill(self, opening: Int) -> F64 {
   @bed_at_opening(opening) + F64(@ladder.sill_height())
+}
+
+// The design month's fall, shared equally among the openings.
+pub spec fn design_drop(built: Ladder, site: River) -> F64 {
+  levels = site.at(built.design_month)
+  max(F64(levels.upstream) - F64(levels.downstream), 0.0) / F64(built.pools.size + 1)
+}
+
+// A bed lies one pool's depth under a surface that rises by those drops.
+pub spec fn design_bed(built: Ladder, site: River, pool: Int) -> F64 {
+  drop = design_drop(built, site)
+  F64(site.at(built.design_month).downstream) + drop * F64(pool) + drop - F64(built.pool_depth)
+}
+
+// A slot reaches the sloping bed halfway between two pools, and a notch stops above it.
+pub spec fn design_sill(built: Ladder, site: River, opening: Int) -> F64 {
+  bed = design_bed(built, site, opening) - design_drop(built, site) / 2.0
+  height: Meters = if built.opening == :notch { built.notch_sill } else { 0 }
+  bed + F64(height)
+}
+
+pub proof fn channel_follows_design(built: Ladder, site: River, step: Int) {
+  require 0 <= step <= built.pools.size
+
+  spec channel = Channel(built, site)
+  claim is_millimeter_of(
+    nearest_millimeter(channel.bed_of_pool(step)),
+    design_bed(built, site, step),
+  )
+  claim is_millimeter_of(nearest_millimeter(channel.sill(step)), design_sill(built, site, step))
+
+  prove 0.0 <= channel.rise_per_pool <= 5000.0
+  prove channel.entrance_bed.abs() <= 20_000.0
+  prove channel.bed_at_opening(step).abs() <= 300_000.0
+  spec bed = design_bed(built, site, step) - design_drop(built, site) / 2.0
+  prove (channel.bed_at_opening(step) - bed).abs() <= 1e-8
+  raising_keeps_close(channel.bed_at_opening(step), bed, F64(built.sill_height()))
+  rounding_keeps_close(channel.bed_of_pool(step), design_bed(built, site, step))
+  rounding_keeps_close(channel.sill(step), design_sill(built, site, step))
+}
+
+proof fn raising_keeps_close(found: F64, exact: F64, height: F64) {
+  require found.abs() <= 300_000.0, (found - exact).abs() <= 1e-8, 0.0 <= height <= 2.0
+  claim (found + height).abs() <= 1e6 and ((found + height) - (exact + height)).abs() <= 1e-7
 }
 
 // `flow` is in cubic meters a second.

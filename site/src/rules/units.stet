@@ -13,7 +13,20 @@ pub spec fn rounds_to(exact: Int, shown: Meters) -> Bool {
   shown.units * 10 - 5 <= exact < shown.units * 10 + 5
 }
 
+// Whether `shown` is a height in meters to the nearest millimeter. A near tie may go either way.
+pub spec fn is_millimeter_of(shown: Millimeters, meters: F64) -> Bool {
+  opaque
+  (F64(shown) - meters * 1000.0).abs() <= 0.51
+}
+
 pub fn nearest_millimeter(meters: F64) -> Millimeters { nearest(meters * 1000.0) }
+
+pub proof fn rounding_keeps_close(found: F64, exact: F64) {
+  require found.abs() <= 1e6, (found - exact).abs() <= 1e-7
+  claim is_millimeter_of(nearest_millimeter(found), exact)
+
+  prove (F64(nearest_millimeter(found)) - found * 1000.0).abs() <= 0.501
+}
 
 pub fn nearest_centimeter(length: Millimeters) -> Meters {
   claim rounds_to(length, result)

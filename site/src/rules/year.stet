@@ -1,11 +1,11 @@
 // Who can pass, month by month.
 import ./climb { Climb, has_openings_of, has_pools_of }
-import ./hydraulics { Channel }
+import ./hydraulics { Channel, design_bed, design_sill }
 import ./ladder { Ladder }
 import ./passage { Obstacle, first_obstacle }
 import ./river { Month, River }
 import ./species { Species }
-import ./units { Millimeters }
+import ./units { Millimeters, is_millimeter_of, nearest_millimeter }
 
 const freeboard: Millimeters = 300
 
@@ -29,7 +29,27 @@ pub fn Year.new(built: Ladder, site: River) -> Year {
     has_same_concrete(result.at(month), result.at(built.design_month))
   }
 
+  // It's set for equal drops, and the pools' depth, in the design month.
+  claim every month: Month {
+    every i, pool in result.at(month).pools {
+      is_millimeter_of(pool.bed, design_bed(built, site, i))
+    }
+  }
+
+  claim every month: Month {
+    every i, opening in result.at(month).openings {
+      is_millimeter_of(opening.sill, design_sill(built, site, i))
+    }
+  }
+
   channel = Channel(built, site)
+  prove every i in 0..=built.pools.size {
+    is_millimeter_of(nearest_millimeter(channel.bed_of_pool(i)), design_bed(built, site, i))
+      and is_millimeter_of(nearest_millimeter(channel.sill(i)), design_sill(built, site, i))
+  } by {
+    hydraulics.channel_follows_design(built, site, i)
+  }
+
   Year { climbs: site.months.map(levels => Climb(channel, levels)) }
 }
 
