@@ -33,6 +33,12 @@ pub spec fn is_depth(depth: Meters, water: Millimeters, concrete: Millimeters) -
   if water > concrete { rounds_to(water - concrete, depth) } else { depth == 0 }
 }
 
+// Whether `speed` is √(2gΔh) to the nearest centimeter a second. A near tie may go either way.
+pub spec fn is_speed_of(speed: MetersPerSecond, drop: Millimeters) -> Bool {
+  opaque
+  (F64(speed.units) - (2.0 * 9.81 * (F64(drop) / 1000.0)).sqrt() * 100.0).abs() <= 0.51
+}
+
 // `surface` has the level of the river below, of each pool, and of the river above.
 pub type Climb {
   pub readonly levels: Levels,
@@ -60,6 +66,16 @@ pub type Climb {
   claim every i, pool in @pools { is_depth(pool.depth, @surface[i + 1], pool.bed) }
   claim every i, opening in @openings {
     is_depth(opening.water_over_sill, @surface[i + 1], opening.sill)
+  }
+  // Each jet has the speed of its own drop, and a dry sill has no jet.
+  claim if @levels.fall() >= 0 {
+    every i, opening in @openings {
+      if @surface[i + 1] > opening.sill {
+        is_speed_of(opening.speed, opening.drop)
+      } else {
+        opening.speed == 0
+      }
+    }
   }
 
 pub spec fn has_openings_of(route: Climb, built: Ladder) -> Bool {
@@ -115,16 +131,22 @@ fn measure_opening(
 ) -> Opening {
   sill = nearest_millimeter(channel.sill(index))
   is_wet = level_above > sill
-  speed = if is_wet { formulas.jet_speed(in_meters(drop.abs())) } else { 0.0 }
   Opening {
     kind: channel.ladder.opening,
     width: channel.ladder.opening_width,
     sill,
     water_over_sill: nearest_centimeter(max(level_above - sill, 0)),
     drop,
-    speed: MetersPerSecond.units(nearest(speed * 100.0)),
+    speed: if is_wet { speed_of(drop.abs()) } else { 0 },
     run: channel.ladder.run_at(index),
   }
+}
+
+fn speed_of(drop: Millimeters) -> MetersPerSecond {
+  // No two river levels are 10 km apart.
+  claim if 0 <= drop <= 10_000_000 { is_speed_of(result, drop) }
+
+  MetersPerSecond.units(nearest(formulas.jet_speed(in_meters(drop)) * 100.0))
 }
 
 // A pool is churned by the water that falls into it, from the opening at its upstream end.
