@@ -37,7 +37,7 @@ The proofs are about calculations that finish. That none of them panics is only 
 
 ## What was decided where the brief is silent
 
-- The bed is set so that the drops are equal, and the pools have their depth, in a *design month*. In other months the concrete stays put and the water finds its own levels. So changing the design month's levels moves the bed. The concept sheet gives the formulas, and what they leave out.
+- The bed is set so that the drops are equal, and the pools have their depth, in a *design month*. In other months the concrete stays put and the water finds its own levels. So changing the design month's levels moves the bed. No bed can do that if the notches' sills are above that month's water, or its river runs backward, and the page warns of both. The concept sheet gives the formulas, and what they leave out.
 - Steps are numbered from downstream, in the order that a fish meets them: Slot 1, Pool 1, Slot 2 and so on.
 - An opening is judged by the water over its sill, its width, whether it reaches the bed, its drop, its speed, and the openings since the last rest. A pool is judged by its depth, length and churn. If a place breaks several limits, the first in that order is given.
 - Figures are judged as they're shown, after rounding, and one that's exactly at its limit passes.

@@ -18,6 +18,11 @@ pub view Controls() {
     </select>
     <small>"The bed is set for equal drops, and the depth above, in this month."</small>
   </label>
+  if project.flows.at(project.ladder.design_month).openings.all(it => it.water_over_sill == 0) {
+    <p class="alert warning" role="alert">
+      "Every sill is dry in the design month, so its drops and depths may not be as set. Lower the sills, or deepen the pools."
+    </p>
+  }
 }
 
 view PoolControls() {

@@ -28,3 +28,14 @@ test "every slider can go to both of its ends" {
     }
   }
 }
+
+test "sills that the design month's water can't top are pointed out" {
+  tab = open_design()
+  tab.click("Notches")
+  tab.type("Sill height", "105")
+  expect tab.count(css(".alert")) == 0
+  tab.type("Sill height", "120")
+  expect tab.has_text(css(".alert"), "Every sill is dry in the design month")
+  tab.type("Pool depth", "140")
+  expect tab.count(css(".alert")) == 0
+}
