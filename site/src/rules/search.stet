@@ -22,6 +22,7 @@ fn volume(built: Ladder) -> F64 {
 // The rival wins if it opens more migration months, or as many with less to dig.
 pub fn better_of(brief: Design, best: Ladder, rival: Ladder) -> Ladder {
   claim passable(brief, result) == max(passable(brief, best), passable(brief, rival))
+  claim result == best or result == rival
 
   (to_beat, score) = (passable(brief, best), passable(brief, rival))
   is_cheaper = score == to_beat and score > 0 and volume(rival) < volume(best)

@@ -2,7 +2,7 @@
 import ./climb { Climb, has_openings_of, has_pools_of }
 import ./hydraulics { Channel, design_bed, design_sill }
 import ./ladder { Ladder }
-import ./passage { Obstacle, first_obstacle }
+import ./passage { Obstacle, first_obstacle, opening_suits, pool_suits }
 import ./river { Month, River }
 import ./species { Species }
 import ./units { Millimeters, is_millimeter_of, nearest_millimeter }
@@ -57,6 +57,10 @@ pub fn Year.at(self, month: Month) -> read Climb { @climbs[Int(month)] }
 
 // A wall clears the year's highest water, so that all the flow goes through its opening.
 pub fn Year.wall_top(self, opening: Size) -> Millimeters {
+  claim every route in @climbs {
+    result >= route.surface[opening] + 300 and result >= route.surface[opening + 1] + 300
+  }
+
   var highest = @climbs[0].openings[opening].sill
   for route in @climbs {
     highest = max(highest, max(route.surface[opening], route.surface[opening + 1]))
@@ -67,8 +71,17 @@ pub fn Year.wall_top(self, opening: Size) -> Millimeters {
 
 pub data Verdict { month: Month, is_in_season: Bool, obstacle: Obstacle? }
 
+pub spec fn Year.suits(self, fish: Species, month: Month) -> Bool {
+  opaque
+  route = @climbs[Int(month)]
+  route.openings.all(it => opening_suits(it, fish.limits))
+    and route.pools.all(it => pool_suits(it, fish.limits))
+}
+
 pub fn Year.verdict(self, fish: Species, month: Month) -> Verdict {
   claim result.obstacle == first_obstacle(@at(month), fish.limits)
+  claim result.month == month and result.is_in_season == fish.season.has(month)
+  claim (result.obstacle is none) == @suits(fish, month)
 
   Verdict {
     month,
@@ -81,6 +94,14 @@ pub fn Year.verdict(self, fish: Species, month: Month) -> Verdict {
 pub data Tally { passable: Int = 0, wanted: Int = 0 }
 
 pub fn Year.tally(self, all_fish: [Species]) -> Tally {
+  claim result.wanted == all_fish.sum(fish => Month.all.count(month => fish.season.has(month)))
+  claim result.passable == all_fish.sum(
+    fish => Month.all.count(month => fish.season.has(month) and @suits(fish, month))
+  )
+
+  // The score is never over 100%, even if a file lists a month twice.
+  claim 0 <= result.passable <= result.wanted <= 12 * all_fish.size
+
   var counted = Tally {}
   for fish in all_fish {
     for month in Month.all {

@@ -23,3 +23,17 @@ test "a year of notches stops the fish that keep to the bed" {
       == Obstacle { place: :opening(0), fault: :off_the_bed }
   }
 }
+
+test "a month that a file lists twice, or out of order, is counted once" {
+  sample = sample_design()
+  fish = Species { ..sample.species[0], season: [:august, :may, :august] }
+  expect Year(sample.ladder, sample.river).tally([fish]) == Tally { passable: 1, wanted: 2 }
+}
+
+test "a wall clears a river that runs backward, and a sill that's never wet" {
+  var sample = sample_design()
+  high_sills = Ladder { ..sample.ladder, opening: :notch, notch_sill: 1.5 }
+  expect Year(high_sills, sample.river).wall_top(4) == 11_400 + 300
+  sample.river.set(:december, river.Levels { upstream: 11, downstream: 12 })
+  expect Year(sample.ladder, sample.river).wall_top(0) == 12_300
+}
