@@ -77,12 +77,24 @@ pub fn evenly_spaced(count: PoolCount, bends: Int) -> List<PoolKind> {
 }
 
 pub fn Ladder.set_pool_count(edit self, count: PoolCount) {
+  claim @pools.size == count
+  claim self == Ladder { ..old self, pools: @pools }
+
   @pools = evenly_spaced(count, @bend_count())
 }
 
-pub fn Ladder.set_bend_count(edit self, bends: Int) { @pools = evenly_spaced(@pools.size, bends) }
+pub fn Ladder.set_bend_count(edit self, bends: Int) {
+  claim @pools.size == old @pools.size
+  claim self == Ladder { ..old self, pools: @pools }
+
+  @pools = evenly_spaced(@pools.size, bends)
+}
 
 pub fn Ladder.toggle_bend(edit self, pool: Size) {
+  claim @pools.size == old @pools.size
+  claim every i, before in old @pools { (@pools[i] != before) == (i == pool) }
+  claim self == Ladder { ..old self, pools: @pools }
+
   kind = @pools.get(pool) else return
   @pools[pool] = if kind == :bend { :straight } else { :bend }
 }

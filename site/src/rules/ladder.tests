@@ -16,6 +16,18 @@ test "bends are as many as were asked for, and no run is longer than it has to b
   }
 }
 
+test "no run between bends is shorter than it has to be" {
+  for count in 1..=max_pools {
+    for bends in 0..=count {
+      spaced = Ladder { ..sample_ladder(), pools: evenly_spaced(count, bends) }
+      for at in 0..=count {
+        ends_a_run = spaced.pools.get(at) != :straight
+        if ends_a_run { expect spaced.run_at(at) >= (count + 1) / (bends + 1) }
+      }
+    }
+  }
+}
+
 test "changing the pool count keeps the bends that fit" {
   var changed = sample_ladder()
   changed.toggle_bend(0)

@@ -37,5 +37,11 @@ pub Shape is Json
 pub Species is Json
 
 pub fn Species.toggle_month(edit self, month: Month) {
+  claim every other: Month {
+    (@season.has(other) != (old @season).has(other)) == (other == month)
+  }
+
+  claim self == Species { ..old self, season: @season }
+
   @season = Month.all.filter(other => @season.has(other) != (other == month))
 }
