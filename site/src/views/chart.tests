@@ -21,3 +21,12 @@ test "another bend lets the minnows through" {
   tab.type("Resting bends", "2")
   expect tab.is_visible("Minnow, June: passes") and score(tab) == "3 of 4"
 }
+
+test "notches stop the fish that keep to the bed, in season or out" {
+  tab = open_design()
+  expect tab.count(css("button.verdict.passes")) == 11
+  tab.click("Notches")
+  expect tab.texts(css("button.verdict.in-season")) == List.filled(4, "Notch 1 raised")
+  expect tab.is_visible("Trout, June: stopped at Notch 1 (raised), not migrating")
+  expect tab.count(css("button.verdict.passes")) == 0 and score(tab) == "0 of 4"
+}

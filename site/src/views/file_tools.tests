@@ -25,3 +25,27 @@ test "the design stays if a switch is canceled, or a file is damaged" {
   tab.type("Open", "bad.json")
   expect tab.has_text(css(".toast"), "isn't a design") and tab.value("Site name") == "Test Weir"
 }
+
+test "another design opens on its own design month and first species" {
+  tab = open_design()
+  tab.click("Minnow, June: stopped at Slot 3 (no rest)")
+  tab.click("Examples")
+  tab.click("Corrie Burn Dam")
+  tab.click("Replace")
+  expect tab.is_visible("The climb in October") and tab.has_text(css(".outcome"), "Atlantic salmon")
+}
+
+test "a file needs twelve months, and 1 to 40 pools" {
+  var one_pool = examples.mill_weir
+  one_pool.ladder.pools = [:bend]
+  text = json.encode(one_pool)
+  for count in [0, 1, 40, 41] {
+    changed = text.replace(`"bend"`, List.filled(count, `"bend"`).join(","))
+    expect (json.try_decode<Design>(changed) is none) == (count is 0 | 41)
+  }
+
+  january = `{"upstream":14.42,"downstream":12.86},`
+  for copies in [0, 2] {
+    expect json.try_decode<Design>(text.replace(january, january.repeat(copies))) is none
+  }
+}

@@ -40,3 +40,11 @@ test "drops stand under their walls, and churn under its pool" {
     expect drops[i].is_near(pool.x, 0.5) and churns[i].is_near(pool.x + pool.width / 2.0, 0.5)
   }
 }
+
+test "the limits are those of the species that's followed" {
+  tab = open_design()
+  tab.click("May")
+  tab.click("Follow Minnow")
+  expect tab.texts(css("text.limit")) == ["limit 300", "limit 2.50", "limit 250"]
+  expect tab.count(css(".over")) == 0
+}

@@ -80,3 +80,12 @@ test "a double click removes one species, and the page does without any" {
   expect tab.is_visible("Add a species to see who can pass.")
   expect tab.count(css(".gauge-drop .reading")) == 5
 }
+
+test "if the species that's followed is removed, the first is followed" {
+  tab = open_design()
+  tab.click("Follow Minnow")
+  tab.click(role(:tab, "Species"))
+  tab.click("Remove Minnow")
+  tab.click(role(:tab, "Ladder"))
+  expect tab.is_visible("Trout passes.")
+}

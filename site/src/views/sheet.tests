@@ -1,5 +1,6 @@
 import test_tabs { BrowserTab, css, role }
 import ../helpers { open_design }
+import ../rules/samples { sample_design }
 
 with test_tabs
 
@@ -54,4 +55,36 @@ test "the CSV file has the schedule and the chart" {
   expect file.text().contains(`"passes, not migrating",stopped at Slot 1 (drop),`)
   expect file.text().contains("\nDownstream (m),10.50,10.00,10.00,10.00,9.80,")
   expect file.text().contains("\nFall (m),0.50,1.00,")
+}
+
+test "the sheet and its CSV file have the month that's shown, and the same rows" {
+  var sample = sample_design()
+  sample.species[1].limits.keeps_to_bed = false
+  tab = open_design(saved: sample)
+  tab.click("May")
+  tab.click(role(:tab, "Concept sheet"))
+  expect rows(tab, "Pools in May")[0] == "Pool 1 3.00 2.00 9.200 10.076 0.88 221"
+  expect rows(tab, "River levels and flows")[0] == "Upstream (m){" 11.00".repeat(12)}"
+  expect rows(tab, "Species' limits")[1] == "Minnow No 300 2.50 250 2 0.30 0.30 0.50 3.00"
+
+  // The slope is still the design month's.
+  expect tab.texts(css(".summary dd"))[3] == "1 in 15.0"
+
+  tab.click("Download CSV")
+  lines = tab.downloads()[0].text().replace(",", " ")
+  for title in ["Openings in May", "Pools in May", "River levels and flows", "Species' limits"] {
+    expect lines.contains("\n{title}\r")
+    expect lines.contains("\n{rows(tab, title).join("\r\n")}\r")
+  }
+}
+
+test "a CSV file keeps a level below the datum as a number, and a name from being a formula" {
+  var sample = sample_design()
+  sample.site = "=1+1"
+  for edit levels in sample.river.months { (levels.upstream, levels.downstream) = (0.5, -0.5) }
+  text = schedule.as_csv(sample, :may)
+
+  // The writer quotes the whole of such a row.
+  expect text.contains(`"Slot 1","0.30","-1.400","0.000","1.10","200","1.98"`)
+  expect text.starts_with(`"Site","'=1+1"`)
 }
