@@ -23,23 +23,32 @@ The browser keeps one design, and saves it as you go. **Save file** and **Open**
 These are proved, for every design and every pair of river levels:
 
 - **The drops add up to the difference between the river levels,** to the millimeter. Unless the river is higher below the barrier, none of them is negative.
-- **There's always one more drop than pools,** and each month has the number of pools that was asked for.
+- **There's always one more drop than pools.**
+- **What's judged is what was designed.** Each month has its own river levels, the pools' number, kinds and lengths, and the openings' kind, width and count since the last rest. The beds and sills are the same all year, and are where the design month puts them, to the nearest millimeter.
+- **A depth is the water's height above the bed or the sill,** to the nearest centimeter, and is zero where that's dry. Unless the river runs backward, a jet's speed is √(2gΔh) for its own drop, to the nearest centimeter a second, and is zero over a dry sill.
 - **A species passes if, and only if, every pool and opening meets its limits,** going by the figures that were worked out for them.
-- **The first obstacle is named.** That place does break a limit, no place downstream of it does, and the reason carries the right figure and limit.
-- By those same figures, no fish passes a dry pool or sill, or a fall that's more than all its highest drops put together.
+- **The first obstacle is named.** That place does break a limit, and no place downstream of it does. The reason is the first that's true there, in the order given below, and carries the right figure and limit.
+- No fish passes a dry pool or sill, a sill that's no lower than the river above, a river that runs backward, or a fall that's more than all its highest drops put together.
+- The score counts just the months in which a species both migrates and passes, out of those in which it migrates.
+- Each wall is at least 0.30 m above the water on both its sides, in every month.
+- Toggling a bend or a migration month changes nothing else. Setting the number of pools or bends changes only the row of pools, and leaves as many pools as were asked for.
 - Of two ladders, the search keeps the one that it counts more passable months for.
 
-The proofs are about calculations that finish. That none of them panics is only tested, and so are these:
+The proofs stop in three places. They take the pools' water levels, the flow and the churn as the hydraulics give them. They cover the rules, and not the views that call them. And they're about calculations that finish. That none of them panics is only tested, and so are these:
 
-- **The hydraulics:** how the fall is shared among the openings, and the flows, depths, speeds and churn. They're compared with answers worked out by hand and with two from a separate simulation. On generated ladders, every opening has to pass the same flow. Nothing has been compared with a real fish pass.
-- Counting the passable months, spacing the bends, and how good a suggestion is. It may not be the best.
+- **The hydraulics:** how the fall is shared among the openings, and so each pool's level, and the flow and churn. They're compared with answers worked out by hand, with two from a separate simulation, and with a slow, plain model on generated ladders at weirs of up to 20 m. On generated ladders, every opening also has to pass the same flow, and the design month has to have equal drops and the chosen depth. Nothing has been compared with a real fish pass.
+- The number and spacing of the bends, which is tried for every count of pools and bends.
+- That a wall is no higher than it needs to be.
+- How the search counts a ladder's months and breaks a tie, and how good a suggestion is. It may not be the best.
 - All that the page shows and does, including its wording, drawings, schedule, files and Undo.
+
+The ranges of levels, sizes and limits, and the counts of months and pools, are checked at run time, as they're entered or read from a file.
 
 ## What was decided where the brief is silent
 
 - The bed is set so that the drops are equal, and the pools have their depth, in a *design month*. In other months the concrete stays put and the water finds its own levels. So changing the design month's levels moves the bed. No bed can do that if the notches' sills are above that month's water, or its river runs backward, and the page warns of both. The concept sheet gives the formulas, and what they leave out.
 - Steps are numbered from downstream, in the order that a fish meets them: Slot 1, Pool 1, Slot 2 and so on.
-- An opening is judged by the water over its sill, its width, whether it reaches the bed, its drop, its speed, and the openings since the last rest. A pool is judged by its depth, length and churn. If a place breaks several limits, the first in that order is given.
+- An opening is judged by whether it runs backward, the water over its sill on the upstream side, its width, whether it reaches the bed, its drop, its speed, and the openings since the last rest. A pool is judged by its depth, length and churn. If a place breaks several limits, the first in that order is given.
 - Figures are judged as they're shown, after rounding, and one that's exactly at its limit passes.
 - A resting bend is one of the pools. It's twice the size, and always counts as a full rest. Moving the slider for pools or bends spaces the bends evenly again.
 - A ladder has 1 to 40 pools, and its openings are all alike.
@@ -48,7 +57,7 @@ The proofs are about calculations that finish. That none of them panics is only 
 
 ## The code
 
-In site/src, rules/ has the model and its claims, with no vars or views. Start with climb.stet and passage.stet. geometry/ places things in the drawings, state/ has the open design, and views/ has the screens.
+In site/src, rules/ has the model and its claims, with no vars or views. Start with climb.stet, passage.stet and year.stet. geometry/ places things in the drawings, state/ has the open design, and views/ has the screens.
 
 The page uses Stet's look, data tables and their grid, zoomable, undo, uploads' file button, icons, tabs, menus, dialog, toasts, tooltips and shortcuts. It leaves out these:
 
