@@ -59,6 +59,7 @@ pub proof fn channel_follows_design(built: Ladder, site: River, step: Int) {
   )
   claim is_millimeter_of(nearest_millimeter(channel.sill(step)), design_sill(built, site, step))
 
+  // The prover needs a range for each float before it can bound the rounding.
   prove 0.0 <= channel.rise_per_pool <= 5000.0
   prove channel.entrance_bed.abs() <= 20_000.0
   prove channel.bed_at_opening(step).abs() <= 300_000.0

@@ -24,8 +24,6 @@ pub fn nearest_millimeter(meters: F64) -> Millimeters { nearest(meters * 1000.0)
 pub proof fn rounding_keeps_close(found: F64, exact: F64) {
   require found.abs() <= 1e6, (found - exact).abs() <= 1e-7
   claim is_millimeter_of(nearest_millimeter(found), exact)
-
-  prove (F64(nearest_millimeter(found)) - found * 1000.0).abs() <= 0.501
 }
 
 pub fn nearest_centimeter(length: Millimeters) -> Meters {
