@@ -109,3 +109,14 @@ test "still water is judged by the same limits as ever" {
   expect verdict(Limits { ..tight_limits(), max_run: 2 }, route: route)
     .starts_with("Slot 3, no rest")
 }
+
+test "a fish that keeps to the bed is stopped by a slot that the river below doesn't reach" {
+  built = Ladder { ..sample_ladder(), pools: ladder.evenly_spaced(12, 2), pool_depth: 0.4 }
+  limits = Limits { ..tight_limits(), max_run: 8, min_water_over_sill: 0.1, min_pool_depth: 0.1 }
+  route = sample_climb(built: built, upstream: 10.7, downstream: 9.6)
+  expect route.openings[0].sill == 9638
+  expect first_obstacle(route, limits)?.place == :opening(0)
+  expect verdict(Limits { ..limits, keeps_to_bed: false }, route: route) == "passes"
+  expect verdict(limits, route: sample_climb(built: built, upstream: 10.7, downstream: 9.64))
+    == "passes"
+}
