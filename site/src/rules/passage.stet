@@ -120,6 +120,11 @@ pub proof fn no_false_promise(route: Climb, limits: Limits) {
   claim every i, opening in route.openings { route.surface[i + 1] > opening.sill }
   claim every i, pool in route.pools { route.surface[i + 1] > pool.bed }
 
+  // A fish that keeps to the bed never has to leap, or to rise over a wall.
+  claim if limits.keeps_to_bed {
+    every i, opening in route.openings { opening.kind == :slot and route.surface[i] > opening.sill }
+  }
+
   // This holds whatever levels the hydraulics propose for the pools.
   claim every opening in route.openings { route.levels.upstream.units * 10 > opening.sill }
   claim route.levels.downstream <= route.levels.upstream
