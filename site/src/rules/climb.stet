@@ -15,6 +15,7 @@ pub data Opening {
   width: Meters,
   sill: Millimeters,
   water_over_sill: Meters,
+  is_perched: Bool,
   drop: Millimeters,
   speed: MetersPerSecond,
   run: Int,  // The openings climbed since the last rest, counting this one.
@@ -67,6 +68,8 @@ pub type Climb {
   claim every i, opening in @openings {
     is_depth(opening.water_over_sill, @surface[i + 1], opening.sill)
   }
+  // An opening is perched if the water on its downstream side doesn't cover its sill.
+  claim every i, opening in @openings { opening.is_perched == (@surface[i] <= opening.sill) }
   // Each jet has the speed of its own drop, and a dry sill has no jet.
   claim if @levels.fall() >= 0 {
     every i, opening in @openings {
@@ -136,6 +139,7 @@ fn measure_opening(
     width: channel.ladder.opening_width,
     sill,
     water_over_sill: nearest_centimeter(max(level_above - sill, 0)),
+    is_perched: level_above - drop <= sill,
     drop,
     speed: if is_wet { speed_of(drop.abs()) } else { 0 },
     run: channel.ladder.run_at(index),

@@ -10,6 +10,7 @@ pub type Fault =
   | little_water(found: Meters, limit: Meters)
   | narrow(found: Meters, limit: Meters)
   | off_the_bed
+  | perched
   | high(found: Millimeters, limit: Millimeters)
   | fast(found: MetersPerSecond, limit: MetersPerSecond)
   | tiring(found: Int, limit: Int)
@@ -25,7 +26,7 @@ pub spec fn opening_suits(opening: Opening, limits: Limits) -> Bool {
     and opening.width >= limits.min_opening_width
     and opening.water_over_sill >= limits.min_water_over_sill
     and opening.run <= limits.max_run
-    and (opening.kind == :slot or not limits.keeps_to_bed)
+    and ((opening.kind == :slot and not opening.is_perched) or not limits.keeps_to_bed)
 }
 
 pub spec fn pool_suits(pool: Pool, limits: Limits) -> Bool {
@@ -42,6 +43,7 @@ pub spec fn opening_has(opening: Opening, limits: Limits, fault: Fault) -> Bool 
       opening.water_over_sill == found < limit == limits.min_water_over_sill
     :narrow(found, limit) => opening.width == found < limit == limits.min_opening_width
     :off_the_bed => opening.kind != :slot and limits.keeps_to_bed
+    :perched => opening.is_perched and limits.keeps_to_bed
     :high(found, limit) => opening.drop == found > limit == limits.max_drop
     :fast(found, limit) => opening.speed == found > limit == limits.max_speed
     :tiring(found, limit) => opening.run == found > limit == limits.max_run
@@ -65,12 +67,13 @@ pub spec fn rank(fault: Fault) -> Int {
     :little_water(_, _) => 2
     :narrow(_, _) => 3
     :off_the_bed => 4
-    :high(_, _) => 5
-    :fast(_, _) => 6
-    :tiring(_, _) => 7
-    :shallow(_, _) => 8
-    :short(_, _) => 9
-    :rough(_, _) => 10
+    :perched => 5
+    :high(_, _) => 6
+    :fast(_, _) => 7
+    :tiring(_, _) => 8
+    :shallow(_, _) => 9
+    :short(_, _) => 10
+    :rough(_, _) => 11
   }
 }
 
@@ -154,6 +157,7 @@ fn opening_fault(opening: Opening, limits: Limits) -> Fault? {
   }
 
   if opening.kind == :notch and limits.keeps_to_bed { return :off_the_bed }
+  if opening.is_perched and limits.keeps_to_bed { return :perched }
   if opening.drop > limits.max_drop { return :high(opening.drop, limits.max_drop) }
   if opening.speed > limits.max_speed { return :fast(opening.speed, limits.max_speed) }
   if opening.run > limits.max_run { return :tiring(opening.run, limits.max_run) }

@@ -38,6 +38,7 @@ test "an opening that breaks every limit gives its reasons in order, as each is 
     width: 0.2,
     sill: 0,
     water_over_sill: 0.5,
+    is_perched: true,
     drop: -1,
     speed: 3,
     run: 4,
@@ -51,6 +52,8 @@ test "an opening that breaks every limit gives its reasons in order, as each is 
   opening.width = 0.3
   expect opening_fault(opening, limits) == :off_the_bed
   opening.kind = :slot
+  expect opening_fault(opening, limits) == :perched
+  opening.is_perched = false
   expect opening_fault(opening, limits) == :high(400, 200)
   opening.drop = 200
   expect opening_fault(opening, limits) == :fast(3, 1.98)
@@ -115,7 +118,8 @@ test "a fish that keeps to the bed is stopped by a slot that the river below doe
   limits = Limits { ..tight_limits(), max_run: 8, min_water_over_sill: 0.1, min_pool_depth: 0.1 }
   route = sample_climb(built: built, upstream: 10.7, downstream: 9.6)
   expect route.openings[0].sill == 9638
-  expect first_obstacle(route, limits)?.place == :opening(0)
+  expect verdict(limits, route: route)
+    == "Slot 1, perched: It keeps to the bed, and the water below doesn't cover the sill."
   expect verdict(Limits { ..limits, keeps_to_bed: false }, route: route) == "passes"
   expect verdict(limits, route: sample_climb(built: built, upstream: 10.7, downstream: 9.64))
     == "passes"
