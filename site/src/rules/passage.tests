@@ -124,3 +124,16 @@ test "a fish that keeps to the bed is stopped by a slot that the river below doe
   expect verdict(limits, route: sample_climb(built: built, upstream: 10.7, downstream: 9.64))
     == "passes"
 }
+
+test "a bend that's drawn 1.40 by 1.60 m is too short for a fish that needs 2.70 m" {
+  built = Ladder {
+    ..sample_ladder(),
+    pools: ladder.evenly_spaced(12, 12),
+    pool_length: 1.4,
+    pool_width: 0.8,
+  }
+
+  limits = Limits { ..tight_limits(), min_water_over_sill: 0.4, min_pool_length: 2.7 }
+  expect verdict(limits, route: sample_climb(built: built))
+    == "Pool 1, short: The pool is 1.40 m long, and it needs 2.70 m."
+}
