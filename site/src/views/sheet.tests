@@ -88,3 +88,19 @@ test "a CSV file keeps a level below the datum as a number, and a name from bein
   expect text.contains(`"Slot 1","0.30","-1.400","0.000","1.10","200","1.98"`)
   expect text.starts_with(`"Site","'=1+1"`)
 }
+
+test "the schedule gives every pool the length and width that the plan draws" {
+  var sample = sample_design()
+  sample.ladder.set_bend_count(each(0, 1, 4))
+  (sample.ladder.pool_length, sample.ladder.pool_width) = (each(1, 6), 1.5)
+  tab = open_design(saved: sample)
+  tab.click(role(:tab, "Concept sheet"))
+  listed = tab.texts(css(`table[aria-label="Pools in August"] td`))
+    .chunks(7)
+    .map(it => it[1..3].join(" by "))
+
+  // An opening's width gives the plan's scale.
+  per_meter = tab.bounding_boxes(css(".plan .opening rect"))[0].height / 0.3
+  expect listed == tab.bounding_boxes(css(".plan .pool rect"))
+    .map(it => "{(it.width / per_meter).to_fixed(2)} by {(it.height / per_meter).to_fixed(2)}")
+}
