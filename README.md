@@ -24,7 +24,7 @@ These are proved, for every design and every pair of river levels:
 
 - **The drops add up to the difference between the river levels,** to the millimeter. Unless the river is higher below the barrier, none of them is negative.
 - **There's always one more drop than pools.**
-- **What's judged is what was designed.** Each month has its own river levels, the pools' number, kinds and lengths, and the openings' kind, width and count since the last rest. The beds and sills are the same all year, and are where the design month puts them, to the nearest millimeter.
+- **What's judged is what was designed.** Each month has its own river levels, the pools' number, kinds, lengths and widths, and the openings' kind, width and count since the last rest. The beds and sills are the same all year, and are where the design month puts them, to the nearest millimeter.
 - **A depth is the water's height above the bed or the sill,** to the nearest centimeter, and is zero where that's dry. Unless the river runs backward, a jet's speed is √(2gΔh) for its own drop, to the nearest centimeter a second, and is zero over a dry sill.
 - **A species passes if, and only if, every pool and opening meets its limits,** going by the figures that were worked out for them.
 - **The first obstacle is named.** That place does break a limit, and no place downstream of it does. The reason is the first that's true there, in the order given below, and carries the right figure and limit.
@@ -51,7 +51,7 @@ The ranges of levels, sizes and limits, and the counts of months and pools, are 
 - Steps are numbered from downstream, in the order that a fish meets them: Slot 1, Pool 1, Slot 2 and so on.
 - An opening is judged by whether it runs backward, the water over its sill on the upstream side, its width, whether it reaches the bed, whether it's perched above the water below, its drop, its speed, and the openings since the last rest. A notch or a perched slot stops only a fish that keeps to the bed. Any other is taken to leap, within its limits. A pool is judged by its depth, length and churn. If a place breaks several limits, the first in that order is given.
 - Figures are judged as they're shown, after rounding, and one that's exactly at its limit passes.
-- A resting bend is one of the pools. It's twice the size, and always counts as a full rest. Moving the slider for pools or bends spaces the bends evenly again.
+- A resting bend is one of the pools. It's as long as the others and twice as wide, counts twice in the unfolded length, and always gives a full rest. Moving the slider for pools or bends spaces the bends evenly again.
 - A ladder has 1 to 40 pools, and its openings are all alike.
 - A month whose downstream level is the higher one is accepted, and no fish passes in it. If the levels are equal, the water is still, and is judged by the same limits as ever.
 - The score counts each month once for each species that migrates in it.

@@ -24,6 +24,7 @@ pub data Opening {
 pub data Pool {
   kind: PoolKind,
   length: Meters,
+  width: Meters,
   bed: Millimeters,
   depth: Meters,
   churn: WattsPerCubicMeter,
@@ -89,11 +90,12 @@ pub spec fn has_openings_of(route: Climb, built: Ladder) -> Bool {
   }
 }
 
-// The lengths are spelled out, so that a slip in `length_of` can't change this too.
+// The widths are spelled out, so that a slip in `width_of` can't change this too.
 pub spec fn has_pools_of(route: Climb, built: Ladder) -> Bool {
   route.pools.size == built.pools.size and every i, pool in route.pools {
     pool.kind == built.pools[i]
-      and pool.length.units == built.pool_length.units * (if pool.kind == :bend { 2 } else { 1 })
+      and pool.length == built.pool_length
+      and pool.width.units == built.pool_width.units * (if pool.kind == :bend { 2 } else { 1 })
   }
 }
 
@@ -162,10 +164,10 @@ fn measure_pool(
   flow: F64,
 ) -> Pool {
   kind = channel.ladder.pools[index]
-  length = channel.ladder.length_of(kind)
+  (length, width) = (channel.ladder.pool_length, channel.ladder.width_of(kind))
   bed = nearest_millimeter(channel.bed_of_pool(index))
   depth = max(level - bed, 0)
-  volume = F64(length) * F64(channel.ladder.pool_width) * in_meters(depth)
+  volume = F64(length) * F64(width) * in_meters(depth)
   churn = nearest(formulas.churn(flow, in_meters(drop_in), volume))
-  Pool { kind, length, bed, depth: nearest_centimeter(depth), churn }
+  Pool { kind, length, width, bed, depth: nearest_centimeter(depth), churn }
 }

@@ -82,11 +82,7 @@ test "the flow, levels and churn are those of a plain model" (
   for i, pool in found.pools {
     depth = F64(found.surface[i + 1] - pool.bed) / 1000.0
     watts = 9.81 * model.flow * F64(found.openings[i + 1].drop)
-    churn = if depth > 0.0 {
-      watts / (F64(pool.length) * F64(built.pool_width) * depth)
-    } else {
-      0.0
-    }
+    churn = if depth > 0.0 { watts / (F64(pool.length) * F64(pool.width) * depth) } else { 0.0 }
 
     expect F64(pool.churn).is_near(churn, 0.6)
   }

@@ -12,7 +12,7 @@ pub table OpeningKind | label: Str | plural: Str {
   notch               | "Notch"    | "Notches"
 }
 
-// A resting bend spans two flights of the ladder, so it's the size of two pools.
+// A resting bend spans two flights of the ladder, so it's one pool long and two wide.
 pub table PoolKind | label: Str | spans: Int {
   straight         | "Pool"     | 1
   bend             | "Bend"     | 2
@@ -44,10 +44,10 @@ pub Ladder is Json
 
 pub fn Ladder.bend_count(self) -> Int { @pools.count(kind => kind == :bend) }
 
-pub fn Ladder.length_of(self, kind: PoolKind) -> Meters { @pool_length * kind.spans }
+pub fn Ladder.width_of(self, kind: PoolKind) -> Meters { @pool_width * kind.spans }
 
-// The length of the channel, with its bends unfolded.
-pub fn Ladder.length(self) -> Meters { @pools.sum(kind => @length_of(kind)) }
+// The length of the channel, with each bend unfolded into two pools.
+pub fn Ladder.length(self) -> Meters { @pools.sum(kind => @pool_length * kind.spans) }
 
 pub fn Ladder.sill_height(self) -> Meters {
   if @opening == :notch { @notch_sill } else { 0 }

@@ -65,7 +65,7 @@ test "an opening that breaks every limit gives its reasons in order, as each is 
 
 test "a pool that breaks every limit gives its reasons in order, as each is mended" {
   limits = tight_limits()
-  var pool = Pool { kind: :straight, length: 2, bed: 0, depth: 0.5, churn: 400 }
+  var pool = Pool { kind: :straight, length: 2, width: 2, bed: 0, depth: 0.5, churn: 400 }
   expect pool_fault(pool, limits) == :shallow(0.5, 1)
   pool.depth = 1
   expect pool_fault(pool, limits) == :short(2, 3)

@@ -52,7 +52,7 @@ pub fn pools(built: Ladder, flows: Year, month: Month) -> Listing {
     listing.rows.push([
       "{place_name(:pool(i), built)}{note}",
       "{pool.length}",
-      "{built.pool_width}",
+      "{pool.width}",
       level(pool.bed),
       level(route.surface[i + 1]),
       "{pool.depth}",

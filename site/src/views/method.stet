@@ -17,7 +17,7 @@ pub view Method() {
       </p>
       <p>
         <b>"Speed and churn. "</b>
-        "A jet runs at √(2gΔh). Churn is the power of the water that falls into a pool, ρgQΔh, divided by the pool's volume. A resting bend is the size of two pools, and gives a fish a full rest."
+        "A jet runs at √(2gΔh). Churn is the power of the water that falls into a pool, ρgQΔh, divided by the pool's volume. A resting bend is one pool long and two wide, and gives a fish a full rest."
       </p>
       <p>
         <b>"What's left out. "</b>

@@ -16,7 +16,7 @@ test "the sheet has the figures that were worked out by hand" {
   expect rows(tab, "Pools in August") == [
     "Pool 1 3.00 2.00 9.200 10.200 1.00 150",
     "Pool 2 3.00 2.00 9.400 10.400 1.00 150",
-    "Pool 3 (bend) 6.00 2.00 9.600 10.600 1.00 75",
+    "Pool 3 (bend) 3.00 4.00 9.600 10.600 1.00 75",
     "Pool 4 3.00 2.00 9.800 10.800 1.00 150",
   ]
   tab.click(role(:button, "May"))
