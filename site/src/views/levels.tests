@@ -54,3 +54,15 @@ test "a level that's left half entered by changing screens is kept" {
   tab.click(role(:tab, "Ladder"))
   expect score(tab) == "3 of 4"
 }
+
+test "a shaky click on the edge of a point leaves its level alone" {
+  tab = open_design()
+  tab.click(role(:tab, "River levels"))
+  (x, y) = (number_in(tab, ".upstream.march", "cx"), number_in(tab, ".upstream.march", "cy"))
+  tab.point_at(css(".hydrograph"), x, y + 14.0)
+  tab.pointer_down()
+  tab.point_at(css(".hydrograph"), x + 1.0, y + 14.0)
+  tab.pointer_up()
+  expect tab.texts(css("td"))[8..12] == ["March", "11.00", "10.00", "1.00"]
+  expect tab.is_disabled("Undo")
+}
