@@ -66,3 +66,17 @@ test "a shaky click on the edge of a point leaves its level alone" {
   expect tab.texts(css("td"))[8..12] == ["March", "11.00", "10.00", "1.00"]
   expect tab.is_disabled("Undo")
 }
+
+test "wherever a point is caught, it moves as far as the pointer does" {
+  tab = open_design()
+  tab.click(role(:tab, "River levels"))
+  per_meter = number_in(tab, ".downstream.march", "cy") - number_in(tab, ".upstream.march", "cy")
+  (point, cell, level) = each((".upstream.march", 9, 11.0), (".downstream.may", 18, 9.8))
+  (x, y) = (number_in(tab, point, "cx"), number_in(tab, point, "cy") + each(-15.0, 0.0, 6.0))
+  tab.point_at(css(".hydrograph"), x, y)
+  tab.pointer_down()
+  for rise in [0.2, -0.13, 0.0] {
+    tab.point_at(css(".hydrograph"), x, y - rise * per_meter)
+    expect tab.texts(css("td"))[cell] == (level + rise).to_fixed(2)
+  }
+}
