@@ -43,7 +43,8 @@ fn points(side: Side, axis: Axis) -> List<Text> {
 }
 
 // The axis stays as it was when the point was picked up, or the point would slip from the pointer.
-data Drag { month: Month, side: Side, axis: Axis }
+// `grip` is how many pixels below its middle the point was caught.
+data Drag { month: Month, side: Side, axis: Axis, grip: F64 }
 
 fn Drag.move_to(self, y: F64) {
   level = @axis.level_at(y) else return
@@ -67,7 +68,7 @@ pub view Hydrograph() {
     viewBox="0 0 {width} {height}"
     role="img"
     aria-label="A graph of the levels in the table"
-    on.pointermove={if @drag is some(drag) { drag.move_to(event.y * height / event.height) }}
+    on.pointermove={if @drag is some(drag) { drag.move_to((event.y - drag.grip) * height / event.height) }}
     on.pointerup={let_go()}
     on.pointercancel={let_go()}
   >
@@ -84,7 +85,7 @@ pub view Hydrograph() {
           cx={month_x(month)}
           cy={@axis.y(side.level(project.river.at(month)))}
           r="7"
-          on.pointerdown={if event.button == 0 { @drag = Drag { month, side, axis: @axis } }}
+          on.pointerdown={if event.button == 0 { @drag = Drag { month, side, axis: @axis, grip: event.y - event.height / 2.0 } }}
           on.pointermove={}
         />
       }
