@@ -39,3 +39,16 @@ test "sills that the design month's water can't top are pointed out" {
   tab.type("Pool depth", "140")
   expect tab.count(css(".alert")) == 0
 }
+
+test "dragging the pool count down and up again keeps the bends" {
+  tab = open_design()
+  tab.type("Pool count", "12")
+  tab.type("Resting bends", "3")
+  tab.point_at("Pool count", 76.0, 10.0)
+  tab.pointer_down()
+  tab.point_at("Pool count", 1.0, 10.0)
+  expect tab.value("Pool count") == "1"
+  tab.point_at("Pool count", 120.0, 10.0)
+  tab.pointer_up()
+  expect tab.value("Resting bends") == "3"
+}
