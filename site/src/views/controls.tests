@@ -1,5 +1,6 @@
 import test_tabs { css }
 import ../helpers { open_design }
+import ../rules/samples { sample_design }
 
 with test_tabs
 
@@ -51,4 +52,20 @@ test "dragging the pool count down and up again keeps the bends" {
   tab.point_at("Pool count", 120.0, 10.0)
   tab.pointer_up()
   expect tab.value("Resting bends") == "3"
+}
+
+test "what a drag of any slider saves depends only on where it ends" {
+  var sample = sample_design()
+  sample.ladder.opening = :notch
+  sample.ladder.pools = ladder.evenly_spaced(12, 3)
+  tab = open_design(saved: sample)
+  for label in tab.texts(css(".slider span")) {
+    width = tab.bounding_box(label).width
+    tab.point_at(label, width / 2.0, 10.0)
+    tab.pointer_down()
+    direct = tab.stored(:local, "design")
+    for x in [0.0, width, width / 2.0] { tab.point_at(label, x, 10.0) }
+    tab.pointer_up()
+    expect tab.stored(:local, "design") == direct
+  }
 }
