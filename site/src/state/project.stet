@@ -10,10 +10,11 @@ live store = storage.slot("design", examples.mill_weir, on.outside_change: forge
 
 var history = History<Design>.new()
 
-// Whether a drag or a burst of typing is under way, and already has its step in the history.
-var is_adjusting = false
+// While a drag or a burst of typing is under way, this is the step that it has in the history.
+var adjusted_from: Design? = none
 
 pub live current = @store.value
+pub live before_adjusting = @adjusted_from else @current
 pub live ladder = @current.ladder
 pub live river = @current.river
 pub live species = @current.species
@@ -34,12 +35,12 @@ pub fn change(make_change: pure fn(edit Design)) {
 pub fn adjust(make_change: pure fn(edit Design)) {
   before = copy @store.value
   @store.change(make_change)
-  if @is_adjusting or @store.value == before { return }
+  if @adjusted_from is not none or @store.value == before { return }
   @history.record(before)
-  @is_adjusting = true
+  @adjusted_from = before
 }
 
-pub fn finish_adjusting() { @is_adjusting = false }
+pub fn finish_adjusting() { @adjusted_from = none }
 
 pub fn undo_change() {
   var restored = copy @current

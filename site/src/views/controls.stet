@@ -1,5 +1,5 @@
 // The choices that make up a ladder.
-import ../rules/ladder { OpeningKind, max_pools }
+import ../rules/ladder { OpeningKind, PoolCount, max_pools }
 import ../rules/river { Month }
 import ../rules/units { Meters }
 import ../state/project
@@ -25,6 +25,15 @@ pub view Controls() {
   }
 }
 
+// A drag may pass a count that's too small for the bends, so each move starts from where it began.
+fn slide_pool_count(count: PoolCount) {
+  pools = copy project.before_adjusting.ladder.pools
+  project.adjust(it => {
+    it.ladder.pools = copy pools
+    it.ladder.set_pool_count(count)
+  })
+}
+
 view PoolControls() {
   built = project.ladder
 
@@ -36,7 +45,7 @@ view PoolControls() {
       amount={built.pools.size}
       least={1}
       most={max_pools}
-      on.slide={project.adjust(it => it.ladder.set_pool_count(value))}
+      on.slide={slide_pool_count(value)}
     />
     <Slider
       label="Resting bends"
