@@ -80,3 +80,12 @@ test "wherever a point is caught, it moves as far as the pointer does" {
     expect tab.texts(css("td"))[cell] == (level + rise).to_fixed(2)
   }
 }
+
+test "a level that doesn't fit isn't dropped in silence by changing screens" {
+  tab = open_design()
+  tab.click(role(:tab, "River levels"))
+  tab.double_click(css("td", text: "9.80"))
+  tab.type(css("td input"), "9.625")
+  tab.click(role(:tab, "Ladder"))
+  expect tab.has_text(css("body"), "May's downstream level wasn't changed.")
+}
