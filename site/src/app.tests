@@ -77,3 +77,27 @@ test "random use never breaks the page" {
   tab.click(role(:tab, each("Ladder", "River levels", "Species")))
   tab.run_random_steps(50)
 }
+
+test "however an entry is left, it's either saved or said to be unchanged" {
+  set_time_limit(120s)
+  tab = open_design()
+  (screen_name, field) = each(
+    ("River levels", "tr:nth-child(5) td:nth-child(2)"),
+    ("River levels", "tr:nth-child(5) td:nth-child(3)"),
+    ("Species", "#species-0"),
+    ("Species", "li:first-child .limits label:last-child input"),
+  )
+  exits = [role(:tab, "Ladder"), "Save file"]
+  for i, exit in exits {
+    for text in ["9.{i}", "9,7{i}", "9.625", "99999{i}", " "] {
+      tab.click(role(:tab, screen_name))
+      before = tab.stored(:local, "design")
+      tab.double_click(css(field))
+      tab.type(css(":focus"), text)
+      tab.click(exit)
+      is_saved = tab.stored(:local, "design") != before
+      expect tab.count(css(".toast")) == (if is_saved { 0 } else { 1 })
+      tab.reload()
+    }
+  }
+}
