@@ -2,6 +2,7 @@
 import fields
 import extra/data_table
 import extra/data_table/grid
+import widgets/toasts
 import ../rules/river { Level, Levels, Month }
 import ../rules/units { Meters }
 import ../state/project
@@ -23,6 +24,15 @@ fn save(lines: [Line]) {
   })
 }
 
+// The grid's own message goes with the screen, so an entry that's left behind gets a toast too.
+fn warn_if_refused(entry: grid.Editing<Line>) {
+  if entry.problem is none { return }
+  toasts.show(
+    "{entry.record.label}'s {entry.column.field} level wasn't changed. Enter -500 to 9000, with a point and up to two decimals.",
+    kind: :warning,
+  )
+}
+
 pub view RiverLevels() {
   live reversed = Month.all.filter(month => project.river.at(month).fall() < 0)
 
@@ -30,7 +40,7 @@ pub view RiverLevels() {
     <section class="panel">
       <h2>"River levels"</h2>
       <p class="hint">
-        "Enter each month's usual level on both sides of the barrier, in meters above one datum. Type into a cell, or paste two columns from a spreadsheet."
+        "Enter each month's usual level on both sides of the barrier, in meters above one datum, such as 12.35. Type into a cell, or paste two columns from a spreadsheet."
       </p>
       <LevelGrid/>
     </section>
@@ -64,5 +74,11 @@ view LevelGrid() {
     on.edit: save(value.map(it => it.after)),
   )
 
-  <grid.Grid table={@table} cursor={@cursor} label="Levels by month" style.max-height="48rem"/>
+  <grid.Grid
+    table={@table}
+    cursor={@cursor}
+    label="Levels by month"
+    style.max-height="48rem"
+    on.focusout={if @cursor.editing is some(entry) { warn_if_refused(entry) }}
+  />
 }
