@@ -104,3 +104,21 @@ test "the schedule gives every pool the length and width that the plan draws" {
   expect listed == tab.bounding_boxes(css(".plan .pool rect"))
     .map(it => "{(it.width / per_meter).to_fixed(2)} by {(it.height / per_meter).to_fixed(2)}")
 }
+
+test "the controls, the printed sheet and the CSV file warn of a design month that isn't as set" {
+  set_time_limit(120s)
+  var sample = sample_design()
+  (sample.ladder.opening, sample.ladder.notch_sill) = (:notch, each(0.5, 1.05, 1.5))
+  sample.river.months[7].downstream = each(10, 11, 11.5)
+  tab = open_design(saved: sample)
+  warnings = tab.texts(css(".alert"))
+  tab.click(role(:tab, "Concept sheet"))
+  tab.click("Download CSV")
+  tab.set_printing(true)
+  depths = tab.texts(css(`table[aria-label="Pools in August"] td:nth-child(6)`))
+  over_sills = tab.texts(css(`table[aria-label="Openings in August"] td:nth-child(5)`))
+  expect warnings.is_empty() == (depths == List.filled(4, "1.00") and not over_sills.has("0.00"))
+  expect tab.texts(css(".alert")) == warnings
+  file = tab.downloads()[0].text()
+  expect warnings.all(it => file.contains(it)) and file.contains("Warning") != warnings.is_empty()
+}
