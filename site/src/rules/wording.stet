@@ -3,7 +3,7 @@ import ./climb { Climb }
 import ./ladder { Ladder }
 import ./passage { Fault, Place }
 import ./units { nearest_centimeter }
-import ./year { Verdict }
+import ./year { Verdict, Year }
 
 pub fn place_name(place: Place, built: Ladder) -> Text {
   match place {
@@ -62,6 +62,20 @@ pub fn outcome(verdict: Verdict, built: Ladder) -> Text {
   season = if verdict.is_in_season { "" } else { ", not migrating" }
   found = verdict.obstacle else return "passes{season}"
   "stopped at {place_name(found.place, built)} ({keyword(found.fault)}){season}"
+}
+
+// Why no bed can give the design month its equal drops and its depth, if that's so.
+pub fn design_warning(built: Ladder, flows: Year) -> Text? {
+  route = flows.at(built.design_month)
+  if route.levels.fall() < 0 {
+    return "The river runs backward in the design month, so the bed is level and its depths aren't as set. Choose another design month."
+  }
+
+  if route.openings.all(it => it.water_over_sill == 0) {
+    return "Every sill is dry in the design month, so its drops and depths may not be as set. Lower the sills, or deepen the pools."
+  }
+
+  none
 }
 
 // The fall is added up from the drops, and not taken from the river.

@@ -2,6 +2,7 @@
 import ../rules/ladder { OpeningKind, PoolCount, max_pools }
 import ../rules/river { Month }
 import ../rules/units { Meters }
+import ../rules/wording
 import ../state/project
 
 pub view Controls() {
@@ -18,11 +19,13 @@ pub view Controls() {
     </select>
     <small>"The bed is set for equal drops, and the depth above, in this month."</small>
   </label>
-  if project.flows.at(project.ladder.design_month).openings.all(it => it.water_over_sill == 0) {
-    <p class="alert warning" role="alert">
-      "Every sill is dry in the design month, so its drops and depths may not be as set. Lower the sills, or deepen the pools."
-    </p>
-  }
+  <DesignWarning/>
+}
+
+pub view DesignWarning() {
+  warning = wording.design_warning(project.ladder, project.flows) else return
+
+  <p class="alert warning" role="alert">{warning}</p>
 }
 
 // A drag may pass a count that's too small for the bends, so each move starts from where it began.

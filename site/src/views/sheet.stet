@@ -9,6 +9,7 @@ import ../rules/wording
 import ../state/focus
 import ../state/project
 import ./chart { Chart }
+import ./controls { DesignWarning }
 import ./method { Method }
 import ./plan { Plan }
 import ./trial { Trial }
@@ -39,6 +40,7 @@ pub view Sheet() {
         </div>
       </header>
       <Summary/>
+      <DesignWarning/>
     </section>
     <Trial/>
     <div class="pair">
