@@ -122,3 +122,12 @@ test "the controls, the printed sheet and the CSV file warn of a design month th
   file = tab.downloads()[0].text()
   expect warnings.all(it => file.contains(it)) and file.contains("Warning") != warnings.is_empty()
 }
+
+test "a section that's been zoomed in on is printed whole" {
+  tab = open_design()
+  tab.click(role(:tab, "Concept sheet"))
+  tab.click("Zoom in")
+  tab.set_printing(true)
+  expect tab.bounding_box(css("svg.section")).width
+    .is_near(tab.bounding_box(css(".frame")).width, 1.0)
+}
