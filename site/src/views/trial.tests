@@ -59,3 +59,15 @@ test "each pool's bubbles are in that pool, and the bend has fewest" {
     tab.bounding_boxes(css("rect.water")).map(water => bubbles.count(it => it.overlaps(water)))
   expect counts == [0, 13, 13, 6, 13, 0]
 }
+
+test "wherever there's no button to zoom out, the section fits its frame" {
+  tab = open_design()
+  tab.focus("Section")
+  for key in each("+", "+ + right down").words() { tab.press(key) }
+  expect tab.bounding_box(css("svg.section")).width > tab.bounding_box(css(".zoomable")).width
+  if each(true, false) { tab.set_printing(true) } else { tab.resize(390, 800) }
+  expect not tab.is_visible("Zoom out")
+  (picture, frame) = (tab.bounding_box(css("svg.section")), tab.bounding_box(css(".zoomable")))
+  expect picture.width.is_near(frame.width, 1.0)
+  expect picture.x.is_near(frame.x, 1.0) and picture.y.is_near(frame.y, 1.0)
+}
