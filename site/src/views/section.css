@@ -28,3 +28,8 @@ text { text-anchor: middle; fill: var(--foreground) }
   .frame :global(.zoomable) { min-width: 52rem; pointer-events: none }
   .frame :global(.zoomable-buttons) { display: none }
 }
+
+/* There and on paper, nothing could undo a zoom that was made before. */
+@media print, (max-width: 40rem) {
+  .frame :global(.zoomable-picture) { scale: none !important; translate: none !important; transition: none !important }
+}
