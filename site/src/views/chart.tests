@@ -1,5 +1,6 @@
 import test_tabs { css }
 import ../helpers { open_design, score }
+import ../rules/samples { sample_design }
 
 with test_tabs
 
@@ -29,4 +30,11 @@ test "notches stop the fish that keep to the bed, in season or out" {
   expect tab.texts(css("button.verdict.in-season")) == List.filled(4, "Notch 1 raised")
   expect tab.is_visible("Trout, June: stopped at Notch 1 (raised), not migrating")
   expect tab.count(css("button.verdict.passes")) == 0 and score(tab) == "0 of 4"
+}
+
+test "the chart shows all of a long name" {
+  var sample = sample_design()
+  sample.species[0].name = "Atlantic salmon (spring run)"
+  sample.species[1].name = "Atlantic salmon (grilse)"
+  expect not open_design(saved: sample).overflows_horizontally(css(".chart td:first-child"))
 }
