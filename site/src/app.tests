@@ -2,6 +2,7 @@ import test_tabs { css, open_blank_tab, open_tab, role }
 import ./helpers { open_design }
 import ./rules/river { Month }
 import ./rules/samples { sample_design }
+import ./rules/units { Meters }
 
 with test_tabs
 
@@ -98,6 +99,33 @@ test "however an entry is left, it's either saved or said to be unchanged" {
       is_saved = tab.stored(:local, "design") != before
       expect tab.count(css(".toast")) == (if is_saved { 0 } else { 1 })
       tab.reload()
+    }
+  }
+}
+
+test "no table or drawing cuts off the longest names and levels" {
+  set_time_limit(120s)
+  var sample = sample_design()
+  sample.species[0].name = "Atlantic salmon (multi-sea-winter adults)"
+  sample.species[1].name = "Donaustromgründlingsjungfische"
+  datum = each(-509, 8989)
+  for edit levels in sample.river.months {
+    levels.upstream += Meters.units(datum * 100)
+    levels.downstream += Meters.units(datum * 100)
+  }
+
+  tab = open_design(saved: sample)
+  tab.resize(each(390, 1280), 800)
+  for (shown, drawing) in [
+    (Screen.river, ".hydrograph"),
+    (Screen.ladder, ".plan"),
+    (Screen.sheet, ".section"),
+  ] {
+    tab.click(role(:tab, shown.label))
+    expect not tab.overflows_horizontally(css("td"))
+    frame = tab.bounding_box(css(drawing))
+    for words in tab.bounding_boxes(css("{drawing} text")) {
+      expect frame.x - 0.5 <= words.x and words.x + words.width <= frame.x + frame.width + 0.5
     }
   }
 }
