@@ -48,6 +48,9 @@ main { max-width: 100rem; margin: auto; padding: 1rem }
 .panel table, .panel tr { --row-background: var(--card) }
 .panel table :is(col, th):not(:first-child) { width: auto !important }
 
+/* Names wrap, since two may differ only at their ends. */
+.panel table td:first-child { white-space: normal; overflow-wrap: anywhere }
+
 @media (max-width: 40rem) {
   main { padding: 0.5rem }
   .masthead { gap: 0.25rem 0.75rem; padding-inline: 0.75rem }

@@ -5,7 +5,7 @@ import ../state/project
 
 const width = 840.0
 const height = 500.0
-const left = 64.0
+const left = 88.0
 const top = 14.0
 const bottom = 466.0
 const max_gridlines = 8

@@ -97,7 +97,7 @@ view Figures(listing: Listing) {
     i => data_table.column(
       "{i}",
       listing.headings[i],
-      width: if i == 0 { 124 } else { 62 },
+      width: if i == 0 { 124 } else { 66 },
       numeric: i > 0,
       has_data: false,
     ),
