@@ -1,5 +1,8 @@
 import test_tabs { css, wait }
 import ../helpers { open_design, score }
+import ../rules/library
+import ../rules/samples { sample_design }
+import ../rules/species { Limits, Species }
 
 with test_tabs
 
@@ -21,4 +24,21 @@ test "a change that's made during the search is kept" {
   tab.type("Pool count", "2")
   wait(1s)
   expect tab.value("Pool count") == "2" and tab.has_text(css(".toasts"), "the search stopped")
+}
+
+fn suggestion_with(others: [Species]) -> List<Text> {
+  var sample = sample_design()
+  sample.species.extend(others)
+  tab = open_design(saved: sample)
+  tab.click("Suggest a ladder")
+  wait(1s)
+  settings = tab.texts(css(".slider b")) + [tab.value("Design month")]
+  tab.close()
+  settings
+}
+
+test "a sturgeon that's too big for any opening doesn't swell the suggestion" {
+  limits = Limits { ..library.salmon.limits, min_opening_width: 1.1, min_pool_depth: 2.5 }
+  sturgeon = Species { ..library.salmon, name: "Sturgeon", limits }
+  expect suggestion_with([sturgeon]) == suggestion_with([])
 }
