@@ -42,3 +42,19 @@ test "a sturgeon that's too big for any opening doesn't swell the suggestion" {
   sturgeon = Species { ..library.salmon, name: "Sturgeon", limits }
   expect suggestion_with([sturgeon]) == suggestion_with([])
 }
+
+test "whatever keeps a species from every ladder, its needs don't shape the suggestion" {
+  set_time_limit(120s)
+  var fish = Species { ..library.shad, limits: Limits { ..library.shad.limits, max_run: 1 } }
+  match each(0..7) {
+    0 => fish.season = []
+    1 => fish.limits.max_drop = 10
+    2 => fish.limits.max_speed = 0.1
+    3 => fish.limits.min_opening_width = 0.81
+    4 => fish.limits.min_water_over_sill = 4
+    5 => fish.limits.min_pool_depth = 4
+    else => fish.limits.min_pool_length = 6.01
+  }
+
+  expect suggestion_with([fish]) == suggestion_with([])
+}
