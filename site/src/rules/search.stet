@@ -29,6 +29,17 @@ pub fn better_of(brief: Design, best: Ladder, rival: Ladder) -> Ladder {
   if score > to_beat or is_cheaper { rival } else { best }
 }
 
+// Leaves out each species that can't pass even a ladder that's made for it alone, since its needs
+// would only make the others' ladder larger.
+pub fn within_reach(brief: Design) -> Design {
+  species = brief.species.filter(fish => {
+    alone = Design { ..brief, species: [fish] }
+    starting_points(alone).any(start => passable(alone, start) > 0)
+  })
+
+  Design { ..brief, species }
+}
+
 pub fn starting_points(brief: Design) -> List<Ladder> {
   var ladders = List<Ladder>()
   for design_month in hardest_months(brief) {

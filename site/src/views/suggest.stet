@@ -8,15 +8,16 @@ action look_for_ladder() {
   skip if running
 
   brief = copy project.current
+  aims = search.within_reach(brief)
   var best = brief.ladder
-  for start in search.starting_points(brief) {
+  for start in search.starting_points(aims) {
     // The page goes on answering between tries, and a change made meanwhile is never overwritten.
     await sleep(1ms)
     if project.current != brief {
       return toasts.show("The design changed, so the search stopped.")
     }
 
-    best = search.better_of(brief, best, search.trimmed(brief, start))
+    best = search.better_of(brief, best, search.trimmed(aims, start))
   }
 
   if best == brief.ladder {
