@@ -49,11 +49,11 @@ The ranges of levels, sizes and limits, and the counts of months and pools, are 
 
 - The bed is set so that the drops are equal, and the pools have their depth, in a *design month*. In other months the concrete stays put and the water finds its own levels. So changing the design month's levels moves the bed. No bed can do that if the notches' sills are above that month's water, or its river runs backward, and the page warns of both. The concept sheet gives the formulas, and what they leave out.
 - Steps are numbered from downstream, in the order that a fish meets them: Slot 1, Pool 1, Slot 2 and so on.
-- An opening is judged by whether it runs backward, the water over its sill on the upstream side, its width, whether it reaches the bed, whether it's perched above the water below, its drop, its speed, and the openings since the last rest. A notch or a perched slot stops only a fish that keeps to the bed. Any other is taken to leap, within its limits. A pool is judged by its depth, length and churn. If a place breaks several limits, the first in that order is given.
+- An opening is judged by whether it runs backward, the water over its sill on the upstream side, its width, whether it reaches the bed, whether it's perched above the water below, its drop, its speed, and the openings since the last rest. A notch or a perched slot stops only a fish that keeps to the bed. Any other is taken to leap, within its limits. A pool is judged by its depth at its middle, its length and its churn. If a place breaks several limits, the first in that order is given.
 - Figures are judged as they're shown, after rounding, and one that's exactly at its limit passes.
 - A resting bend is one of the pools. It's as long as the others and twice as wide, counts twice in the unfolded length, and always gives a full rest. Moving the slider for pools or bends spaces the bends evenly again.
 - A ladder has 1 to 40 pools, and its openings are all alike.
-- A month whose downstream level is the higher one is accepted, and no fish passes in it. If the levels are equal, the water is still, and is judged by the same limits as ever.
+- A month whose downstream level is the higher one is accepted, and no fish passes in it. Its fall is just shared equally, and its flow and churn are shown as 0. If the levels are equal, the water is still, and is judged by the same limits as ever.
 - The score counts each month once for each species that migrates in it.
 
 ## The code

@@ -116,3 +116,9 @@ test "sills that are above the design month's water hold it back, so the drops c
   expect found.openings.map(it => it.drop) == [300, 200, 200, 200, 100]
   expect found.liters_per_second == 0 and found.pools.all(it => it.depth == 1.1)
 }
+
+test "a river that runs backward shares its fall equally, and has no flow or churn worked out" {
+  found = sample_climb(downstream: 11.5)
+  expect found.openings.all(it => it.drop == -100 and it.speed == 1.4)
+  expect found.liters_per_second == 0 and found.pools.all(it => it.churn == 0)
+}

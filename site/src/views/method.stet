@@ -6,7 +6,7 @@ pub view Method() {
     <div class="method">
       <p>
         <b>"Levels. "</b>
-        "The bed is set so that the drops are equal in the design month. In each month, the pools settle where the same flow passes every opening. Walls clear the highest month's water by 0.30 m."
+        "The bed is set so that the drops are equal in the design month. It slopes, and a pool's bed and depth are given at its middle. In each month, the pools settle where the same flow passes every opening. Walls clear the highest month's water by 0.30 m."
       </p>
       <p>
         <b>"Flow. "</b>
@@ -21,7 +21,7 @@ pub view Method() {
       </p>
       <p>
         <b>"What's left out. "</b>
-        "Whether fish find the entrance, floods and droughts within a month, debris, water temperature, and the thickness of the walls. Figures are judged as they're shown, after rounding."
+        "Whether fish find the entrance, floods and droughts within a month, debris, water temperature, and the thickness of the walls. If the river runs backward, its fall is just shared equally, and the flow and churn are shown as 0. Figures are judged as they're shown, after rounding."
       </p>
     </div>
   </section>
