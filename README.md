@@ -4,6 +4,15 @@ Sketch a ladder of pools around a weir, and see which fish could climb it in eac
 
 It's for concepts, and not for construction. The example sites are made up, and the ready-made species' seasons and limits are only illustrations.
 
+## Questions for the owner
+
+The page says that a fish passes in each of the first three cases, so a fisheries engineer should settle them before anyone relies on it there.
+
+- **Should "least water over a sill" hold on the downstream side too?** It's measured upstream only. Downstream, a fish that keeps to the bed needs just a millimeter over the sill, and any other is taken to leap.
+- **How much wider than its opening must a pool be?** Both may be 0.80 m, which leaves no wall to make a drop, and the formulas still assume one.
+- **Should a fish pass in still water?** It does if the levels are equal, though no current leads it in.
+- **Should levels be taken with a decimal comma, or rounded from millimeters?** Both are refused with a message, though a species' limits take a comma. "1,810" could be either of two levels.
+
 ## Using it
 
     stet run --watch    # serves the page, and needs Node 22.15 or later
@@ -13,10 +22,10 @@ It's for concepts, and not for construction. The example sites are made up, and 
 
 1. Under **River levels**, type, paste or drag each month's level above and below the barrier.
 2. Under **Species**, give each fish its migration months and its limits.
-3. Under **Ladder**, pick the pools, the slots or notches, and the resting bends. The section shows the drop, speed and churn of every step, and a fish swims up as far as it can. Click a cell of the chart to see that species in that month, or a pool in the plan to make it a bend. **Suggest a ladder** looks for a small one that opens more months.
+3. Under **Ladder**, pick the pools, the slots or notches, and the resting bends. The section shows the drop, speed and churn of every step, and a fish swims up as far as it can. Click a cell of the chart to see that species in that month, or a pool in the plan to make it a bend. **Suggest a ladder** looks for a small one that opens more months, and isn't sized for a species that it can't pass at all.
 4. Print the **Concept sheet**, or download its schedule and chart as CSV.
 
-The browser keeps one design, and saves it as you go. **Save file** and **Open** are for keeping more. Undo lasts until the page is reloaded, or another tab changes the design.
+The browser keeps one design, and saves it as you go. A level, a limit or a species' name is saved when you press Enter or leave its field, so a reload before that loses it. A browser that crashes may lose its last minute. **Save file** and **Open** are for keeping more. Undo lasts until the page is reloaded, or another tab changes the design.
 
 ## The rules
 
@@ -40,14 +49,14 @@ The proofs stop in three places. They take the pools' water levels, the flow and
 - **The hydraulics:** how the fall is shared among the openings, and so each pool's level, and the flow and churn. They're compared with answers worked out by hand, with two from a separate simulation, and with a slow, plain model on generated ladders at weirs of up to 20 m. On generated ladders, every opening also has to pass the same flow, and the design month has to have equal drops and the chosen depth. Nothing has been compared with a real fish pass.
 - The number and spacing of the bends, which is tried for every count of pools and bends.
 - That a wall is no higher than it needs to be.
-- How the search counts a ladder's months and breaks a tie, and how good a suggestion is. It may not be the best.
+- Which species the search aims for, how it counts a ladder's months and breaks a tie, and how good a suggestion is. It may not be the best.
 - All that the page shows and does, including its wording, drawings, schedule, files and Undo.
 
 The ranges of levels, sizes and limits, and the counts of months and pools, are checked at run time, as they're entered or read from a file.
 
 ## What was decided where the brief is silent
 
-- The bed is set so that the drops are equal, and the pools have their depth, in a *design month*. In other months the concrete stays put and the water finds its own levels. So changing the design month's levels moves the bed. No bed can do that if the notches' sills are above that month's water, or its river runs backward, and the page warns of both. The concept sheet gives the formulas, and what they leave out.
+- The bed is set so that the drops are equal, and the pools have their depth, in a *design month*. In other months the concrete stays put and the water finds its own levels. So changing the design month's levels moves the bed. No bed can do that if the notches' sills are above that month's water, or its river runs backward, and the controls, the concept sheet and the CSV file warn of both. The concept sheet gives the formulas, and what they leave out.
 - Steps are numbered from downstream, in the order that a fish meets them: Slot 1, Pool 1, Slot 2 and so on.
 - An opening is judged by whether it runs backward, the water over its sill on the upstream side, its width, whether it reaches the bed, whether it's perched above the water below, its drop, its speed, and the openings since the last rest. A notch or a perched slot stops only a fish that keeps to the bed. Any other is taken to leap, within its limits. A pool is judged by its depth at its middle, its length and its churn. If a place breaks several limits, the first in that order is given.
 - Figures are judged as they're shown, after rounding, and one that's exactly at its limit passes.
