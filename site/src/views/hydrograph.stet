@@ -68,7 +68,9 @@ pub view Hydrograph() {
     viewBox="0 0 {width} {height}"
     role="img"
     aria-label="A graph of the levels in the table"
-    on.pointermove={if @drag is some(drag) { drag.move_to((event.y - drag.grip) * height / event.height) }}
+    on.pointermove={
+      if @drag is some(drag) { drag.move_to((event.y - drag.grip) * height / event.height) }
+    }
     on.pointerup={let_go()}
     on.pointercancel={let_go()}
   >
@@ -85,7 +87,11 @@ pub view Hydrograph() {
           cx={month_x(month)}
           cy={@axis.y(side.level(project.river.at(month)))}
           r="7"
-          on.pointerdown={if event.button == 0 { @drag = Drag { month, side, axis: @axis, grip: event.y - event.height / 2.0 } }}
+          on.pointerdown={
+            if event.button == 0 {
+              @drag = Drag { month, side, axis: @axis, grip: event.y - event.height / 2.0 }
+            }
+          }
           on.pointermove={}
         />
       }
