@@ -2,7 +2,7 @@
 import ./climb { Climb }
 import ./design { Design }
 import ./hydraulics { Channel }
-import ./ladder { Ladder }
+import ./ladder { Ladder, evenly_spaced }
 import ./river { Level, Levels, River }
 import ./species { Limits, Species }
 
@@ -64,4 +64,26 @@ pub fn sample_design() -> Design {
   }
 
   Design { site: "Test Weir", river: site, species: [trout, minnow], ladder: sample_ladder() }
+}
+
+// One undemanding fish, which migrates in July, at nine straight pools that are set for May.
+pub fn nine_pools(levels: Levels, keeps_to_bed: Bool) -> Design {
+  limits = Limits {
+    max_drop: 300,
+    max_speed: 2.5,
+    max_churn: 300,
+    max_run: 20,
+    min_opening_width: 0.1,
+    min_water_over_sill: 0.15,
+    min_pool_depth: 0.1,
+    min_pool_length: 1,
+    keeps_to_bed,
+  }
+
+  Design {
+    site: "Test Weir",
+    river: River { months: List.filled(12, levels) },
+    species: [Species { name: "Test fish", shape: :sleek, season: [:july], limits }],
+    ladder: Ladder { ..sample_ladder(), pools: evenly_spaced(9, 0), design_month: :may },
+  }
 }

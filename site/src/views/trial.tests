@@ -1,5 +1,7 @@
 import test_tabs { css }
 import ../helpers { number_in, open_design }
+import ../rules/river { Level, Levels }
+import ../rules/samples { nine_pools }
 
 with test_tabs
 
@@ -70,4 +72,26 @@ test "wherever there's no button to zoom out, the section fits its frame" {
   (picture, frame) = (tab.bounding_box(css("svg.section")), tab.bounding_box(css(".zoomable")))
   expect picture.width.is_near(frame.width, 1.0)
   expect picture.x.is_near(frame.x, 1.0) and picture.y.is_near(frame.y, 1.0)
+}
+
+// Slot 1's sill is at 9.650 m.
+fn outcome_in_july(downstream: Level, keeps_to_bed: Bool) -> Text {
+  var sample = nine_pools(Levels { upstream: 11, downstream: 10 }, keeps_to_bed)
+  sample.ladder.pool_depth = 0.4
+  sample.river.set(:july, Levels { upstream: 10.8, downstream })
+  tab = open_design(saved: sample)
+  tab.click("July")
+  outcome = tab.texts(css(".flag, .outcome")).join(" / ")
+  tab.close()
+  outcome
+}
+
+test "a fish that keeps to the bed needs its least water below a slot too" {
+  passes = "Test fish passes. Every pool and opening is within its limits."
+  expect outcome_in_july(9.8, true) == passes
+  cases: List<(Level, Text)> = [(9.79, "0.14"), (9.7, "0.05"), (9.63, "0.00")]
+  (downstream, depth) = cases[each(0..3)]
+  expect outcome_in_july(downstream, true)
+    == "Slot 1: perched / Test fish is stopped at Slot 1. It keeps to the bed. There's {depth} m of water over the sill on the downstream side, and it needs 0.15 m. Try deeper pools, or make this the design month."
+  expect outcome_in_july(downstream, false) == passes
 }
