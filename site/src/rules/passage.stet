@@ -134,6 +134,16 @@ pub proof fn no_false_promise(route: Climb, limits: Limits) {
   claim route.levels.fall() <= (route.pools.size + 1) * limits.max_drop
 }
 
+// A fish that keeps to the bed has its least water on both sides of every sill. This goes by the
+// water's own levels, in which half a centimeter rounds up.
+pub proof fn bed_fish_has_its_water(route: Climb, limits: Limits) {
+  require limits.keeps_to_bed, first_obstacle(route, limits) is none
+  claim every i, opening in route.openings {
+    min(route.surface[i], route.surface[i + 1]) - opening.sill
+      >= limits.min_water_over_sill.units * 10 - 5
+  }
+}
+
 fn opening_fault(opening: Opening, limits: Limits) -> Fault? {
   // The reason that's given is true, and no true reason comes before it.
   claim match result {
