@@ -15,7 +15,7 @@ pub data Opening {
   width: Meters,
   sill: Millimeters,
   water_over_sill: Meters,
-  is_perched: Bool,
+  tailwater: Meters,  // The water over the sill on its downstream side.
   drop: Millimeters,
   speed: MetersPerSecond,
   run: Int,  // The openings climbed since the last rest, counting this one.
@@ -63,14 +63,12 @@ pub type Climb {
   // The surface begins and ends at the river's own levels.
   claim @surface[0] == @levels.downstream.units * 10
   claim @surface[@openings.size] == @levels.upstream.units * 10
-  // Each depth is measured from that surface down to the concrete. A sill goes by the water on its
-  // upstream side.
+  // Each depth is measured from that surface down to the concrete. A sill has one on each side.
   claim every i, pool in @pools { is_depth(pool.depth, @surface[i + 1], pool.bed) }
   claim every i, opening in @openings {
     is_depth(opening.water_over_sill, @surface[i + 1], opening.sill)
   }
-  // An opening is perched if the water on its downstream side doesn't cover its sill.
-  claim every i, opening in @openings { opening.is_perched == (@surface[i] <= opening.sill) }
+  claim every i, opening in @openings { is_depth(opening.tailwater, @surface[i], opening.sill) }
   // Each jet has the speed of its own drop, and a dry sill has no jet.
   claim if @levels.fall() >= 0 {
     every i, opening in @openings {
@@ -141,7 +139,7 @@ fn measure_opening(
     width: channel.ladder.opening_width,
     sill,
     water_over_sill: nearest_centimeter(max(level_above - sill, 0)),
-    is_perched: level_above - drop <= sill,
+    tailwater: nearest_centimeter(max(level_above - drop - sill, 0)),
     drop,
     speed: if is_wet { speed_of(drop.abs()) } else { 0 },
     run: channel.ladder.run_at(index),

@@ -7,6 +7,7 @@ test "the sample ladder has the figures that were worked out by hand" {
   found = sample_climb()
   expect found.liters_per_second == 458
   expect found.openings.all(it => it.drop == 200 and it.speed == 1.98 and it.water_over_sill == 1.1)
+  expect found.openings.all(it => it.tailwater == 0.9)
   expect found.openings.map(it => it.sill) == [9100, 9300, 9500, 9700, 9900]
   expect found.pools.map(it => it.bed) == [9200, 9400, 9600, 9800]
   expect found.pools.all(it => it.depth == 1)
@@ -38,6 +39,7 @@ test "a pool or a sill that's above the water has none" {
   found = sample_climb(upstream: 9.8, downstream: 9.35)
   expect found.surface == [9350, 9350, 9350, 9500, 9700, 9800]
   expect found.openings.map(it => it.water_over_sill) == [0.25, 0.05, 0, 0, 0]
+  expect found.openings.map(it => it.tailwater) == [0.25, 0.05, 0, 0, 0]
   expect found.pools.map(it => it.depth) == [0.15, 0, 0, 0]
 }
 

@@ -10,7 +10,7 @@ pub type Fault =
   | little_water(found: Meters, limit: Meters)
   | narrow(found: Meters, limit: Meters)
   | off_the_bed
-  | perched
+  | perched(found: Meters, limit: Meters)
   | high(found: Millimeters, limit: Millimeters)
   | fast(found: MetersPerSecond, limit: MetersPerSecond)
   | tiring(found: Int, limit: Int)
@@ -26,7 +26,8 @@ pub spec fn opening_suits(opening: Opening, limits: Limits) -> Bool {
     and opening.width >= limits.min_opening_width
     and opening.water_over_sill >= limits.min_water_over_sill
     and opening.run <= limits.max_run
-    and ((opening.kind == :slot and not opening.is_perched) or not limits.keeps_to_bed)
+    and (not limits.keeps_to_bed
+      or (opening.kind == :slot and opening.tailwater >= limits.min_water_over_sill))
 }
 
 pub spec fn pool_suits(pool: Pool, limits: Limits) -> Bool {
@@ -43,7 +44,8 @@ pub spec fn opening_has(opening: Opening, limits: Limits, fault: Fault) -> Bool 
       opening.water_over_sill == found < limit == limits.min_water_over_sill
     :narrow(found, limit) => opening.width == found < limit == limits.min_opening_width
     :off_the_bed => opening.kind != :slot and limits.keeps_to_bed
-    :perched => opening.is_perched and limits.keeps_to_bed
+    :perched(found, limit) =>
+      opening.tailwater == found < limit == limits.min_water_over_sill and limits.keeps_to_bed
     :high(found, limit) => opening.drop == found > limit == limits.max_drop
     :fast(found, limit) => opening.speed == found > limit == limits.max_speed
     :tiring(found, limit) => opening.run == found > limit == limits.max_run
@@ -67,7 +69,7 @@ pub spec fn rank(fault: Fault) -> Int {
     :little_water(_, _) => 2
     :narrow(_, _) => 3
     :off_the_bed => 4
-    :perched => 5
+    :perched(_, _) => 5
     :high(_, _) => 6
     :fast(_, _) => 7
     :tiring(_, _) => 8
@@ -167,7 +169,10 @@ fn opening_fault(opening: Opening, limits: Limits) -> Fault? {
   }
 
   if opening.kind == :notch and limits.keeps_to_bed { return :off_the_bed }
-  if opening.is_perched and limits.keeps_to_bed { return :perched }
+  if opening.tailwater < limits.min_water_over_sill and limits.keeps_to_bed {
+    return :perched(opening.tailwater, limits.min_water_over_sill)
+  }
+
   if opening.drop > limits.max_drop { return :high(opening.drop, limits.max_drop) }
   if opening.speed > limits.max_speed { return :fast(opening.speed, limits.max_speed) }
   if opening.run > limits.max_run { return :tiring(opening.run, limits.max_run) }

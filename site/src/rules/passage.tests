@@ -9,7 +9,13 @@ fn verdict(limits: Limits, route: Climb = sample_climb()) -> Text {
   "{place}, {wording.keyword(found.fault)}: {wording.reason(found.fault)}"
 }
 
-test "a figure that's exactly at its limit passes" { expect verdict(tight_limits()) == "passes" }
+test "a figure that's exactly at its limit passes" {
+  expect verdict(tight_limits()) == "passes"
+
+  // A fish that leaps needs its water only on the upstream side.
+  expect verdict(Limits { ..tight_limits(), min_water_over_sill: 1.1, keeps_to_bed: false })
+    == "passes"
+}
 
 test "each limit stops a fish by itself" {
   tight = tight_limits()
@@ -25,6 +31,8 @@ test "each limit stops a fish by itself" {
     == "Slot 1, narrow: The opening is 0.30 m wide, and it needs 0.31 m."
   expect verdict(Limits { ..tight, min_water_over_sill: 1.11 })
     == "Slot 1, sill: There's 1.10 m of water over the sill, and it needs 1.11 m."
+  expect verdict(Limits { ..tight, min_water_over_sill: 0.91 })
+    == "Slot 1, perched: It keeps to the bed. There's 0.90 m of water over the sill on the downstream side, and it needs 0.91 m."
   expect verdict(Limits { ..tight, min_pool_depth: 1.01 })
     == "Pool 1, shallow: The pool is 1.00 m deep, and it needs 1.01 m."
   expect verdict(Limits { ..tight, min_pool_length: 3.01 })
@@ -38,7 +46,7 @@ test "an opening that breaks every limit gives its reasons in order, as each is 
     width: 0.2,
     sill: 0,
     water_over_sill: 0.5,
-    is_perched: true,
+    tailwater: 0.4,
     drop: -1,
     speed: 3,
     run: 4,
@@ -46,14 +54,14 @@ test "an opening that breaks every limit gives its reasons in order, as each is 
 
   expect opening_fault(opening, limits) == :backflow
   opening.drop = 400
-  expect opening_fault(opening, limits) == :little_water(0.5, 1.1)
-  opening.water_over_sill = 1.1
+  expect opening_fault(opening, limits) == :little_water(0.5, 0.9)
+  opening.water_over_sill = 0.9
   expect opening_fault(opening, limits) == :narrow(0.2, 0.3)
   opening.width = 0.3
   expect opening_fault(opening, limits) == :off_the_bed
   opening.kind = :slot
-  expect opening_fault(opening, limits) == :perched
-  opening.is_perched = false
+  expect opening_fault(opening, limits) == :perched(0.4, 0.9)
+  opening.tailwater = 0.9
   expect opening_fault(opening, limits) == :high(400, 200)
   opening.drop = 200
   expect opening_fault(opening, limits) == :fast(3, 1.98)
@@ -119,9 +127,15 @@ test "a fish that keeps to the bed is stopped by a slot that the river below doe
   route = sample_climb(built: built, upstream: 10.7, downstream: 9.6)
   expect route.openings[0].sill == 9638
   expect verdict(limits, route: route)
-    == "Slot 1, perched: It keeps to the bed, and the water below doesn't cover the sill."
+    == "Slot 1, perched: It keeps to the bed. There's 0.00 m of water over the sill on the downstream side, and it needs 0.10 m."
   expect verdict(Limits { ..limits, keeps_to_bed: false }, route: route) == "passes"
+
+  // These leave 2 mm over Slot 1's sill, and then 102 mm. Slot 2's is 77 mm higher.
   expect verdict(limits, route: sample_climb(built: built, upstream: 10.7, downstream: 9.64))
+    .starts_with("Slot 1, perched")
+  expect verdict(limits, route: sample_climb(built: built, upstream: 10.7, downstream: 9.74))
+    .starts_with("Slot 2, perched")
+  expect verdict(limits, route: sample_climb(built: built, upstream: 10.8, downstream: 9.74))
     == "passes"
 }
 

@@ -41,7 +41,7 @@ pub fn tight_limits() -> Limits {
     max_churn: 150,
     max_run: 3,
     min_opening_width: 0.3,
-    min_water_over_sill: 1.1,
+    min_water_over_sill: 0.9,
     min_pool_depth: 1,
     min_pool_length: 3,
     keeps_to_bed: true,

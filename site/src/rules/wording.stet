@@ -18,7 +18,7 @@ pub table keyword(fault: Fault) -> Str {
   :little_water(_, _) => "sill"
   :narrow(_, _)       => "narrow"
   :off_the_bed        => "raised"
-  :perched            => "perched"
+  :perched(_, _)      => "perched"
   :high(_, _)         => "drop"
   :fast(_, _)         => "speed"
   :tiring(_, _)       => "no rest"
@@ -34,7 +34,7 @@ pub fn reason(fault: Fault) -> Text {
       "There's {found} m of water over the sill, and it needs {limit} m."
     :narrow(found, limit) => "The opening is {found} m wide, and it needs {limit} m."
     :off_the_bed => "It keeps to the bed, and a notch doesn't reach that far down."
-    :perched => "It keeps to the bed, and the water below doesn't cover the sill."
+    :perched(found, limit) => "It keeps to the bed. There's {found} m of water over the sill on the downstream side, and it needs {limit} m."
     :high(found, limit) => "The drop is {found} mm, and its limit is {limit} mm."
     :fast(found, limit) => "The jet runs at {found} m/s, and its limit is {limit} m/s."
     :tiring(found, limit) => "That makes {found} openings without a rest, and its limit is {limit}."
@@ -48,7 +48,7 @@ pub fn remedy(fault: Fault, is_design_month: Bool) -> Text {
   or_move_bed = if is_design_month { "" } else { ", or make this the design month" }
   match fault {
     :backflow => "Check this month's river levels."
-    :little_water(_, _) | :perched | :shallow(_, _) => "Try deeper pools{or_move_bed}."
+    :little_water(_, _) | :perched(_, _) | :shallow(_, _) => "Try deeper pools{or_move_bed}."
     :narrow(_, _) => "Try wider openings."
     :off_the_bed => "Try slots."
     :high(_, _) | :fast(_, _) => "Try more pools{or_move_bed}."

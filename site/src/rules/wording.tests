@@ -3,7 +3,7 @@ test remedy {
   :little_water(0.1, 0.2), true => "Try deeper pools."
   :narrow(0.1, 0.2), false      => "Try wider openings."
   :off_the_bed, false           => "Try slots."
-  :perched, false               => "Try deeper pools, or make this the design month."
+  :perched(0.1, 0.2), false     => "Try deeper pools, or make this the design month."
   :high(300, 200), true         => "Try more pools."
   :fast(3, 2), false            => "Try more pools, or make this the design month."
   :tiring(3, 2), false          => "Try a resting bend before this opening."
