@@ -1,6 +1,8 @@
 import test_tabs { BrowserTab, css, role }
 import ../helpers { open_design }
-import ../rules/samples { sample_design }
+import ../rules/ladder { Ladder, OpeningKind, OpeningWidth }
+import ../rules/river { Levels }
+import ../rules/samples { nine_pools, sample_design }
 
 with test_tabs
 
@@ -130,4 +132,31 @@ test "a section that's been zoomed in on is printed whole" {
   tab.set_printing(true)
   expect tab.bounding_box(css("svg.section")).width
     .is_near(tab.bounding_box(css(".frame")).width, 1.0)
+}
+
+test "a slot that leaves no wall stops the fish, and is warned of in all three places" {
+  set_time_limit(120s)
+  cases: List<(OpeningKind, OpeningWidth, Bool)> = [
+    (:slot, 0.4, true), (:slot, 0.45, false), (:slot, 0.8, false), (:notch, 0.8, true),
+  ]
+  (opening, width, has_wall) = cases[each(0..4)]
+  var sample = nine_pools(Levels { upstream: 10.5, downstream: 10 }, false)
+  sample.ladder = Ladder { ..sample.ladder, pool_width: 0.8, opening, opening_width: width }
+  tab = open_design(saved: sample)
+  tab.click("July")
+  expect tab.texts(css(".flag, .outcome")).join(" / ")
+    == if has_wall {
+      "Test fish passes. Every pool and opening is within its limits."
+    } else {
+      "Slot 1: no wall / Test fish is stopped at Slot 1. The slot is {width} m wide, which is more than half of a 0.80 m pool, so it leaves no wall to make a drop. Try narrower slots or wider pools."
+    }
+
+  warnings = tab.texts(css("aside .alert"))
+  expect warnings.size == (if has_wall { 0 } else { 1 })
+  expect warnings.all(it => it.contains("figures can't be trusted"))
+  tab.click(role(:tab, "Concept sheet"))
+  expect tab.texts(css(".alert")) == warnings
+  tab.click("Download CSV")
+  file = tab.downloads()[0].text()
+  expect warnings.all(it => file.contains(it)) and file.contains("Warning") != has_wall
 }

@@ -1,7 +1,8 @@
 import test_tabs { css, wait }
 import ../helpers { open_design, score }
 import ../rules/library
-import ../rules/samples { sample_design }
+import ../rules/river { Levels }
+import ../rules/samples { nine_pools, sample_design }
 import ../rules/species { Limits, Species }
 
 with test_tabs
@@ -57,4 +58,16 @@ test "whatever keeps a species from every ladder, its needs don't shape the sugg
   }
 
   expect suggestion_with([fish]) == suggestion_with([])
+}
+
+test "a fish that needs 0.80 m slots is offered pools that are twice as wide" {
+  var sample = nine_pools(Levels { upstream: 10.5, downstream: 10 }, true)
+  sample.ladder.pool_width = 0.8
+  sample.species[0].limits.min_opening_width = 0.8
+  tab = open_design(saved: sample)
+  tab.click("Suggest a ladder")
+  wait(1s)
+  expect tab.attribute("Slots", "aria-pressed") == "true" and tab.value("Opening width") == "80"
+  expect tab.value("Pool width").to_int() is some(width) and width >= 160
+  expect score(tab) == "1 of 1"
 }
