@@ -24,6 +24,11 @@ pub fn better_of(brief: Design, best: Ladder, rival: Ladder) -> Ladder {
   claim passable(brief, result) == max(passable(brief, best), passable(brief, rival))
   claim result == best or result == rival
 
+  // A slot that leaves no wall is never proposed.
+  claim if rival.opening == :slot and rival.opening_width.units * 2 > rival.pool_width.units {
+    result == best
+  }
+
   (to_beat, score) = (passable(brief, best), passable(brief, rival))
   is_cheaper = score == to_beat and score > 0 and volume(rival) < volume(best)
   if score > to_beat or is_cheaper { rival } else { best }

@@ -90,6 +90,14 @@ pub fn Year.verdict(self, fish: Species, month: Month) -> Verdict {
   }
 }
 
+// No fish passes a slot that's more than half as wide as a straight pool. Whatever the month and
+// the bends, it gets no further than the first.
+pub proof fn no_wall_no_way(built: Ladder, site: River, fish: Species, month: Month) {
+  require built.opening == :slot, built.opening_width.units * 2 > built.pool_width.units
+  claim Year(built, site).verdict(fish, month).obstacle is some(found)
+    and found.place == :opening(0)
+}
+
 // Migration months, counted once for each species that migrates in them.
 pub data Tally { passable: Int = 0, wanted: Int = 0 }
 
