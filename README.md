@@ -6,9 +6,8 @@ It's for concepts, and not for construction. The example sites are made up, and 
 
 ## Questions for the owner
 
-The page says that a fish passes in each of the first two cases, so a fisheries engineer should settle them before anyone relies on it there.
+The page says that a fish passes in the first case, so a fisheries engineer should settle it before anyone relies on it there.
 
-- **How much wider than its opening must a pool be?** Both may be 0.80 m, which leaves no wall to make a drop, and the formulas still assume one.
 - **Should a fish pass in still water?** It does if the levels are equal, though no current leads it in.
 - **Should levels be taken with a decimal comma, or rounded from millimeters?** Both are refused with a message, though a species' limits take a comma. "1,810" could be either of two levels.
 
@@ -38,10 +37,11 @@ These are proved, for every design and every pair of river levels:
 - **The first obstacle is named.** That place does break a limit, and no place downstream of it does. The reason is the first that's true there, in the order given below, and carries the right figure and limit.
 - No fish passes a dry pool or sill, a sill that's no lower than the river above, a river that runs backward, or a fall that's more than all its highest drops put together.
 - **A fish that keeps to the bed passes only slots, and only with its least water on both sides of every sill,** to the nearest centimeter.
+- **No fish passes a slot that's more than half as wide as a straight pool.** Each is stopped at Slot 1.
 - The score counts just the months in which a species both migrates and passes, out of those in which it migrates.
 - Each wall is at least 0.30 m above the water on both its sides, in every month.
 - Toggling a bend or a migration month changes nothing else. Setting the number of pools or bends changes only the row of pools, and leaves as many pools as were asked for.
-- Of two ladders, the search keeps the one that it counts more passable months for.
+- Of two ladders, the search keeps the one that it counts more passable months for. It never takes a new one whose slots leave no wall.
 
 The proofs stop in three places. They take the pools' water levels, the flow and the churn as the hydraulics give them. They cover the rules, and not the views that call them. And they're about calculations that finish. That none of them panics is only tested, and so are these:
 
@@ -57,7 +57,8 @@ The ranges of levels, sizes and limits, and the counts of months and pools, are 
 
 - The bed is set so that the drops are equal, and the pools have their depth, in a *design month*. In other months the concrete stays put and the water finds its own levels. So changing the design month's levels moves the bed. No bed can do that if the notches' sills are above that month's water, or its river runs backward, and the controls, the concept sheet and the CSV file warn of both. The concept sheet gives the formulas, and what they leave out.
 - Steps are numbered from downstream, in the order that a fish meets them: Slot 1, Pool 1, Slot 2 and so on.
-- An opening is judged by whether it runs backward, the water over its sill on the upstream side, its width, whether it reaches the bed, the water over its sill on the downstream side, its drop, its speed, and the openings since the last rest. A notch stops only a fish that keeps to the bed, and so does a slot that's *perched*, with less than that fish's least water on its downstream side. Any other fish is taken to leap, within its limits. A pool is judged by its depth at its middle, its length and its churn. If a place breaks several limits, the first in that order is given.
+- An opening is judged by whether it runs backward, whether it leaves a wall, the water over its sill on the upstream side, its width, whether it reaches the bed, the water over its sill on the downstream side, its drop, its speed, and the openings since the last rest. A notch stops only a fish that keeps to the bed, and so does a slot that's *perched*, with less than that fish's least water on its downstream side. Any other fish is taken to leap, within its limits. A pool is judged by its depth at its middle, its length and its churn. If a place breaks several limits, the first in that order is given.
+- A slot that's more than half as wide as a straight pool leaves *no wall* to make a drop. Such a ladder can be drawn, saved and opened, but the controls, the concept sheet and the CSV file warn that its figures can't be trusted. A notch may be as wide as its pool, since its sill is the wall.
 - Figures are judged as they're shown, after rounding, and one that's exactly at its limit passes.
 - A resting bend is one of the pools. It's as long as the others and twice as wide, counts twice in the unfolded length, and always gives a full rest. Moving the slider for pools or bends spaces the bends evenly again.
 - A ladder has 1 to 40 pools, and its openings are all alike.

@@ -13,6 +13,7 @@ import ./units {
 pub data Opening {
   kind: OpeningKind,
   width: Meters,
+  pool_width: Meters,  // A straight pool's, even if the opening leads into a bend.
   sill: Millimeters,
   water_over_sill: Meters,
   tailwater: Meters,  // The water over the sill on its downstream side.
@@ -84,6 +85,7 @@ pub spec fn has_openings_of(route: Climb, built: Ladder) -> Bool {
   route.openings.size == built.pools.size + 1 and every i, opening in route.openings {
     opening.kind == built.opening
       and opening.width == built.opening_width
+      and opening.pool_width == built.pool_width
       and opening.run == built.run_at(i)
   }
 }
@@ -137,6 +139,7 @@ fn measure_opening(
   Opening {
     kind: channel.ladder.opening,
     width: channel.ladder.opening_width,
+    pool_width: channel.ladder.pool_width,
     sill,
     water_over_sill: nearest_centimeter(max(level_above - sill, 0)),
     tailwater: nearest_centimeter(max(level_above - drop - sill, 0)),

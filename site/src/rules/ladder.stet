@@ -53,6 +53,12 @@ pub fn Ladder.sill_height(self) -> Meters {
   if @opening == :notch { @notch_sill } else { 0 }
 }
 
+// Whether an opening takes up too much of a straight pool's width to make a drop. A notch never
+// does, since its sill is the wall.
+pub fn OpeningKind.leaves_no_wall(self, width: Meters, pool_width: Meters) -> Bool {
+  self == :slot and width * 2 > pool_width
+}
+
 // How many openings a fish has climbed without a rest, once it's through this one.
 pub fn Ladder.run_at(self, opening: Size) -> Int {
   require opening <= @pools.size

@@ -7,6 +7,7 @@ pub type Place = opening(Size) | pool(Size)
 
 pub type Fault =
   | backflow
+  | no_wall(width: Meters, pool_width: Meters)
   | little_water(found: Meters, limit: Meters)
   | narrow(found: Meters, limit: Meters)
   | off_the_bed
@@ -22,6 +23,7 @@ pub data Obstacle { place: Place, fault: Fault }
 
 pub spec fn opening_suits(opening: Opening, limits: Limits) -> Bool {
   0 <= opening.drop <= limits.max_drop
+    and (opening.kind == :notch or opening.width.units * 2 <= opening.pool_width.units)
     and opening.speed <= limits.max_speed
     and opening.width >= limits.min_opening_width
     and opening.water_over_sill >= limits.min_water_over_sill
@@ -40,6 +42,10 @@ pub spec fn pool_suits(pool: Pool, limits: Limits) -> Bool {
 pub spec fn opening_has(opening: Opening, limits: Limits, fault: Fault) -> Bool {
   match fault {
     :backflow => opening.drop < 0
+    :no_wall(width, pool_width) => opening.kind == :slot
+      and opening.width == width
+      and opening.pool_width == pool_width
+      and width.units * 2 > pool_width.units
     :little_water(found, limit) =>
       opening.water_over_sill == found < limit == limits.min_water_over_sill
     :narrow(found, limit) => opening.width == found < limit == limits.min_opening_width
@@ -66,16 +72,17 @@ pub spec fn pool_has(pool: Pool, limits: Limits, fault: Fault) -> Bool {
 pub spec fn rank(fault: Fault) -> Int {
   match fault {
     :backflow => 1
-    :little_water(_, _) => 2
-    :narrow(_, _) => 3
-    :off_the_bed => 4
-    :perched(_, _) => 5
-    :high(_, _) => 6
-    :fast(_, _) => 7
-    :tiring(_, _) => 8
-    :shallow(_, _) => 9
-    :short(_, _) => 10
-    :rough(_, _) => 11
+    :no_wall(_, _) => 2
+    :little_water(_, _) => 3
+    :narrow(_, _) => 4
+    :off_the_bed => 5
+    :perched(_, _) => 6
+    :high(_, _) => 7
+    :fast(_, _) => 8
+    :tiring(_, _) => 9
+    :shallow(_, _) => 10
+    :short(_, _) => 11
+    :rough(_, _) => 12
   }
 }
 
@@ -160,6 +167,10 @@ fn opening_fault(opening: Opening, limits: Limits) -> Fault? {
   }
 
   if opening.drop < 0 { return :backflow }
+  if opening.kind.leaves_no_wall(opening.width, opening.pool_width) {
+    return :no_wall(opening.width, opening.pool_width)
+  }
+
   if opening.water_over_sill < limits.min_water_over_sill {
     return :little_water(opening.water_over_sill, limits.min_water_over_sill)
   }

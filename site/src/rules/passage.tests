@@ -42,8 +42,9 @@ test "each limit stops a fish by itself" {
 test "an opening that breaks every limit gives its reasons in order, as each is mended" {
   limits = tight_limits()
   var opening = Opening {
-    kind: :notch,
+    kind: :slot,
     width: 0.2,
+    pool_width: 0.39,
     sill: 0,
     water_over_sill: 0.5,
     tailwater: 0.4,
@@ -54,12 +55,14 @@ test "an opening that breaks every limit gives its reasons in order, as each is 
 
   expect opening_fault(opening, limits) == :backflow
   opening.drop = 400
+  expect opening_fault(opening, limits) == :no_wall(0.2, 0.39)
+  opening.kind = :notch
   expect opening_fault(opening, limits) == :little_water(0.5, 0.9)
   opening.water_over_sill = 0.9
   expect opening_fault(opening, limits) == :narrow(0.2, 0.3)
   opening.width = 0.3
   expect opening_fault(opening, limits) == :off_the_bed
-  opening.kind = :slot
+  (opening.kind, opening.pool_width) = (:slot, 0.6)
   expect opening_fault(opening, limits) == :perched(0.4, 0.9)
   opening.tailwater = 0.9
   expect opening_fault(opening, limits) == :high(400, 200)
@@ -150,4 +153,15 @@ test "a bend that's drawn 1.40 by 1.60 m is too short for a fish that needs 2.70
   limits = Limits { ..tight_limits(), min_water_over_sill: 0.4, min_pool_length: 2.7 }
   expect verdict(limits, route: sample_climb(built: built))
     == "Pool 1, short: The pool is 1.40 m long, and it needs 2.70 m."
+}
+
+test "a slot is measured against a straight pool, even where every pool is a bend" {
+  built = Ladder {
+    ..sample_ladder(),
+    pools: ladder.evenly_spaced(4, 4),
+    pool_width: 0.8,
+    opening_width: 0.41,
+  }
+
+  expect verdict(tight_limits(), route: sample_climb(built: built)).starts_with("Slot 1, no wall")
 }

@@ -109,9 +109,7 @@ pub fn as_csv(drawn: Design, month: Month) -> Text {
   flows = Year(drawn.ladder, drawn.river)
   var writer = csv.Writer.for_people(',')
   writer.write_row(["Site", drawn.site])
-  if wording.design_warning(drawn.ladder, flows) is some(warning) {
-    writer.write_row(["Warning", warning])
-  }
+  for warning in wording.warnings(drawn.ladder, flows) { writer.write_row(["Warning", warning]) }
 
   listings = [
     openings(drawn.ladder, flows, month),

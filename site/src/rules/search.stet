@@ -3,7 +3,7 @@
 import ./design { Design }
 import ./ladder { Ladder, OpeningKind, PoolCount, evenly_spaced, max_pools }
 import ./river { Month }
-import ./species { Limits }
+import ./species { Limits, Species }
 import ./units { Meters }
 import ./year { Year }
 
@@ -12,7 +12,18 @@ const step = 5
 const spare_depths: [Meters] = [0, 0.15, 0.4, 0.9]
 
 pub fn passable(brief: Design, built: Ladder) -> Int {
-  Year(built, brief.river).tally(brief.species).passable
+  claim if built.opening.leaves_no_wall(built.opening_width, built.pool_width) { result == 0 }
+
+  flows = Year(built, brief.river)
+  prove every fish: Species {
+    every month: Month {
+      if flows.suits(fish, month) {
+        not built.opening.leaves_no_wall(built.opening_width, built.pool_width)
+      }
+    }
+  }
+
+  flows.tally(brief.species).passable
 }
 
 fn volume(built: Ladder) -> F64 {

@@ -1,5 +1,5 @@
 import ./examples
-import ./samples { sample_design }
+import ./samples { nine_pools, sample_design }
 import ./species { Species }
 
 test "every example can be opened to all its fish" {
@@ -61,4 +61,14 @@ test "trimming a ladder never loses a month" {
   for start in starting_points(brief) {
     expect passable(brief, trimmed(brief, start)) >= passable(brief, start)
   }
+}
+
+test "where only the wall calls for wide pools, they're trimmed to twice the slot's width" {
+  var brief = nine_pools(river.Levels { upstream: 10.1, downstream: 10 }, true)
+  width = Meters.units(each(45, 60, 80))
+  (brief.species[0].limits.min_opening_width, brief.species[0].limits.max_churn) = (width, 1000)
+  var best = brief.ladder
+  for start in starting_points(brief) { best = better_of(brief, best, trimmed(brief, start)) }
+  expect passable(brief, best) == 1
+  expect best.opening_width == width and best.pool_width == width * 2
 }

@@ -15,6 +15,7 @@ pub fn place_name(place: Place, built: Ladder) -> Text {
 // One word, for a cell of the chart.
 pub table keyword(fault: Fault) -> Str {
   :backflow           => "backflow"
+  :no_wall(_, _)      => "no wall"
   :little_water(_, _) => "sill"
   :narrow(_, _)       => "narrow"
   :off_the_bed        => "raised"
@@ -30,6 +31,7 @@ pub table keyword(fault: Fault) -> Str {
 pub fn reason(fault: Fault) -> Text {
   match fault {
     :backflow => "The river is higher below the barrier than above it, so the ladder runs backward."
+    :no_wall(width, pool_width) => "The slot is {width} m wide, which is more than half of a {pool_width} m pool, so it leaves no wall to make a drop."
     :little_water(found, limit) =>
       "There's {found} m of water over the sill, and it needs {limit} m."
     :narrow(found, limit) => "The opening is {found} m wide, and it needs {limit} m."
@@ -48,6 +50,7 @@ pub fn remedy(fault: Fault, is_design_month: Bool) -> Text {
   or_move_bed = if is_design_month { "" } else { ", or make this the design month" }
   match fault {
     :backflow => "Check this month's river levels."
+    :no_wall(_, _) => "Try narrower slots or wider pools."
     :little_water(_, _) | :perched(_, _) | :shallow(_, _) => "Try deeper pools{or_move_bed}."
     :narrow(_, _) => "Try wider openings."
     :off_the_bed => "Try slots."
@@ -64,8 +67,21 @@ pub fn outcome(verdict: Verdict, built: Ladder) -> Text {
   "stopped at {place_name(found.place, built)} ({keyword(found.fault)}){season}"
 }
 
+// What a reader has to know before relying on a ladder's figures.
+pub fn warnings(built: Ladder, flows: Year) -> List<Text> {
+  var found = List<Text>()
+  if built.opening.leaves_no_wall(built.opening_width, built.pool_width) {
+    found.push(
+      "The slots are more than half as wide as a straight pool, and leave no wall to make a drop, so this ladder's figures can't be trusted. Narrow the slots, or widen the pools."
+    )
+  }
+
+  if design_month_warning(built, flows) is some(warning) { found.push(warning) }
+  found
+}
+
 // Why no bed can give the design month its equal drops and its depth, if that's so.
-pub fn design_warning(built: Ladder, flows: Year) -> Text? {
+fn design_month_warning(built: Ladder, flows: Year) -> Text? {
   route = flows.at(built.design_month)
   if route.levels.fall() < 0 {
     return "The river runs backward in the design month, so the bed is level and its depths aren't as set. Choose another design month."

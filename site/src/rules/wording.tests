@@ -1,5 +1,6 @@
 test remedy {
   :backflow, false              => "Check this month's river levels."
+  :no_wall(0.5, 0.8), false     => "Try narrower slots or wider pools."
   :little_water(0.1, 0.2), true => "Try deeper pools."
   :narrow(0.1, 0.2), false      => "Try wider openings."
   :off_the_bed, false           => "Try slots."

@@ -94,8 +94,9 @@ pub fn Year.verdict(self, fish: Species, month: Month) -> Verdict {
 // the bends, it gets no further than the first.
 pub proof fn no_wall_no_way(built: Ladder, site: River, fish: Species, month: Month) {
   require built.opening == :slot, built.opening_width.units * 2 > built.pool_width.units
-  claim Year(built, site).verdict(fish, month).obstacle is some(found)
-    and found.place == :opening(0)
+  claim if Year.new(built, site) returns flows {
+    first_obstacle(flows.at(month), fish.limits) is some(found) and found.place == :opening(0)
+  }
 }
 
 // Migration months, counted once for each species that migrates in them.

@@ -19,13 +19,13 @@ pub view Controls() {
     </select>
     <small>"The bed is set for equal drops, and the depth above, in this month."</small>
   </label>
-  <DesignWarning/>
+  <Warnings/>
 }
 
-pub view DesignWarning() {
-  warning = wording.design_warning(project.ladder, project.flows) else return
-
-  <p class="alert warning" role="alert">{warning}</p>
+pub view Warnings() {
+  for warning in wording.warnings(project.ladder, project.flows) {
+    <p class="alert warning" role="alert">{warning}</p>
+  }
 }
 
 // A drag may pass a count that's too small for the bends, so each move starts from where it began.

@@ -9,7 +9,7 @@ import ../rules/wording
 import ../state/focus
 import ../state/project
 import ./chart { Chart }
-import ./controls { DesignWarning }
+import ./controls { Warnings }
 import ./method { Method }
 import ./plan { Plan }
 import ./trial { Trial }
@@ -40,7 +40,7 @@ pub view Sheet() {
         </div>
       </header>
       <Summary/>
-      <DesignWarning/>
+      <Warnings/>
     </section>
     <Trial/>
     <div class="pair">

@@ -160,3 +160,17 @@ test "a slot that leaves no wall stops the fish, and is warned of in all three p
   file = tab.downloads()[0].text()
   expect warnings.all(it => file.contains(it)) and file.contains("Warning") != has_wall
 }
+
+test "a ladder with no wall and a backward design month is warned of twice, in all three places" {
+  var sample = sample_design()
+  (sample.ladder.pool_width, sample.ladder.opening_width) = (0.8, 0.8)
+  sample.river.months[7].downstream = 11.5
+  tab = open_design(saved: sample)
+  [wall, backward] = tab.texts(css("aside .alert")) else panic("there are two")
+  expect wall.contains("no wall") and backward.contains("runs backward")
+  tab.click(role(:tab, "Concept sheet"))
+  tab.click("Download CSV")
+  tab.set_printing(true)
+  expect tab.texts(css(".alert")) == [wall, backward]
+  expect tab.downloads()[0].text().contains("\nWarning,\"{wall}\"\r\nWarning,\"{backward}\"\r")
+}
