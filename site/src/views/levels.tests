@@ -1,5 +1,6 @@
-import test_tabs { css, role }
+import test_tabs { BrowserTab, css, role }
 import ../helpers { number_in, open_design, score }
+import ../rules/examples
 
 with test_tabs
 
@@ -88,4 +89,33 @@ test "a level that doesn't fit isn't dropped in silence by changing screens" {
   tab.type(css("td input"), "9.625")
   tab.click(role(:tab, "Ladder"))
   expect tab.has_text(css("body"), "May's downstream level wasn't changed.")
+}
+
+// Opens Alder Mill Weir with the cursor on January's upstream level.
+fn open_january() -> BrowserTab {
+  tab = open_design(saved: examples.mill_weir)
+  tab.click(role(:tab, "River levels"))
+  tab.click(css("td", text: "14.42"))
+  tab
+}
+
+fn type_level(tab: BrowserTab, text: Str) {
+  tab.press("f2")
+  tab.type(css("td input"), text)
+  tab.press("enter")
+}
+
+test "gauge readings are rounded, whether they're pasted or typed" {
+  tab = open_january()
+  before = tab.texts(css("td"))
+  tab.paste(css(":focus"), "14.425\t12,8\n14,3849\t12.790\n")
+  expect tab.texts(css("td"))[..8]
+    == ["January", "14.43", "12.80", "1.63", "February", "14.38", "12.79", "1.59"]
+  tab.click("Undo")
+  expect tab.texts(css("td")) == before and tab.is_disabled("Undo")
+
+  // Enter moves down a month.
+  tab.click(css("td", text: "14.42"))
+  for text in ["-0,125", "14,425", "1.005"] { type_level(tab, text) }
+  expect tab.texts(css("td:nth-child(2)"))[..3] == ["-0.13", "14.43", "1.01"]
 }
