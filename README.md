@@ -9,7 +9,6 @@ It's for concepts, and not for construction. The example sites are made up, and 
 The page says that a fish passes in the first case, so a fisheries engineer should settle it before anyone relies on it there.
 
 - **Should a fish pass in still water?** It does if the levels are equal, though no current leads it in.
-- **Should levels be taken with a decimal comma, or rounded from millimeters?** Both are refused with a message, though a species' limits take a comma. "1,810" could be either of two levels.
 
 ## Using it
 
@@ -22,6 +21,8 @@ The page says that a fish passes in the first case, so a fisheries engineer shou
 2. Under **Species**, give each fish its migration months and its limits.
 3. Under **Ladder**, pick the pools, the slots or notches, and the resting bends. The section shows the drop, speed and churn of every step, and a fish swims up as far as it can. Click a cell of the chart to see that species in that month, or a pool in the plan to make it a bend. **Suggest a ladder** looks for a small one that opens more months, and isn't sized for a species that it can't pass at all.
 4. Print the **Concept sheet**, or download its schedule and chart as CSV.
+
+A typed or pasted level may have any number of decimals. It's rounded to the nearest centimeter, with halves away from zero, and then has to be from -500 to 9000 m. A comma counts as the point, so 14,425 is 14.43, except where it could mark thousands: one digit from 1 to 9, a comma and exactly three digits, such as 1,810 or -1,810, is refused. So is anything with two marks, such as 1,808.50. A paste with a refused cell changes nothing.
 
 The browser keeps one design, and saves it as you go. A level, a limit or a species' name is saved when you press Enter or leave its field, so a reload before that loses it. A browser that crashes may lose its last minute. **Save file** and **Open** are for keeping more. Undo lasts until the page is reloaded, or another tab changes the design.
 
@@ -47,6 +48,7 @@ The proofs stop in three places. They take the pools' water levels, the flow and
 
 - **The hydraulics:** how the fall is shared among the openings, and so each pool's level, and the flow and churn. They're compared with answers worked out by hand, with two from a separate simulation, and with a slow, plain model on generated ladders at weirs of up to 20 m. On generated ladders, every opening also has to pass the same flow, and the design month has to have equal drops and the chosen depth. Nothing has been compared with a real fish pass.
 - The number and spacing of the bends, which is tried for every count of pools and bends.
+- How a typed or pasted level is read and rounded, which is tried on generated levels.
 - That a wall is no higher than it needs to be.
 - Which species the search aims for, how it counts a ladder's months and breaks a tie, and how good a suggestion is. It may not be the best.
 - All that the page shows and does, including its wording, drawings, schedule, files and Undo.

@@ -90,7 +90,7 @@ test "however an entry is left, it's either saved or said to be unchanged" {
   )
   exits = [role(:tab, "Ladder"), "Save file"]
   for i, exit in exits {
-    for text in ["9.{i}", "9,7{i}", "9.625", "99999{i}", " "] {
+    for text in ["9.{i}", "9,7{i}", "9.625", "9,625", "99999{i}", " "] {
       tab.click(role(:tab, screen_name))
       before = tab.stored(:local, "design")
       tab.double_click(css(field))

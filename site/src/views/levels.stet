@@ -3,34 +3,40 @@ import fields
 import extra/data_table
 import extra/data_table/grid
 import widgets/toasts
-import ../rules/river { Level, Levels, Month }
+import ../rules/reading { Reading, what_fits }
+import ../rules/river { Levels, Month }
 import ../rules/units { Meters }
 import ../state/project
 import ./hydrograph { Hydrograph }
 
-data Line { month: Month, label: Text, upstream: Level, downstream: Level, fall: Meters }
+data Line { month: Month, label: Text, upstream: Reading, downstream: Reading, fall: Meters }
 Line is fields.Fields
 
 fn line_for(month: Month, levels: Levels) -> Line {
   Levels { upstream, downstream } = levels
-  Line { month, label: month.label, upstream, downstream, fall: upstream - downstream }
+  Line {
+    month,
+    label: month.label,
+    upstream: Reading { level: upstream },
+    downstream: Reading { level: downstream },
+    fall: upstream - downstream,
+  }
 }
 
 fn save(lines: [Line]) {
   project.change(it => {
     for line in lines {
-      it.river.set(line.month, Levels { upstream: line.upstream, downstream: line.downstream })
+      it.river.set(line.month, Levels {
+        upstream: line.upstream.level,
+        downstream: line.downstream.level,
+      })
     }
   })
 }
 
-// The grid's own message goes with the screen, so an entry that's left behind gets a toast too.
-fn warn_if_refused(entry: grid.Editing<Line>) {
-  if entry.problem is none { return }
-  toasts.show(
-    "{entry.record.label}'s {entry.column.field} level wasn't changed. Enter -500 to 9000, with a point and up to two decimals.",
-    kind: :warning,
-  )
+fn refusal(entry: grid.Editing<Line>) -> Text? {
+  if entry.problem is none { return none }
+  "{entry.record.label}'s {entry.column.field} level wasn't changed. Enter {what_fits}"
 }
 
 pub view RiverLevels() {
@@ -40,7 +46,7 @@ pub view RiverLevels() {
     <section class="panel">
       <h2>"River levels"</h2>
       <p class="hint">
-        "Enter each month's usual level on both sides of the barrier, in meters above one datum, such as 12.35. Type into a cell, or paste two columns from a spreadsheet."
+        "Enter each month's usual level on both sides of the barrier, in meters above one datum, such as 12.35. Levels are rounded to the nearest centimeter. Type into a cell, or paste two columns from a spreadsheet."
       </p>
       <LevelGrid/>
     </section>
@@ -63,8 +69,8 @@ view LevelGrid() {
   live lines = Month.all.map(month => line_for(month, project.river.at(month)))
   live columns = [
     data_table.column("label", "Month", sortable: false, width: 92),
-    data_table.column("upstream", "Upstream", sortable: false, width: 80),
-    data_table.column("downstream", "Downstream", sortable: false, width: 80),
+    data_table.column("upstream", "Upstream", sortable: false, width: 80, numeric: true),
+    data_table.column("downstream", "Downstream", sortable: false, width: 80, numeric: true),
     data_table.column("fall", "Fall", sortable: false, width: 80),
   ]
   live table = data_table.table(@lines, line => line.label, @columns, is_paged: false)
@@ -73,12 +79,19 @@ view LevelGrid() {
     can_edit: (_, field) => field is "upstream" | "downstream",
     on.edit: save(value.map(it => it.after)),
   )
+  live refused = @cursor.editing.map(entry => refusal(entry)) else none
 
+  // The message goes with the screen, so an entry that's left behind gets a toast too.
   <grid.Grid
     table={@table}
     cursor={@cursor}
     label="Levels by month"
     style.max-height="48rem"
-    on.focusout={if @cursor.editing is some(entry) { warn_if_refused(entry) }}
+    on.focusout={if @refused is some(message) { toasts.show(message, kind: :warning) }}
   />
+
+  // The grid's own line doesn't name a typed level's month, or say what would fit a blank cell.
+  <p class="news" role="status">
+    {@refused else @cursor.news.replace("This can't be blank.", "must be {what_fits}")}
+  </p>
 }

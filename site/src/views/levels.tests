@@ -86,7 +86,7 @@ test "a level that doesn't fit isn't dropped in silence by changing screens" {
   tab = open_design()
   tab.click(role(:tab, "River levels"))
   tab.double_click(css("td", text: "9.80"))
-  tab.type(css("td input"), "9.625")
+  tab.type(css("td input"), "9,625")
   tab.click(role(:tab, "Ladder"))
   expect tab.has_text(css("body"), "May's downstream level wasn't changed.")
 }
@@ -107,6 +107,7 @@ fn type_level(tab: BrowserTab, text: Str) {
 
 test "gauge readings are rounded, whether they're pasted or typed" {
   tab = open_january()
+  expect tab.has_text(css(".levels"), "Levels are rounded to the nearest centimeter.")
   before = tab.texts(css("td"))
   tab.paste(css(":focus"), "14.425\t12,8\n14,3849\t12.790\n")
   expect tab.texts(css("td"))[..8]
@@ -120,37 +121,11 @@ test "gauge readings are rounded, whether they're pasted or typed" {
   expect tab.texts(css("td:nth-child(2)"))[..3] == ["-0.13", "14.43", "1.01"]
 }
 
-// These are all the levels that round into the range.
-type Micrometers = Int where -500_005_000 < it < 9_000_005_000
-
-test "any level is taken to the nearest centimeter, with either mark and any decimals" (
-  exact: Micrometers,
-) {
-  set_time_limit(120s)
-  (sign, size) = (if exact < 0 { "-" } else { "" }, exact.abs())
-  digits = "{(size % 1_000_000).zero_pad(6)}{"9".repeat(30)}"
-  var rows = "", expected = List<Text>()
-  for places in [0, 1, 2, 3, 4, 6, 36] {
-    written = "{sign}{size / 1_000_000}.{digits.first_bytes(places)}"
-    is_ambiguous = places == 3 and 1 <= size / 1_000_000 <= 9
-    rows.add("{written}\t{if is_ambiguous { written } else { written.replace(".", ",") }}\n")
-    cut = size.round_down(10.pow(max(6 - places, 0)))
-    centimeters = (cut + 5000) / 10_000
-    level = Meters.units(if exact < 0 { -centimeters } else { centimeters })
-    expected.push("{level}")
-  }
-
-  tab = open_january()
-  tab.paste(css(":focus"), rows)
-  expect tab.texts(css("td:nth-child(2)"))[..7] == expected
-  expect tab.texts(css("td:nth-child(3)"))[..7] == expected
-}
-
 test "whatever is refused, nothing changes, and the message names the cell and what would fit" {
   set_time_limit(120s)
   tab = open_january()
   before = tab.texts(css("td"))
-  for text in ["1,810", "-9,000", "1,808.50", "1.2.3", "9000.005", "-500,005", "high", ""] {
+  for text in ["1,810", " -9,000 ", "1,808.50", "1.2.3", "9000.005", "-500,005", "high", ""] {
     tab.click(css("td", text: "14.42"))
     tab.paste(css(":focus"), "14\t12\n14\t{text}\n")
     pasted = tab.texts(css(".levels [role=status]")).join(" ")
