@@ -1,7 +1,8 @@
 import json
-import test_tabs { BrowserTab, css, role }
+import test_tabs { BrowserTab, css, open_tab, role }
 import ../helpers { open_design, score }
 import ../rules/design { Design }
+import ../rules/examples
 import ../rules/samples { sample_design }
 import ../rules/species { Limits }
 
@@ -88,4 +89,30 @@ test "if the species that's followed is removed, the first is followed" {
   tab.click("Remove Minnow")
   tab.click(role(:tab, "Ladder"))
   expect tab.is_visible("Trout passes.")
+}
+
+test "Barbel is still followed once the salmon is removed, and after Undo and Redo" {
+  tab = open_tab("/")
+  tab.click("Follow Barbel")
+  tab.click(role(:tab, "Species"))
+  tab.click("Remove Atlantic salmon")
+  tab.click(role(:tab, "Ladder"))
+  expect tab.is_visible("The climb in May") and tab.is_visible("Barbel passes.")
+  for button in ["Undo", "Redo"] {
+    tab.click(button)
+    expect tab.is_visible("Barbel passes.")
+  }
+}
+
+const first_drop = ".roster li:first-child .limits label:first-child input"
+
+test "a limit that's typed for a salmon that another tab removes doesn't go to the trout" {
+  (first, second) = (open_tab("/"), open_tab("/"))
+  for tab in [first, second] { tab.click(role(:tab, "Species")) }
+  first.type(css(first_drop), "444")
+  second.click("Remove Atlantic salmon")
+  first.press("enter")
+  expect first.value(css(first_drop)) == "250" and second.value(css(first_drop)) == "250"
+  expect saved_species(first).map(it => it.limits)
+    == examples.mill_weir.species[1..].map(it => it.limits)
 }
