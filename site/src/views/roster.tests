@@ -116,3 +116,98 @@ test "a limit that's typed for a salmon that another tab removes doesn't go to t
   expect saved_species(first).map(it => it.limits)
     == examples.mill_weir.species[1..].map(it => it.limits)
 }
+
+// Three species that differ only in their highest drops, so no name can tell them apart.
+fn open_triplets() -> BrowserTab {
+  var sample = sample_design()
+  trout = copy sample.species[0]
+  sample.species = [201, 202, 203].map(max_drop => Species {
+    ..trout,
+    limits: Limits { ..trout.limits, max_drop },
+  })
+
+  open_design(saved: sample)
+}
+
+fn on_card(place: Int, part: Str) -> Text { css(".roster li:nth-child({place}) {part}") }
+
+fn followed_drop(tab: BrowserTab) -> List<Text> { tab.texts(css(".gauge-drop text.limit")) }
+
+test "whichever species is removed, the same fish is followed for as long as it's there" {
+  set_time_limit(120s)
+  tab = open_triplets()
+  followed = each(1..=3)
+  tab.click(css(".shoal button:nth-child({followed})"))
+  for removed in 1..=3 {
+    tab.click(role(:tab, "Species"))
+    tab.click(on_card(removed, ".title button"))
+    tab.click(role(:tab, "Ladder"))
+    left = if removed != followed { followed } else if removed == 1 { 2 } else { 1 }
+    expect followed_drop(tab) == ["limit 20{left}"]
+    for (button, wanted) in [("Undo", followed), ("Redo", left), ("Undo", followed)] {
+      tab.click(button)
+      expect followed_drop(tab) == ["limit 20{wanted}"]
+    }
+  }
+}
+
+type Upheaval = remove_first | remove_second | replace_second | open_another
+
+// Only `remove_first` leaves the second species in the design.
+fn Upheaval.happen_in(self, tab: BrowserTab) {
+  if self == :open_another {
+    for target in ["Examples", "Fenmouth Sluice", "Replace"] { tab.click(target) }
+    return
+  }
+
+  tab.click(on_card(if self == :remove_first { 1 } else { 2 }, ".title button"))
+  if self == :replace_second {
+    for target in ["Add a species", "One of your own"] { tab.click(target) }
+  }
+}
+
+test "whatever another tab does meanwhile, a typed entry reaches only its own species" {
+  set_time_limit(120s)
+  (typist, other) = (open_triplets(), open_tab("/"))
+  for tab in [typist, other] { tab.click(role(:tab, "Species")) }
+  is_name = each(true, false)
+  typist.type(on_card(2, if is_name { ".title input" } else { "label:first-child input" }), "444")
+  upheaval = each(Upheaval.all)
+  upheaval.happen_in(other)
+  var expected = saved_species(other)
+  if upheaval == :remove_first {
+    if is_name { expected[0].name = "444" } else { expected[0].limits.max_drop = 444 }
+  }
+
+  typist.press("enter")
+  expect saved_species(typist) == expected
+}
+
+test "in a tab that hasn't yet heard of a change, every control reaches only its own species" {
+  set_time_limit(120s)
+  (tab, upheaval) = (open_triplets(), each(Upheaval.all))
+  tab.click(role(:tab, "Species"))
+  upheaval.happen_in(tab)
+  (unheard, before) = (tab.stored(:local, "design"), saved_species(tab))
+  while tab.is_enabled("Undo") { tab.click("Undo") }
+  drawn = tab.stored(:local, "design")
+  for (part, text) in [
+    (".title input", "Char"),
+    ("label:first-child input", "444"),
+    ("select", "Long, like an eel"),
+    ("[type=checkbox]", ""),
+    (".season button:first-child", ""),
+    (".title button", ""),
+  ] {
+    tab.store(:local, "design", drawn)
+    tab.store(:local, "design", unheard, is_heard: false)
+    if text == "" { tab.click(on_card(2, part)) } else { tab.type(on_card(2, part), text) }
+    if part.ends_with("input") { tab.press("enter") }
+    after = saved_species(tab)
+    if upheaval == :remove_first {
+      expect after[0] != before[0] and after.last() == before.last()
+    } else {
+      expect after == before
+    }
+  }
+}
