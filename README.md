@@ -24,6 +24,8 @@ The page says that a fish passes in the first case, so a fisheries engineer shou
 
 A typed or pasted level may have any number of decimals. It's rounded to the nearest centimeter, with halves away from zero, and then has to be from -500 to 9000 m. A comma counts as the point, so 14,425 is 14.43, except where it could mark thousands: one digit from 1 to 9, a comma and exactly three digits, such as 1,810 or -1,810, is refused. So is anything with two marks, such as 1,808.50. A paste with a refused cell changes nothing.
 
+The fish that you follow stays followed when others are removed. If it's removed itself, the first is followed, until Undo brings it back. An entry reaches only the species that it was made for, and changes nothing if another tab has since removed that one or opened another design.
+
 The browser keeps one design, and saves it as you go. A level, a limit or a species' name is saved when you press Enter or leave its field, so a reload before that loses it. A browser that crashes may lose its last minute. **Save file** and **Open** are for keeping more. Undo lasts until the page is reloaded, or another tab changes the design.
 
 ## The rules
@@ -42,6 +44,7 @@ These are proved, for every design and every pair of river levels:
 - The score counts just the months in which a species both migrates and passes, out of those in which it migrates.
 - Each wall is at least 0.30 m above the water on both its sides, in every month.
 - Toggling a bend or a migration month changes nothing else. Setting the number of pools or bends changes only the row of pools, and leaves as many pools as were asked for.
+- **An entry changes only the species with its id,** and no two species share an id when a design is opened or read back. One that's added later gets a random id. That each control passes on the right id is only tested.
 - Of two ladders, the search keeps the one that it counts more passable months for. It never takes a new one whose slots leave no wall.
 
 The proofs stop in three places. They take the pools' water levels, the flow and the churn as the hydraulics give them. They cover the rules, and not the views that call them. And they're about calculations that finish. That none of them panics is only tested, and so are these:

@@ -30,7 +30,11 @@ pub table Shape | label: Str {
   squat         | "Squat, like a bullhead"
 }
 
-pub data Species { name: Name, shape: Shape, season: List<Month>, limits: Limits }
+// Two species may share a name, and their places shift, so a species is known by its id. It's 0
+// until the species is in the design that's open.
+pub type SpeciesId = Int
+
+pub data Species { key id: SpeciesId = 0, name: Name, shape: Shape, season: List<Month>, limits: Limits }
 
 pub Limits is Json
 pub Shape is Json

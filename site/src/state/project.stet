@@ -1,12 +1,14 @@
 // The design that's open, which is saved in the browser, and its history for Undo.
+import clock
 import storage
 import extra/undo { History }
-import ../rules/design { Design }
+import ../rules/design { Design, read_kept }
 import ../rules/examples
+import ../rules/species { SpeciesId }
 import ../rules/year { Year }
 
 // Undo would erase another tab's work, so that tab's changes end the history.
-live store = storage.slot("design", examples.mill_weir, on.outside_change: forget_history())
+live store = storage.slot("design", examples.mill_weir.numbered_from(1), from_text: read_kept, on.outside_change: forget_history())
 
 var history = History<Design>.new()
 
@@ -23,6 +25,9 @@ pub live tally = @flows.tally(@species)
 pub live can_undo = @history.can_undo()
 pub live can_redo = @history.can_redo()
 pub live is_unreadable = @store.is_unreadable
+
+// An id is random, since a counter in the design would go back with Undo and give one out again.
+pub fn new_species_id() -> SpeciesId { 1 + clock.random_id(1 << 52) }
 
 // Makes a change that's one step for Undo.
 pub fn change(make_change: pure fn(edit Design)) {

@@ -3,6 +3,7 @@ import fields
 import icons { Icon }
 import extra/data_table
 import ../rules/river { Month }
+import ../rules/species { Species }
 import ../rules/wording
 import ../rules/year { Verdict }
 import ../state/focus
@@ -48,7 +49,7 @@ pub view Chart() {
     >
       view cell(line, field) {
         if Month.from_name(field) is some(month) and project.species.get(line.index) is some(fish) {
-          <Cell line={line} verdict={project.flows.verdict(fish, month)}/>
+          <Cell fish={fish} verdict={project.flows.verdict(fish, month)}/>
         } else {
           {@table.cell_text(line, field)}
         }
@@ -57,15 +58,15 @@ pub view Chart() {
   </section>
 }
 
-view Cell(line: Line, verdict: Verdict) {
+view Cell(fish: Species, verdict: Verdict) {
   <button
     class="plain verdict"
     class.passes={verdict.obstacle is none}
     class.in-season={verdict.is_in_season}
-    aria-label="{line.name}, {verdict.month.label}: {wording.outcome(verdict, project.ladder)}"
-    aria-current={focus.species_index == line.index and focus.month == verdict.month}
+    aria-label="{fish.name}, {verdict.month.label}: {wording.outcome(verdict, project.ladder)}"
+    aria-current={focus.species?.id == fish.id and focus.month == verdict.month}
     on.click={
-      focus.show_species(line.index)
+      focus.show_species(fish.id)
       focus.show_month(verdict.month)
     }
   >

@@ -29,7 +29,7 @@ action open_file(file: File) {
 action switch_to(next: Design) {
   queue if running
 
-  if not examples.all.has(project.current) {
+  if not examples.all.any(example => example.matches(project.current)) {
     detail = "This browser keeps one design. To keep this one too, save it to a file first."
     if not await dialog.confirm(
       "Replace {project.current.title()}?",
@@ -40,7 +40,9 @@ action switch_to(next: Design) {
     }
   }
 
-  project.change(it => it = copy next)
+  // With new ids, nothing that another tab meant for the last design's species can reach these.
+  opened = next.numbered_from(project.new_species_id())
+  project.change(it => if not it.matches(opened) { it = copy opened })
   focus.reset()
 }
 

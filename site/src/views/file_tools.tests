@@ -1,5 +1,6 @@
-import test_tabs { css }
+import test_tabs { css, open_tab }
 import ../helpers { open_design, score }
+import ../rules/samples { sample_design }
 
 with test_tabs
 
@@ -48,4 +49,24 @@ test "a file needs twelve months, and 1 to 40 pools" {
   for copies in [0, 2] {
     expect json.try_decode<Design>(text.replace(january, january.repeat(copies))) is none
   }
+}
+
+test "a file that was saved before species had ids opens, and they're told apart" {
+  tab = open_tab("/")
+  text = json.encode(sample_design()).replace(`"id":0,`, "")
+  tab.add_file("old.json", "application/json", text.bytes)
+  tab.type("Open", "old.json")
+  tab.click("Follow Minnow")
+  expect score(tab) == "2 of 4" and tab.is_visible("Minnow is stopped at Slot 3.")
+}
+
+test "an untouched example is replaced without asking, and choosing it again changes nothing" {
+  tab = open_tab("/")
+  for site in ["Corrie Burn Dam", "Fenmouth Sluice", "Fenmouth Sluice"] {
+    tab.click("Examples")
+    tab.click(site)
+  }
+
+  tab.click("Undo")
+  expect tab.value("Site name") == "Corrie Burn Dam"
 }

@@ -7,7 +7,8 @@ import ../state/project
 import ./species_card { SpeciesCard }
 
 fn add(fish: Species) {
-  project.change(it => it.species.push(fish))
+  id = project.new_species_id()
+  project.change(it => it.species.push(Species { ..fish, id }))
   Window.focus("species-{project.species.size - 1}")
 }
 
@@ -39,7 +40,7 @@ pub view Roster() {
       <p class="empty">"No fish yet. Add the species that the ladder is for."</p>
     }
     <ul class="roster" tabindex="-1">
-      for i, fish in project.species key i { <SpeciesCard index={i} fish={fish}/> }
+      for i, fish in project.species { <SpeciesCard index={i} fish={fish}/> }
     </ul>
   </div>
 }

@@ -211,3 +211,22 @@ test "in a tab that hasn't yet heard of a change, every control reaches only its
     }
   }
 }
+
+test "a removal can be undone from the keyboard" {
+  tab = open_trout()
+  tab.press_in("Remove Trout", "enter")
+  expect saved_species(tab).is_empty()
+  tab.press("ctrl+z")
+  expect tab.value("Name") == "Trout"
+}
+
+test "species that are added in two tabs are told apart" {
+  (first, second) = (open_trout(), open_tab("/"))
+  second.click(role(:tab, "Species"))
+  for tab in [first, second] {
+    for target in ["Add a species", "One of your own"] { tab.click(target) }
+  }
+
+  first.click(on_card(3, ".season button:first-child"))
+  expect saved_species(first).map(it => it.season.size) == [3, 0, 1]
+}

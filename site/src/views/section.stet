@@ -39,7 +39,7 @@ pub view Section() {
         if focus.obstacle is some(found) { <Flag x={@layout.x(found.place)} obstacle={found}/> }
         if focus.species is some(fish) {
           <Swimmer
-            key="{focus.species_index} {focus.month.name}"
+            key="{fish.id} {focus.month.name}"
             layout={@layout}
             shape={fish.shape}
           />

@@ -3,31 +3,31 @@ import icons { Icon }
 import widgets/toasts
 import ../rules/limit_text { Limit }
 import ../rules/river { Month }
-import ../rules/species { Name, Shape, Species }
+import ../rules/species { Name, Shape, Species, SpeciesId }
 import ../state/project
 import ./fish_art { Portrait }
 
-fn change(index: Size, make_change: pure fn(edit Species)) {
-  project.change(it => if edit it.species.get(index) is some(fish) { make_change(edit fish) })
+fn change(id: SpeciesId, make_change: pure fn(edit Species)) {
+  project.change(it => it.change_species(id, make_change))
 }
 
-fn rename(index: Size, text: Str) {
+fn rename(id: SpeciesId, text: Str) {
   name = Name.of(text.trim()) else return toasts.show("A species needs a name.", kind: :warning)
-  change(index, it => it.name = copy name)
+  change(id, it => it.name = copy name)
 }
 
-fn enter(index: Size, fish: Species, limit: Limit, text: Str) {
+fn enter(fish: Species, limit: Limit, text: Str) {
   if limit.entered(fish.limits, text) is some(limits) {
-    change(index, it => it.limits = limits)
+    change(fish.id, it => it.limits = limits)
   } else {
     toasts.show("{limit.label} wasn't changed. Enter {limit.accepts}.", kind: :warning)
   }
 }
 
 // The next card takes this one's place, so the second click of a double click mustn't count.
-fn remove(index: Size, click_count: Int) {
+fn remove(id: SpeciesId, click_count: Int) {
   if click_count > 1 { return }
-  project.change(it => if index < it.species.size { _ = it.species.remove(index) })
+  project.change(it => it.species.retain(fish => fish.id != id))
 }
 
 pub view SpeciesCard(index: Size, fish: Species) {
@@ -38,13 +38,13 @@ pub view SpeciesCard(index: Size, fish: Species) {
         id="species-{index}"
         aria-label="Name"
         value="{fish.name}"
-        on.change={rename(index, value)}
+        on.change={rename(fish.id, value)}
       />
       <button
         class="ghost icon"
         aria-label="Remove {fish.name}"
         data-tip="Remove"
-        on.click={remove(index, event.click_count)}
+        on.click={remove(fish.id, event.click_count)}
       >
         <Icon name={icons.trash_2}/>
       </button>
@@ -57,7 +57,7 @@ pub view SpeciesCard(index: Size, fish: Species) {
             class="plain"
             aria-label="{fish.name} migrates in {month.label}"
             aria-pressed={fish.season.has(month)}
-            on.click={change(index, it => it.toggle_month(month))}
+            on.click={change(fish.id, it => it.toggle_month(month))}
           >
             {month.short}
           </button>
@@ -65,33 +65,33 @@ pub view SpeciesCard(index: Size, fish: Species) {
       </div>
     </fieldset>
     <div class="limits">
-      for limit in Limit.all { <LimitField index={index} fish={fish} limit={limit}/> }
+      for limit in Limit.all { <LimitField fish={fish} limit={limit}/> }
     </div>
     <label>
       <input
         type="checkbox"
         checked={fish.limits.keeps_to_bed}
-        on.change={change(index, it => it.limits.keeps_to_bed = checked)}
+        on.change={change(fish.id, it => it.limits.keeps_to_bed = checked)}
       />
       "Keeps to the bed, so can't use a notch"
     </label>
     <label class="shape">
       "Drawn as"
-      <select value={fish.shape} on.change={change(index, it => it.shape = value)}>
+      <select value={fish.shape} on.change={change(fish.id, it => it.shape = value)}>
         for shape in Shape.all { <option value={shape.name}>{shape.label}</option> }
       </select>
     </label>
   </li>
 }
 
-view LimitField(index: Size, fish: Species, limit: Limit) {
+view LimitField(fish: Species, limit: Limit) {
   <label>
     "{limit.label} "
     <span class="input">
       <input
         inputmode="decimal"
         value={limit.text_in(fish.limits)}
-        on.change={enter(index, fish, limit, value)}
+        on.change={enter(fish, limit, value)}
       />
       <span>{limit.unit}</span>
     </span>

@@ -40,12 +40,12 @@ view MonthPicker() {
 
 view SpeciesPicker() {
   <div class="shoal screen-only" role="group" aria-label="Species to follow">
-    for i, fish in project.species key i {
+    for i, fish in project.species {
       <button
         class="small"
         aria-label="Follow {fish.name}"
         aria-pressed={focus.species_index == i}
-        on.click={focus.show_species(i)}
+        on.click={focus.show_species(fish.id)}
       >
         <Portrait shape={fish.shape} index={i}/>
         {fish.name}
