@@ -1,4 +1,4 @@
-import test_tabs { css }
+import test_tabs { css, open_tab }
 import ../helpers { open_design }
 
 with test_tabs
@@ -28,4 +28,21 @@ test "a pool that stops the fish is marked" {
   tab.type("Pool width", "150")
   expect tab.is_visible("Trout is stopped at Pool 1.")
   expect tab.texts(css(".plan .obstacle")) == ["1"]
+}
+
+test "sills that stand above the water have no jets, and the advice is to lower them" {
+  tab = open_tab("/")
+  expect tab.count(css(".plan .opening path")) == 11
+  tab.click("Notches")
+  tab.type("Sill height", "150")
+  expect tab.is_visible("Atlantic salmon, May: stopped at Notch 1 (sill)")
+  expect (tab.texts(css(".outcome")), tab.count(css(".plan .opening path")))
+    == (
+      [
+        "Atlantic salmon is stopped at Notch 1. There's 0.00 m of water over the sill, and it needs 0.40 m. Try lowering the sill, or deeper pools.",
+      ],
+      0,
+    )
+  expect tab.count(css(".plan .obstacle")) == 1
+    and tab.is_visible(css(".plan .pool + .opening.obstacle"))
 }
