@@ -1,5 +1,9 @@
-import test_tabs { css, open_tab }
+import test_tabs { css, open_tab, role }
 import ../helpers { open_design }
+import ../rules/ladder { OpeningKind }
+import ../rules/river { Levels, Month }
+import ../rules/samples { sample_design }
+import ../rules/units { Meters }
 
 with test_tabs
 
@@ -45,4 +49,27 @@ test "sills that stand above the water have no jets, and the advice is to lower 
     )
   expect tab.count(css(".plan .obstacle")) == 1
     and tab.is_visible(css(".plan .pool + .opening.obstacle"))
+}
+
+test "whatever stops the flow, neither drawing has a jet, and the obstacle is still marked" {
+  set_time_limit(120s)
+  var sample = sample_design()
+  sample.ladder.opening = each(OpeningKind.all)
+
+  // The river is usual, still, backward, below every sill, and a centimeter over the last one.
+  trickle: Meters = if sample.ladder.opening == :slot { 9.91 } else { 10.41 }
+  sample.ladder.opening_width = 0.1
+  sample.river.months[1] = Levels { upstream: 11, downstream: 11 }
+  sample.river.months[2] = Levels { upstream: 11, downstream: 11.5 }
+  sample.river.months[3] = Levels { upstream: 9, downstream: 8 }
+  sample.river.months[4] = Levels { upstream: trickle, downstream: 9 }
+  tab = open_design(saved: sample)
+  for month in Month.all[..5] {
+    tab.click(role(:button, month.label))
+    is_flowing = month == :january
+    expect tab.has_text(css(".totals"), "· 0 L/s") != is_flowing
+    expect tab.count(css(".plan .opening path")) == (if is_flowing { 5 } else { 0 })
+    expect (tab.count(css(".section .jet")) > 0) == is_flowing
+    expect tab.is_visible(css(".plan .opening.obstacle"))
+  }
 }

@@ -1,7 +1,8 @@
 import test_tabs { css }
 import ../helpers { number_in, open_design }
+import ../rules/ladder { OpeningKind }
 import ../rules/river { Level, Levels }
-import ../rules/samples { nine_pools }
+import ../rules/samples { nine_pools, sample_design }
 
 with test_tabs
 
@@ -94,4 +95,21 @@ test "a fish that keeps to the bed needs its least water below a slot too" {
   expect outcome_in_july(downstream, true)
     == "Slot 1: perched / Test fish is stopped at Slot 1. It keeps to the bed. There's {depth} m of water over the sill on the downstream side, and it needs 0.15 m. Try deeper pools, or make this the design month."
   expect outcome_in_july(downstream, false) == passes
+}
+
+test "in any month, too little water calls first for a lower sill, if there's one to lower" {
+  var sample = sample_design()
+  sample.ladder.opening = each(OpeningKind.all)
+  sample.species[0].limits.min_water_over_sill = 2
+  tab = open_design(saved: sample)
+  for month in ["August", "May"] {
+    tab.click(month)
+    advice = if tab.is_visible("Sill height") {
+      "Try lowering the sill"
+    } else {
+      "Try deeper pools"
+    }
+
+    expect tab.has_text(css(".outcome"), "and it needs 2.00 m. {advice}")
+  }
 }
