@@ -68,6 +68,7 @@ The ranges of levels, sizes and limits, and the counts of months and pools, are 
 - A resting bend is one of the pools. It's as long as the others and twice as wide, counts twice in the unfolded length, and always gives a full rest. Moving the slider for pools or bends spaces the bends evenly again.
 - A ladder has 1 to 40 pools, and its openings are all alike.
 - A month whose downstream level is the higher one is accepted, and no fish passes in it. Its fall is just shared equally, and its flow and churn are shown as 0. If the levels are equal, the water is still, and is judged by the same limits as ever.
+- Where the flow is shown as 0 L/s, neither drawing has a jet, and the plan rings an opening that stops the fish.
 - The score counts each month once for each species that migrates in it.
 
 ## The code

@@ -128,6 +128,9 @@ pub fn Climb.new(channel: Channel, levels: Levels) -> Climb {
   Climb { levels, liters_per_second: nearest(settled.flow * 1000.0), surface, openings, pools }
 }
 
+// The same flow passes every opening. A trickle that's shown as 0 L/s doesn't count.
+pub fn Climb.is_flowing(self) -> Bool { @liters_per_second > 0 }
+
 fn measure_opening(
   channel: Channel,
   index: Size,

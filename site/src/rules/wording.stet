@@ -1,6 +1,6 @@
 // Obstacles in the designer's words. People count pools and openings from 1.
 import ./climb { Climb }
-import ./ladder { Ladder }
+import ./ladder { Ladder, OpeningKind }
 import ./passage { Fault, Place }
 import ./units { nearest_centimeter }
 import ./year { Verdict, Year }
@@ -46,11 +46,13 @@ pub fn reason(fault: Fault) -> Text {
   }
 }
 
-pub fn remedy(fault: Fault, is_design_month: Bool) -> Text {
+pub fn remedy(fault: Fault, opening: OpeningKind, is_design_month: Bool) -> Text {
   or_move_bed = if is_design_month { "" } else { ", or make this the design month" }
   match fault {
     :backflow => "Check this month's river levels."
     :no_wall(_, _) => "Try narrower slots or wider pools."
+    :little_water(_, _) if opening == :notch =>
+      "Try lowering the sill, or deeper pools{or_move_bed}."
     :little_water(_, _) | :perched(_, _) | :shallow(_, _) => "Try deeper pools{or_move_bed}."
     :narrow(_, _) => "Try wider openings."
     :off_the_bed => "Try slots."

@@ -17,3 +17,4 @@ text { text-anchor: middle; dominant-baseline: central; font-weight: 600 }
 
 .opening { fill: #e4f7fb; pointer-events: none }
 .opening path { opacity: 0.65 }
+.opening circle { fill: none; stroke: var(--stop); stroke-width: 3 }

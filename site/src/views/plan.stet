@@ -114,7 +114,7 @@ view Pool(scale: Scale, index: Size, kind: PoolKind) {
   </g>
 }
 
-// A gap in the wall that leads into a cell, with the jet that runs out of it.
+// A gap in the wall that leads into a cell, with any jet that runs out of it.
 view Opening(scale: Scale, index: Size, cell: Cell) {
   gap = scale.breadth * F64(project.ladder.opening_width) / F64(project.ladder.pool_width)
 
@@ -123,7 +123,12 @@ view Opening(scale: Scale, index: Size, cell: Cell) {
     class.obstacle={is_obstacle(:opening(index))}
     transform="translate({scale.entry_x(cell)} {scale.y(cell)}) scale({cell.heading} 1)"
   >
-    <path d="M0 {-gap / 2.0}Q{-scale.length * 0.6} 0 0 {gap / 2.0}Z"/>
+    if focus.climb.is_flowing() {
+      <path d="M0 {-gap / 2.0}Q{-scale.length * 0.6} 0 0 {gap / 2.0}Z"/>
+    } else if is_obstacle(:opening(index)) {
+      // With no jet to color, a narrow gap would be easy to miss.
+      <circle r="12"/>
+    }
     <rect x={-scale.breadth / 20.0} y={-gap / 2.0} width={scale.breadth / 10.0} height={gap}/>
   </g>
 }

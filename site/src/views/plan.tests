@@ -70,6 +70,8 @@ test "whatever stops the flow, neither drawing has a jet, and the obstacle is st
     expect tab.has_text(css(".totals"), "· 0 L/s") != is_flowing
     expect tab.count(css(".plan .opening path")) == (if is_flowing { 5 } else { 0 })
     expect (tab.count(css(".section .jet")) > 0) == is_flowing
-    expect tab.is_visible(css(".plan .opening.obstacle"))
+    expect tab.is_visible(
+      css(".plan .opening.obstacle {if is_flowing { "path" } else { "circle" }}")
+    )
   }
 }

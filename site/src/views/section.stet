@@ -30,7 +30,7 @@ pub view Section() {
         <Ground reaches={@reaches}/>
         <Walls layout={@layout}/>
         for i, opening in focus.climb.openings key i {
-          if opening.drop > 0 and opening.speed > 0 {
+          if focus.climb.is_flowing() and opening.drop > 0 and opening.speed > 0 {
             <Jet below={@reaches[i]} above={@reaches[i + 1]} speed={opening.speed}/>
           }
         }

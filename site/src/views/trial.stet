@@ -65,7 +65,7 @@ view Verdict() {
           "{fish.name} is stopped at {wording.place_name(found.place, project.ladder)}."
         </strong>
         " {wording.reason(found.fault)}"
-        " {wording.remedy(found.fault, focus.month == project.ladder.design_month)}"
+        " {wording.remedy(found.fault, project.ladder.opening, focus.month == project.ladder.design_month)}"
       } else {
         <strong>"{fish.name} passes."</strong>
         " Every pool and opening is within its limits."
