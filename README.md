@@ -4,12 +4,6 @@ Sketch a ladder of pools around a weir, and see which fish could climb it in eac
 
 It's for concepts, and not for construction. The example sites are made up, and the ready-made species' seasons and limits are only illustrations.
 
-## Questions for the owner
-
-The page says that a fish passes in the first case, so a fisheries engineer should settle it before anyone relies on it there.
-
-- **Should a fish pass in still water?** It does if the levels are equal, though no current leads it in.
-
 ## Using it
 
     stet run --watch    # serves the page, and needs Node 22.15 or later
@@ -44,7 +38,7 @@ These are proved, for every design and every pair of river levels:
 - The score counts just the months in which a species both migrates and passes, out of those in which it migrates.
 - Each wall is at least 0.30 m above the water on both its sides, in every month.
 - Toggling a bend or a migration month changes nothing else. Setting the number of pools or bends changes only the row of pools, and leaves as many pools as were asked for.
-- **An entry changes only the species with its id,** and no two species share an id when a design is opened or read back. One that's added later gets a random id. That each control passes on the right id is only tested.
+- **An entry for one species changes no other, and changes nothing if that one has gone.** Species are known by ids, which are distinct when a design is opened or read back. It's only tested that an entry does reach its own species, that an added one gets a new id, which is random, and that a removal takes just one.
 - Of two ladders, the search keeps the one that it counts more passable months for. It never takes a new one whose slots leave no wall.
 
 The proofs stop in three places. They take the pools' water levels, the flow and the churn as the hydraulics give them. They cover the rules, and not the views that call them. And they're about calculations that finish. That none of them panics is only tested, and so are these:
@@ -60,14 +54,14 @@ The ranges of levels, sizes and limits, and the counts of months and pools, are 
 
 ## What was decided where the brief is silent
 
-- The bed is set so that the drops are equal, and the pools have their depth, in a *design month*. In other months the concrete stays put and the water finds its own levels. So changing the design month's levels moves the bed. No bed can do that if the notches' sills are above that month's water, or its river runs backward, and the controls, the concept sheet and the CSV file warn of both. The concept sheet gives the formulas, and what they leave out.
+- The bed is set so that the drops are equal, and the pools have their depth, in a *design month*. In other months the concrete stays put and the water finds its own levels. So changing the design month's levels moves the bed. No bed can do that if the notches' sills are above that month's water, or its river runs backward, and the controls, the concept sheet and the CSV file warn of both. The concept sheet gives the formulas, their fixed coefficients, and what they leave out.
 - Steps are numbered from downstream, in the order that a fish meets them: Slot 1, Pool 1, Slot 2 and so on.
 - An opening is judged by whether it runs backward, whether it leaves a wall, the water over its sill on the upstream side, its width, whether it reaches the bed, the water over its sill on the downstream side, its drop, its speed, and the openings since the last rest. A notch stops only a fish that keeps to the bed, and so does a slot that's *perched*, with less than that fish's least water on its downstream side. Any other fish is taken to leap, within its limits. A pool is judged by its depth at its middle, its length and its churn. If a place breaks several limits, the first in that order is given.
 - A slot that's more than half as wide as a straight pool leaves *no wall* to make a drop. Such a ladder can be drawn, saved and opened, but the controls, the concept sheet and the CSV file warn that its figures can't be trusted. A notch may be as wide as its pool, since its sill is the wall.
 - Figures are judged as they're shown, after rounding, and one that's exactly at its limit passes.
 - A resting bend is one of the pools. It's as long as the others and twice as wide, counts twice in the unfolded length, and always gives a full rest. Moving the slider for pools or bends spaces the bends evenly again.
 - A ladder has 1 to 40 pools, and its openings are all alike.
-- A month whose downstream level is the higher one is accepted, and no fish passes in it. Its fall is just shared equally, and its flow and churn are shown as 0. If the levels are equal, the water is still, and is judged by the same limits as ever.
+- A month whose downstream level is the higher one is accepted, and no fish passes in it. Its fall is just shared equally, and its flow and churn are shown as 0. If the levels are equal, the water is still, and a fish passes if its limits are met.
 - Where the flow is shown as 0 L/s, neither drawing has a jet, and the plan rings an opening that stops the fish.
 - The score counts each month once for each species that migrates in it.
 
@@ -77,6 +71,7 @@ In site/src, rules/ has the model and its claims, with no vars or views. Start w
 
 The page uses Stet's look, data tables and their grid, zoomable, undo, uploads' file button, icons, tabs, menus, dialog, toasts, tooltips and shortcuts. It leaves out these:
 
+- **the grid's own line of news,** which doesn't name the month of a typed level that's refused.
 - **panes,** since the controls need just one width, and on a phone they go between two other panels.
 - **combobox and MultiSelect,** since nine species fit in a menu, and a season is quicker to read as twelve toggles in a row.
 - **zoomable on the plan,** where a double click would also toggle a bend. On a phone the section scrolls instead of zooming, since its frame would be too low to read.
