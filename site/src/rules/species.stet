@@ -34,7 +34,13 @@ pub table Shape | label: Str {
 // until the species is in the design that's open.
 pub type SpeciesId = Int
 
-pub data Species { key id: SpeciesId = 0, name: Name, shape: Shape, season: List<Month>, limits: Limits }
+pub data Species {
+  key id: SpeciesId = 0,
+  name: Name,
+  shape: Shape,
+  season: List<Month>,
+  limits: Limits,
+}
 
 pub Limits is Json
 pub Shape is Json

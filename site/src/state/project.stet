@@ -8,7 +8,12 @@ import ../rules/species { SpeciesId }
 import ../rules/year { Year }
 
 // Undo would erase another tab's work, so that tab's changes end the history.
-live store = storage.slot("design", examples.mill_weir.numbered_from(1), from_text: read_kept, on.outside_change: forget_history())
+live store = storage.slot(
+  "design",
+  examples.mill_weir.numbered_from(1),
+  from_text: read_kept,
+  on.outside_change: forget_history(),
+)
 
 var history = History<Design>.new()
 
