@@ -1,4 +1,4 @@
-import test_tabs { BrowserTab, css, role }
+import test_tabs { BrowserTab, css, open_tab, role }
 import ../helpers { number_in, open_design, score }
 import ../rules/examples
 
@@ -139,4 +139,17 @@ test "whatever is refused, nothing changes, and the message names the cell and w
       expect message.contains("from -500 to 9000") and message.contains("1810 or 1.810")
     }
   }
+}
+
+test "a typed level leaves alone what another tab has done to the month's other level" {
+  (typist, other) = (open_january(), open_tab("/"))
+  other.click(role(:tab, "River levels"))
+  (typed_over, pasted_over, expected) =
+    each(("14.42", "12.86", "15.00 12.00"), ("12.86", "14.42", "12.00 15.00"))
+  typist.double_click(css("td", text: typed_over))
+  typist.type(css("td input"), "15")
+  other.click(css("td", text: pasted_over))
+  other.paste(css(":focus"), "12")
+  typist.press("enter")
+  expect typist.texts(css("td"))[1..3].join(" ") == expected
 }
