@@ -23,13 +23,15 @@ fn line_for(month: Month, levels: Levels) -> Line {
   }
 }
 
-fn save(lines: [Line]) {
+// Another tab may have changed a month's other level, so this takes only the ones that were
+// entered.
+fn save(edits: [grid.Edit<Line>]) {
   project.change(it => {
-    for line in lines {
-      it.river.set(line.month, Levels {
-        upstream: line.upstream.level,
-        downstream: line.downstream.level,
-      })
+    for entry in edits {
+      var levels = it.river.at(entry.after.month)
+      if entry.fields.has("upstream") { levels.upstream = entry.after.upstream.level }
+      if entry.fields.has("downstream") { levels.downstream = entry.after.downstream.level }
+      it.river.set(entry.after.month, levels)
     }
   })
 }
@@ -77,7 +79,7 @@ view LevelGrid() {
   live cursor = grid.cursor(
     @table,
     can_edit: (_, field) => field is "upstream" | "downstream",
-    on.edit: save(value.map(it => it.after)),
+    on.edit: save(value),
   )
   live refused = @cursor.editing.map(entry => refusal(entry)) else none
 
