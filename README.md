@@ -11,9 +11,9 @@ It's for concepts, and not for construction. The example sites are made up, and 
     stet prove          # proves the claims
     stet release        # writes the site to site/dist
 
-1. Under **River levels**, type, paste or drag each month's level above and below the barrier.
+1. Under **River levels**, type, paste or drag each month's usual level above and below the barrier. Type or paste its low and high water too, if you know them.
 2. Under **Species**, give each fish its migration months and its limits.
-3. Under **Ladder**, pick the pools, the slots or notches, and the resting bends. The section shows the drop, speed and churn of every step, and a fish swims up as far as it can. Click a cell of the chart to see that species in that month, or a pool in the plan to make it a bend. **Suggest a ladder** looks for a small one that opens more months, and isn't sized for a species that it can't pass at all.
+3. Under **Ladder**, pick the pools, the slots or notches, and the resting bends. The section shows the drop, speed and churn of every step, and a fish swims up as far as it can. Choose low, usual or high water beside the months. Click a cell of the chart to see that species in that month, at the water that stops it, or a pool in the plan to make it a bend. **Suggest a ladder** looks for a small one that opens more months, and isn't sized for a species that it can't pass at all.
 4. Print the **Concept sheet**, or download its schedule and chart as CSV.
 
 A typed or pasted level may have any number of decimals. It's rounded to the nearest centimeter, with halves away from zero, and then has to be from -500 to 9000 m. A comma counts as the point, so 14,425 is 14.43, except where it could mark thousands: one digit from 1 to 9, a comma and exactly three digits, such as 1,810 or -1,810, is refused. So is anything with two marks, such as 1,808.50. A paste with a refused cell changes nothing.
@@ -21,6 +21,16 @@ A typed or pasted level may have any number of decimals. It's rounded to the nea
 The fish that you follow stays followed when others are removed. If it's removed itself, the first is followed, until Undo brings it back. An entry reaches only the species that it was made for, and changes nothing if another tab has since removed that one or opened another design.
 
 The browser keeps one design, and saves it as you go. A level, a limit or a species' name is saved when you press Enter or leave its field, so a reload before that loses it. A browser that crashes may lose its last minute. **Save file** and **Open** are for keeping more. Undo lasts until the page is reloaded, or another tab changes the design.
+
+## Low and high water
+
+Each month has three *waters*: usual, low and high. The table's columns run in that order, each with upstream first, so six can be pasted at once. A low or high level may be blank, and then follows the usual level on its side. Dragging moves only a usual level.
+
+- Each water is worked out and judged by the same rules, and a species passes a month only if it passes at all three. Otherwise the month's obstacle is the first one at the first water that stops it, trying usual, then low, then high. Every score counts months that way, and so does **Suggest a ladder**. Levels between the three aren't tried.
+- Only the design month's usual water sets the beds and sills, and the design month's warnings go by it. Every wall clears all three waters, in every month, by 0.30 m.
+- A low level above the usual one on its side, or a high one below it, is judged as it was entered. The levels screen, the concept sheet and the CSV file warn of it.
+- The climb and the schedule show one water, which starts at Usual and stays when the month changes.
+- A design with no low or high levels, such as one that was saved before there were any, has the same figures, verdicts, suggestions and CSV file as it had then.
 
 ## The rules
 
