@@ -69,7 +69,7 @@ test "every screen can draw a river that's dry, drowned, reversed or mistyped" {
   expect tab.count(css(".hydrograph circle")) == 24
   tab.click(role(:tab, "Concept sheet"))
   drops = tab.texts(css(".gauge-drop .reading")).filter_map(text => text.to_int())
-  expect drops.size == 5 and drops.sum() == odd.river.at(:may).fall()
+  expect drops.size == 5 and drops.sum() == odd.river.at(:may, :usual).fall()
 }
 
 test "random use never breaks the page" {

@@ -99,7 +99,7 @@ test "at any weir, the design month has equal drops and pools of the chosen dept
   built = stretched(sketch, count)
   var site = sample_river()
   site.set(built.design_month, levels_at(datum, fall))
-  found = Climb(Channel(built, site), site.at(built.design_month))
+  found = Climb(Channel(built, site), site.at(built.design_month, :usual))
 
   // Above a wall, the water is half a drop deeper than the pool. It can't top a higher sill.
   if built.opening == :notch

@@ -11,7 +11,7 @@ import ./units { Meters, is_millimeter_of, nearest_millimeter, rounding_keeps_cl
 pub data Channel { ladder: Ladder, entrance_bed: F64, rise_per_pool: F64 }
 
 pub fn Channel.new(ladder: Ladder, river: River) -> Channel {
-  levels = river.at(ladder.design_month)
+  levels = river.at(ladder.design_month, :usual)
   fall = max(F64(levels.upstream) - F64(levels.downstream), 0.0)
   rise_per_pool = fall / F64(ladder.pools.size + 1)
 
@@ -32,14 +32,17 @@ pub fn Channel.sill(self, opening: Int) -> F64 {
 
 // The design month's fall, shared equally among the openings.
 pub spec fn design_drop(built: Ladder, site: River) -> F64 {
-  levels = site.at(built.design_month)
+  levels = site.at(built.design_month, :usual)
   max(F64(levels.upstream) - F64(levels.downstream), 0.0) / F64(built.pools.size + 1)
 }
 
 // A bed lies one pool's depth under a surface that rises by those drops.
 pub spec fn design_bed(built: Ladder, site: River, pool: Int) -> F64 {
   drop = design_drop(built, site)
-  F64(site.at(built.design_month).downstream) + drop * F64(pool) + drop - F64(built.pool_depth)
+  F64(site.at(built.design_month, :usual).downstream)
+    + drop * F64(pool)
+    + drop
+    - F64(built.pool_depth)
 }
 
 // A slot reaches the sloping bed halfway between two pools, and a notch stops above it.

@@ -8,7 +8,7 @@ fn levels_in(upstream: Meters, downstream: Meters) -> List<Text> {
 
 test "in the design month, the drops are equal and the pools have their depth" (built: Ladder) {
   channel = Channel(built, sample_river())
-  settled = channel.settle(sample_river().at(built.design_month))
+  settled = channel.settle(sample_river().at(built.design_month, :usual))
   is_dry = channel.sill(built.pools.size) >= 11.0
   if is_dry {
     expect settled.flow == 0.0

@@ -33,14 +33,63 @@ pub fn Levels.fall(self) -> Millimeters {
   millimeters(@upstream) - millimeters(@downstream)
 }
 
-pub data River { months: List<Levels> } where months.size == 12
+pub type Side = upstream | downstream
+
+pub fn Side.level(self, levels: Levels) -> Level {
+  if self == :upstream { levels.upstream } else { levels.downstream }
+}
+
+// A month is judged at each of these, in this order.
+pub table Water | label: Str {
+  usual         | "Usual"
+  low           | "Low"
+  high          | "High"
+}
+
+// A month's low or high water as it was entered, in which either level may be blank.
+pub data Extreme { upstream: Level? = none, downstream: Level? = none }
+pub Extreme is Json
+
+fn Extreme.filled_from(self, usual: Levels) -> Levels {
+  Levels { upstream: @upstream else usual.upstream, downstream: @downstream else usual.downstream }
+}
+
+pub type Extremes = List<Extreme> where it.size == 12
+
+// `months` has the usual water.
+pub data River {
+  months: List<Levels>,
+  low: Extremes = List.filled(12, Extreme {}),
+  high: Extremes = List.filled(12, Extreme {}),
+} where months.size == 12
+
 pub River is Json
 
-pub fn River.at(self, month: Month) -> Levels { @months[Int(month)] }
+pub fn River.at(self, month: Month, water: Water) -> Levels {
+  // A level is taken as it was entered, and a blank one follows the usual level on its side.
+  claim if water == :usual { result == @months[Int(month)] }
+  claim if water != :usual {
+    entered = if water == :low { @low[Int(month)] } else { @high[Int(month)] }
+    result.upstream == (entered.upstream else @months[Int(month)].upstream)
+      and result.downstream == (entered.downstream else @months[Int(month)].downstream)
+  }
 
+  usual = @months[Int(month)]
+  match water {
+    :usual => usual
+    :low => @low[Int(month)].filled_from(usual)
+    :high => @high[Int(month)].filled_from(usual)
+  }
+}
+
+// Sets a month's usual water.
 pub fn River.set(edit self, month: Month, levels: Levels) {
-  claim @at(month) == levels
-  claim every other: Month { other == month or @at(other) == (old self).at(other) }
+  claim @at(month, :usual) == levels
+  claim every other: Month {
+    other == month or @at(other, :usual) == (old self).at(other, :usual)
+  }
+
+  claim @low == old @low and @high == old @high
 
   @months[Int(month)] = levels
 }

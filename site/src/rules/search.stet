@@ -70,8 +70,8 @@ pub fn starting_points(brief: Design) -> List<Ladder> {
 // Of the months in which fish migrate, those with the least water and the greatest fall.
 fn hardest_months(brief: Design) -> List<Month> {
   wanted = Month.all.filter(month => brief.species.any(fish => fish.season.has(month)))
-  driest = wanted.min_by(month => brief.river.at(month).upstream)
-  steepest = wanted.max_by(month => brief.river.at(month).fall())
+  driest = wanted.min_by(month => brief.river.at(month, :usual).upstream)
+  steepest = wanted.max_by(month => brief.river.at(month, :usual).fall())
   wanted.filter(month => driest == month or steepest == month)
 }
 

@@ -19,7 +19,7 @@ pub spec fn has_same_concrete(route: Climb, other: Climb) -> Bool {
 
 pub fn Year.new(built: Ladder, site: River) -> Year {
   // Each month has that month's levels, and the openings and pools that were designed.
-  claim every month: Month { result.at(month).levels == site.at(month) }
+  claim every month: Month { result.at(month).levels == site.at(month, :usual) }
   claim every month: Month { result.at(month).pools.size == built.pools.size }
   claim every month: Month { has_openings_of(result.at(month), built) }
   claim every month: Month { has_pools_of(result.at(month), built) }

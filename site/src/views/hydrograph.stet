@@ -1,5 +1,5 @@
 // A graph of the river's levels, whose points can be dragged.
-import ../rules/river { Level, Levels, Month, River }
+import ../rules/river { Level, Month, River, Side }
 import ../rules/units { Meters, nearest }
 import ../state/project
 
@@ -9,12 +9,6 @@ const left = 88.0
 const top = 14.0
 const bottom = 466.0
 const max_gridlines = 8
-
-type Side = upstream | downstream
-
-fn Side.level(self, levels: Levels) -> Level {
-  if self == :upstream { levels.upstream } else { levels.downstream }
-}
 
 // In centimeters.
 data Axis { low: Int, high: Int, step: Int }
@@ -39,7 +33,7 @@ fn Axis.level_at(self, y: F64) -> Level? {
 fn month_x(month: Month) -> F64 { left + (width - left) * (F64(Int(month)) + 0.5) / 12.0 }
 
 fn points(side: Side, axis: Axis) -> List<Text> {
-  Month.all.map(month => "{month_x(month)},{axis.y(side.level(project.river.at(month)))}")
+  Month.all.map(month => "{month_x(month)},{axis.y(side.level(project.river.at(month, :usual)))}")
 }
 
 // The axis stays as it was when the point was picked up, or the point would slip from the pointer.
@@ -85,7 +79,7 @@ pub view Hydrograph() {
         <circle
           class="{side.name} {month.name}"
           cx={month_x(month)}
-          cy={@axis.y(side.level(project.river.at(month)))}
+          cy={@axis.y(side.level(project.river.at(month, :usual)))}
           r="7"
           on.pointerdown={
             if event.button == 0 {
@@ -113,7 +107,7 @@ view Rulings(axis: Axis) {
 
 view Falls(axis: Axis) {
   for month in Month.all {
-    levels = project.river.at(month)
+    levels = project.river.at(month, :usual)
     <text
       class="fall"
       x={month_x(month)}
@@ -123,7 +117,7 @@ view Falls(axis: Axis) {
     </text>
   }
 
-  july = project.river.at(:july)
+  july = project.river.at(:july, :usual)
 
   <text class="upstream" x={month_x(:july)} y={axis.y(july.upstream) - 24.0}>
     "Above the barrier"

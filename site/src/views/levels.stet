@@ -28,7 +28,7 @@ fn line_for(month: Month, levels: Levels) -> Line {
 fn save(edits: [grid.Edit<Line>]) {
   project.change(it => {
     for entry in edits {
-      var levels = it.river.at(entry.after.month)
+      var levels = it.river.at(entry.after.month, :usual)
       if entry.fields.has("upstream") { levels.upstream = entry.after.upstream.level }
       if entry.fields.has("downstream") { levels.downstream = entry.after.downstream.level }
       it.river.set(entry.after.month, levels)
@@ -42,7 +42,7 @@ fn refusal(entry: grid.Editing<Line>) -> Text? {
 }
 
 pub view RiverLevels() {
-  live reversed = Month.all.filter(month => project.river.at(month).fall() < 0)
+  live reversed = Month.all.filter(month => project.river.at(month, :usual).fall() < 0)
 
   <div class="levels">
     <section class="panel">
@@ -68,7 +68,7 @@ pub view RiverLevels() {
 }
 
 view LevelGrid() {
-  live lines = Month.all.map(month => line_for(month, project.river.at(month)))
+  live lines = Month.all.map(month => line_for(month, project.river.at(month, :usual)))
   live columns = [
     data_table.column("label", "Month", sortable: false, width: 92),
     data_table.column("upstream", "Upstream", sortable: false, width: 80, numeric: true),

@@ -57,7 +57,7 @@ pub view Sheet() {
 
 view Summary() {
   built = project.ladder
-  fall = project.river.at(built.design_month).fall()
+  fall = project.river.at(built.design_month, :usual).fall()
   flows = project.flows.climbs.map(route => route.liters_per_second).sorted()
 
   <dl class="summary">
