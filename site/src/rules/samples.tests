@@ -1,9 +1,10 @@
 // Round numbers for the tests, so that their answers can be worked out by hand.
 import ./climb { Climb }
 import ./design { Design }
+import ./examples
 import ./hydraulics { Channel }
 import ./ladder { Ladder, evenly_spaced }
-import ./river { Level, Levels, River }
+import ./river { Extreme, Level, Levels, River }
 import ./species { Limits, Species }
 
 // Four pools of 3 m by 2 m by 1 m, of which the third is a bend.
@@ -86,4 +87,26 @@ pub fn nine_pools(levels: Levels, keeps_to_bed: Bool) -> Design {
     species: [Species { name: "Test fish", shape: :sleek, season: [:july], limits }],
     ladder: Ladder { ..sample_ladder(), pools: evenly_spaced(9, 0), design_month: :may },
   }
+}
+
+pub const dry_may = Extreme { upstream: 14.01, downstream: 12.11 }
+pub const wet_may = Extreme { upstream: 14.60, downstream: 12.50 }
+
+// Alder Mill Weir, whose usual water in May is 14.11 and 12.31.
+pub fn mill_weir_in_may(low: Extreme = Extreme {}, high: Extreme = Extreme {}) -> Design {
+  var mill = examples.mill_weir
+  (mill.river.low[4], mill.river.high[4]) = (low, high)
+  mill
+}
+
+// Alder Mill Weir with low and high water in every month.
+pub fn ranging_mill_weir() -> Design {
+  var mill = examples.mill_weir
+  for i, usual in examples.mill_weir.river.months {
+    Levels { upstream, downstream } = usual
+    mill.river.low[i] = Extreme { upstream: upstream - 0.1, downstream: downstream - 0.2 }
+    mill.river.high[i] = Extreme { upstream: upstream + 0.3, downstream: downstream + 0.5 }
+  }
+
+  mill
 }

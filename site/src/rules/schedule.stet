@@ -22,7 +22,7 @@ pub fn openings(built: Ladder, flows: Year, month: Month) -> Listing {
     ],
   }
 
-  for i, opening in flows.at(month).openings {
+  for i, opening in flows.at(month, :usual).openings {
     listing.rows.push([
       place_name(:opening(i), built),
       "{opening.width}",
@@ -46,7 +46,7 @@ pub fn pools(built: Ladder, flows: Year, month: Month) -> Listing {
     ],
   }
 
-  route = flows.at(month)
+  route = flows.at(month, :usual)
   for i, pool in route.pools {
     note = if pool.kind == :bend { " (bend)" } else { "" }
     listing.rows.push([
@@ -68,10 +68,10 @@ pub fn river_levels(flows: Year) -> Listing {
     title: "River levels and flows",
     headings: monthly("Month", month => month.short),
     rows: [
-      monthly("Upstream (m)", month => "{flows.at(month).levels.upstream}"),
-      monthly("Downstream (m)", month => "{flows.at(month).levels.downstream}"),
-      monthly("Fall (m)", month => "{nearest_centimeter(flows.at(month).levels.fall())}"),
-      monthly("Ladder flow (L/s)", month => "{flows.at(month).liters_per_second}"),
+      monthly("Upstream (m)", month => "{flows.at(month, :usual).levels.upstream}"),
+      monthly("Downstream (m)", month => "{flows.at(month, :usual).levels.downstream}"),
+      monthly("Fall (m)", month => "{nearest_centimeter(flows.at(month, :usual).levels.fall())}"),
+      monthly("Ladder flow (L/s)", month => "{flows.at(month, :usual).liters_per_second}"),
     ],
   }
 }

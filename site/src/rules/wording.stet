@@ -2,6 +2,7 @@
 import ./climb { Climb }
 import ./ladder { Ladder, OpeningKind }
 import ./passage { Fault, Place }
+import ./river { Water }
 import ./units { nearest_centimeter }
 import ./year { Verdict, Year }
 
@@ -10,6 +11,11 @@ pub fn place_name(place: Place, built: Ladder) -> Text {
     :opening(index) => "{built.opening.label} {index + 1}"
     :pool(index) => "Pool {index + 1}"
   }
+}
+
+// The usual water goes without saying.
+pub fn at_water(water: Water) -> Text {
+  if water == :usual { "" } else { " at {water.name} water" }
 }
 
 // One word, for a cell of the chart.
@@ -66,7 +72,8 @@ pub fn remedy(fault: Fault, opening: OpeningKind, is_design_month: Bool) -> Text
 pub fn outcome(verdict: Verdict, built: Ladder) -> Text {
   season = if verdict.is_in_season { "" } else { ", not migrating" }
   found = verdict.obstacle else return "passes{season}"
-  "stopped at {place_name(found.place, built)} ({keyword(found.fault)}){season}"
+  place = place_name(found.place, built)
+  "stopped at {place} ({keyword(found.fault)}){at_water(verdict.water)}{season}"
 }
 
 // What a reader has to know before relying on a ladder's figures.
@@ -84,7 +91,7 @@ pub fn warnings(built: Ladder, flows: Year) -> List<Text> {
 
 // Why no bed can give the design month its equal drops and its depth, if that's so.
 fn design_month_warning(built: Ladder, flows: Year) -> Text? {
-  route = flows.at(built.design_month)
+  route = flows.at(built.design_month, :usual)
   if route.levels.fall() < 0 {
     return "The river runs backward in the design month, so the bed is level and its depths aren't as set. Choose another design month."
   }

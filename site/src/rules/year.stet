@@ -3,13 +3,14 @@ import ./climb { Climb, has_openings_of, has_pools_of }
 import ./hydraulics { Channel, design_bed, design_sill }
 import ./ladder { Ladder }
 import ./passage { Obstacle, first_obstacle, opening_suits, pool_suits }
-import ./river { Month, River }
+import ./river { Month, River, Water }
 import ./species { Species }
 import ./units { Millimeters, is_millimeter_of, nearest_millimeter }
 
 const freeboard: Millimeters = 300
 
-pub type Year { pub readonly climbs: List<Climb> } where climbs.size == 12
+// `climbs` has the twelve months at usual water, then at low water, and then at high water.
+pub type Year { pub readonly climbs: List<Climb> } where climbs.size == 36
 
 pub spec fn has_same_concrete(route: Climb, other: Climb) -> Bool {
   route.pools.size == other.pools.size
@@ -18,26 +19,27 @@ pub spec fn has_same_concrete(route: Climb, other: Climb) -> Bool {
 }
 
 pub fn Year.new(built: Ladder, site: River) -> Year {
-  // Each month has that month's levels, and the openings and pools that were designed.
-  claim every month: Month { result.at(month).levels == site.at(month, :usual) }
-  claim every month: Month { result.at(month).pools.size == built.pools.size }
-  claim every month: Month { has_openings_of(result.at(month), built) }
-  claim every month: Month { has_pools_of(result.at(month), built) }
-
-  // The concrete stays put all year.
+  // Each water of each month has its own levels, and the openings and pools that were designed.
   claim every month: Month {
-    has_same_concrete(result.at(month), result.at(built.design_month))
+    every water: Water { result.at(month, water).levels == site.at(month, water) }
   }
 
-  // It's set for equal drops, and the pools' depth, in the design month.
-  claim every month: Month {
-    every i, pool in result.at(month).pools {
-      is_millimeter_of(pool.bed, design_bed(built, site, i))
-    }
+  claim every route in result.climbs { route.pools.size == built.pools.size }
+  claim every route in result.climbs { has_openings_of(route, built) }
+  claim every route in result.climbs { has_pools_of(route, built) }
+
+  // The concrete stays put all year, at every water.
+  claim every route in result.climbs {
+    has_same_concrete(route, result.at(built.design_month, :usual))
   }
 
-  claim every month: Month {
-    every i, opening in result.at(month).openings {
+  // It's set for equal drops, and the pools' depth, at the design month's usual water.
+  claim every route in result.climbs {
+    every i, pool in route.pools { is_millimeter_of(pool.bed, design_bed(built, site, i)) }
+  }
+
+  claim every route in result.climbs {
+    every i, opening in route.openings {
       is_millimeter_of(opening.sill, design_sill(built, site, i))
     }
   }
@@ -50,12 +52,22 @@ pub fn Year.new(built: Ladder, site: River) -> Year {
     hydraulics.channel_follows_design(built, site, i)
   }
 
-  Year { climbs: site.months.map(levels => Climb(channel, levels)) }
+  // Settling the water is the slow part, so one that's the same as the usual isn't settled again.
+  var climbs = site.months.map(levels => Climb(channel, levels))
+  for i in 12..36 {
+    levels = site.at(Month.all[i % 12], Water.all[i / 12])
+    usual = climbs[i % 12]
+    climbs.push(if levels == usual.levels { usual } else { Climb(channel, levels) })
+  }
+
+  Year { climbs }
 }
 
-pub fn Year.at(self, month: Month) -> read Climb { @climbs[Int(month)] }
+pub fn Year.at(self, month: Month, water: Water) -> read Climb {
+  @climbs[12 * Int(water) + Int(month)]
+}
 
-// A wall clears the year's highest water, so that all the flow goes through its opening.
+// A wall clears every water of every month, so that all the flow goes through its opening.
 pub fn Year.wall_top(self, opening: Size) -> Millimeters {
   claim every route in @climbs {
     result >= route.surface[opening] + 300 and result >= route.surface[opening + 1] + 300
@@ -69,33 +81,50 @@ pub fn Year.wall_top(self, opening: Size) -> Millimeters {
   highest + freeboard
 }
 
-pub data Verdict { month: Month, is_in_season: Bool, obstacle: Obstacle? }
+// `water` is the first that stops the fish, or the usual one if none does.
+pub data Verdict { month: Month, is_in_season: Bool, water: Water, obstacle: Obstacle? }
 
-pub spec fn Year.suits(self, fish: Species, month: Month) -> Bool {
+pub spec fn Year.suits_at(self, fish: Species, month: Month, water: Water) -> Bool {
   opaque
-  route = @climbs[Int(month)]
+  route = @at(month, water)
   route.openings.all(it => opening_suits(it, fish.limits))
     and route.pools.all(it => pool_suits(it, fish.limits))
 }
 
-pub fn Year.verdict(self, fish: Species, month: Month) -> Verdict {
-  claim result.obstacle == first_obstacle(@at(month), fish.limits)
-  claim result.month == month and result.is_in_season == fish.season.has(month)
-  claim (result.obstacle is none) == @suits(fish, month)
-
-  Verdict {
-    month,
-    is_in_season: fish.season.has(month),
-    obstacle: first_obstacle(@at(month), fish.limits),
-  }
+pub spec fn Year.suits(self, fish: Species, month: Month) -> Bool {
+  opaque
+  @suits_at(fish, month, :usual) and @suits_at(fish, month, :low) and @suits_at(fish, month, :high)
 }
 
-// No fish passes a slot that's more than half as wide as a straight pool. Whatever the month and
-// the bends, it gets no further than the first.
-pub proof fn no_wall_no_way(built: Ladder, site: River, fish: Species, month: Month) {
+pub fn Year.verdict(self, fish: Species, month: Month) -> Verdict {
+  claim result.obstacle == first_obstacle(@at(month, result.water), fish.limits)
+  claim result.month == month and result.is_in_season == fish.season.has(month)
+
+  // A fish passes a month if, and only if, it passes at all three waters.
+  claim (result.obstacle is none) == @suits(fish, month)
+
+  // The water that's named is the first to stop it, of usual, low and high.
+  claim if result.obstacle is none { result.water == :usual }
+  claim if result.water != :usual { @suits_at(fish, month, :usual) }
+  claim if result.water == :high { @suits_at(fish, month, :low) }
+
+  is_in_season = fish.season.has(month)
+  for water in Water.all {
+    if first_obstacle(@at(month, water), fish.limits) is some(obstacle) {
+      return Verdict { month, is_in_season, water, obstacle }
+    }
+  }
+
+  Verdict { month, is_in_season, water: :usual, obstacle: none }
+}
+
+// No fish passes a slot that's more than half as wide as a straight pool. Whatever the month, the
+// water and the bends, it gets no further than the first.
+pub proof fn no_wall_no_way(built: Ladder, site: River, fish: Species, month: Month, water: Water) {
   require built.opening == :slot, built.opening_width.units * 2 > built.pool_width.units
   claim if Year.new(built, site) returns flows {
-    first_obstacle(flows.at(month), fish.limits) is some(found) and found.place == :opening(0)
+    first_obstacle(flows.at(month, water), fish.limits) is some(found)
+      and found.place == :opening(0)
   }
 }
 

@@ -1,4 +1,5 @@
 // The month and the species that the drawings show.
+import ../rules/passage { first_obstacle }
 import ../rules/river { Month }
 import ../rules/species { SpeciesId }
 import ./project
@@ -12,8 +13,8 @@ pub live month = @chosen_month else project.ladder.design_month
 // The first species is followed until someone picks another, and while that one is removed.
 pub live species_index = project.species.find_where(fish => @chosen_species == fish.id) else 0
 pub live species = project.species.get(@species_index)
-pub live climb = project.flows.at(@month)
-pub live obstacle = @species.map(fish => project.flows.verdict(fish, @month))?.obstacle
+pub live climb = project.flows.at(@month, :usual)
+pub live obstacle = @species.map(fish => first_obstacle(@climb, fish.limits)) else none
 
 pub fn show_month(wanted: Month) { @chosen_month = wanted }
 

@@ -79,7 +79,7 @@ view Summary() {
         }
       </dd>
     </div>
-    <div><dt>"Flow"</dt><dd>"{flows[0]} to {flows[11]} L/s"</dd></div>
+    <div><dt>"Flow"</dt><dd>"{flows[0]} to {flows[flows.size - 1]} L/s"</dd></div>
     <div>
       <dt>"Passable months"</dt><dd>"{project.tally.passable} of {project.tally.wanted}"</dd>
     </div>
