@@ -4,41 +4,66 @@ import extra/data_table
 import extra/data_table/grid
 import widgets/toasts
 import ../rules/reading { Reading, what_fits }
-import ../rules/river { Levels, Month }
+import ../rules/river { Levels, Month, River }
 import ../rules/units { Meters }
 import ../state/project
 import ./hydrograph { Hydrograph }
 
-data Line { month: Month, label: Text, upstream: Reading, downstream: Reading, fall: Meters }
+data Line {
+  month: Month,
+  label: Text,
+  upstream: Reading,
+  downstream: Reading,
+  low_upstream: Reading?,
+  low_downstream: Reading?,
+  high_upstream: Reading?,
+  high_downstream: Reading?,
+  fall: Meters,
+}
+
 Line is fields.Fields
 
-fn line_for(month: Month, levels: Levels) -> Line {
-  Levels { upstream, downstream } = levels
+fn line_for(month: Month, site: River) -> Line {
+  Levels { upstream, downstream } = site.at(month, :usual)
+  (low, high) = (site.low[Int(month)], site.high[Int(month)])
   Line {
     month,
     label: month.label,
     upstream: Reading { level: upstream },
     downstream: Reading { level: downstream },
+    low_upstream: low.upstream.map(level => Reading { level }),
+    low_downstream: low.downstream.map(level => Reading { level }),
+    high_upstream: high.upstream.map(level => Reading { level }),
+    high_downstream: high.downstream.map(level => Reading { level }),
     fall: upstream - downstream,
   }
 }
 
-// Another tab may have changed a month's other level, so this takes only the ones that were
+// Another tab may have changed a month's other levels, so this takes only the ones that were
 // entered.
 fn save(edits: [grid.Edit<Line>]) {
   project.change(it => {
     for entry in edits {
-      var levels = it.river.at(entry.after.month, :usual)
-      if entry.fields.has("upstream") { levels.upstream = entry.after.upstream.level }
-      if entry.fields.has("downstream") { levels.downstream = entry.after.downstream.level }
-      it.river.set(entry.after.month, levels)
+      (line, month) = (entry.after, Int(entry.after.month))
+      for field in entry.fields {
+        match field {
+          "upstream" => it.river.months[month].upstream = line.upstream.level
+          "downstream" => it.river.months[month].downstream = line.downstream.level
+          "low_upstream" => it.river.low[month].upstream = line.low_upstream?.level
+          "low_downstream" => it.river.low[month].downstream = line.low_downstream?.level
+          "high_upstream" => it.river.high[month].upstream = line.high_upstream?.level
+          "high_downstream" => it.river.high[month].downstream = line.high_downstream?.level
+          else => panic("only levels can be edited")
+        }
+      }
     }
   })
 }
 
 fn refusal(entry: grid.Editing<Line>) -> Text? {
   if entry.problem is none { return none }
-  "{entry.record.label}'s {entry.column.field} level wasn't changed. Enter {what_fits}"
+  level_name = entry.column.field.replace("_", " ")
+  "{entry.record.label}'s {level_name} level wasn't changed. Enter {what_fits}"
 }
 
 pub view RiverLevels() {
@@ -48,7 +73,10 @@ pub view RiverLevels() {
     <section class="panel">
       <h2>"River levels"</h2>
       <p class="hint">
-        "Enter each month's usual level on both sides of the barrier, in meters above one datum, such as 12.35. Levels are rounded to the nearest centimeter. Type into a cell, or paste two columns from a spreadsheet."
+        "Enter each month's usual level on both sides of the barrier, in meters above one datum, such as 12.35. Levels are rounded to the nearest centimeter. Type into a cell, or paste up to six columns from a spreadsheet."
+      </p>
+      <p class="hint">
+        "Low and high levels are optional. One that's blank, or that you clear, follows the usual level on its side, and is shown in gray italics."
       </p>
       <LevelGrid/>
     </section>
@@ -67,20 +95,25 @@ pub view RiverLevels() {
   </div>
 }
 
+fn level_column(field: Str, label: Str) -> data_table.Column {
+  data_table.column(field, label, sortable: false, width: 78, numeric: true)
+}
+
 view LevelGrid() {
-  live lines = Month.all.map(month => line_for(month, project.river.at(month, :usual)))
+  live lines = Month.all.map(month => line_for(month, project.river))
   live columns = [
     data_table.column("label", "Month", sortable: false, width: 92),
-    data_table.column("upstream", "Upstream", sortable: false, width: 80, numeric: true),
-    data_table.column("downstream", "Downstream", sortable: false, width: 80, numeric: true),
-    data_table.column("fall", "Fall", sortable: false, width: 80),
+    level_column("upstream", "Usual upstream"),
+    level_column("downstream", "Usual downstream"),
+    level_column("low_upstream", "Low upstream"),
+    level_column("low_downstream", "Low downstream"),
+    level_column("high_upstream", "High upstream"),
+    level_column("high_downstream", "High downstream"),
+    level_column("fall", "Usual fall"),
   ]
   live table = data_table.table(@lines, line => line.label, @columns, is_paged: false)
-  live cursor = grid.cursor(
-    @table,
-    can_edit: (_, field) => field is "upstream" | "downstream",
-    on.edit: save(value),
-  )
+  live cursor =
+    grid.cursor(@table, can_edit: (_, field) => field is not "label" | "fall", on.edit: save(value))
   live refused = @cursor.editing.map(entry => refusal(entry)) else none
 
   // The message goes with the screen, so an entry that's left behind gets a toast too.
@@ -88,9 +121,22 @@ view LevelGrid() {
     table={@table}
     cursor={@cursor}
     label="Levels by month"
+    class="pin-first"
     style.max-height="48rem"
     on.focusout={if @refused is some(message) { toasts.show(message, kind: :warning) }}
-  />
+  >
+    view cell(line, field) {
+      entered = @table.cell_text(line, field)
+      if entered.is_empty() {
+        <i class="follows">
+          <span class="sr-only">"Blank, so "</span>
+          "{if field.ends_with("upstream") { line.upstream } else { line.downstream }}"
+        </i>
+      } else {
+        {entered}
+      }
+    }
+  </grid.Grid>
 
   // The grid's own line doesn't name a typed level's month, or say what would fit a blank cell.
   <p class="news" role="status">

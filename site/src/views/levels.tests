@@ -1,8 +1,14 @@
 import test_tabs { BrowserTab, css, open_tab, role }
 import ../helpers { number_in, open_design, score }
 import ../rules/examples
+import ../rules/samples { mill_weir_in_may, wet_may }
 
 with test_tabs
+
+// Each month's name, its usual levels and their fall.
+fn usual_cells(tab: BrowserTab) -> List<Text> {
+  tab.texts(css("td:nth-child(-n+3), td:nth-child(8)"))
+}
 
 test "a typed level changes the fall, and who can pass" {
   tab = open_design()
@@ -22,7 +28,7 @@ test "levels can be pasted, and a river that runs backward is pointed out" {
   tab.click(css("td", text: "10.50"))
   tab.press("left")
   tab.paste(css(":focus"), "3.5\t2.25\n3.1\t3.4\n")
-  expect tab.texts(css("td"))[..8]
+  expect usual_cells(tab)[..8]
     == ["January", "3.50", "2.25", "1.25", "February", "3.10", "3.40", "-0.30"]
   expect tab.is_visible("The river is higher downstream in February, so no fish passes then.")
   tab.paste(css(":focus"), "7\thigh\n")
@@ -42,7 +48,7 @@ test "a point follows the pointer until it's let go" {
   tab.point_at(graph, 200.0, january_y)
   tab.pointer_up()
   tab.point_at(graph, 200.0, 5.0)
-  expect tab.texts(css("td"))[8..12] == ["March", "10.50", "10.00", "0.50"]
+  expect usual_cells(tab)[8..12] == ["March", "10.50", "10.00", "0.50"]
   tab.click("Undo")
   expect tab.is_disabled("Undo")
 }
@@ -64,7 +70,7 @@ test "a shaky click on the edge of a point leaves its level alone" {
   tab.pointer_down()
   tab.point_at(css(".hydrograph"), x + 1.0, y + 14.0)
   tab.pointer_up()
-  expect tab.texts(css("td"))[8..12] == ["March", "11.00", "10.00", "1.00"]
+  expect usual_cells(tab)[8..12] == ["March", "11.00", "10.00", "1.00"]
   expect tab.is_disabled("Undo")
 }
 
@@ -78,7 +84,7 @@ test "wherever a point is caught, it moves as far as the pointer does" {
   tab.pointer_down()
   for rise in [0.2, -0.13, 0.0] {
     tab.point_at(css(".hydrograph"), x, y - rise * per_meter)
-    expect tab.texts(css("td"))[cell] == (level + rise).to_fixed(2)
+    expect usual_cells(tab)[cell] == (level + rise).to_fixed(2)
   }
 }
 
@@ -110,7 +116,7 @@ test "gauge readings are rounded, whether they're pasted or typed" {
   expect tab.has_text(css(".levels"), "Levels are rounded to the nearest centimeter.")
   before = tab.texts(css("td"))
   tab.paste(css(":focus"), "14.425\t12,8\n14,3849\t12.790\n")
-  expect tab.texts(css("td"))[..8]
+  expect usual_cells(tab)[..8]
     == ["January", "14.43", "12.80", "1.63", "February", "14.38", "12.79", "1.59"]
   tab.click("Undo")
   expect tab.texts(css("td")) == before and tab.is_disabled("Undo")
@@ -151,5 +157,113 @@ test "a typed level leaves alone what another tab has done to the month's other 
   other.click(css("td", text: pasted_over))
   other.paste(css(":focus"), "12")
   typist.press("enter")
-  expect typist.texts(css("td"))[1..3].join(" ") == expected
+  expect usual_cells(typist)[1..3].join(" ") == expected
+}
+
+// Columns count from 0, which is the usual upstream level.
+fn click_cell(tab: BrowserTab, month: Month, column: Int) {
+  tab.click(css("tr[aria-rowindex=\"{Int(month) + 2}\"] td:nth-child({column + 2})"))
+}
+
+fn levels_in(tab: BrowserTab, month: Month) -> Text {
+  tab.texts(css("td")).chunks(8).list()[Int(month)][1..7].join(" | ")
+}
+
+// Comes back to the levels screen afterward.
+fn score_now(tab: BrowserTab) -> Text {
+  tab.click(role(:tab, "Ladder"))
+  found = score(tab)
+  tab.click(role(:tab, "River levels"))
+  found
+}
+
+fn may_csv(tab: BrowserTab) -> Text {
+  tab.click(role(:tab, "Concept sheet"))
+  tab.click("Download CSV")
+  tab.click(role(:tab, "River levels"))
+  tab.downloads().last()?.text() else panic("there's a file")
+}
+
+test "a blank level follows the usual one, and clearing the last leaves no trace" {
+  set_time_limit(120s)
+  tab = open_january()
+  at_first = may_csv(tab)
+  click_cell(tab, :october, 3)
+  type_level(tab, "12")
+  expect levels_in(tab, :october)
+    == "14.17 | 12.42 | Blank, so 14.17 | 12.00 | Blank, so 14.17 | Blank, so 12.42"
+  expect tab.count(css(".follows")) == 47
+  tab.click(role(:tab, "Ladder"))
+  expect score(tab) == "9 of 23"
+  for name in ["Atlantic salmon", "Brown trout"] {
+    expect tab.is_visible("{name}, October: stopped at Slot 1 (drop) at low water")
+  }
+
+  tab.click(role(:tab, "River levels"))
+  click_cell(tab, :october, 0)
+  type_level(tab, "14.20")
+  expect levels_in(tab, :october).starts_with("14.20 | 12.42 | Blank, so 14.20 | 12.00 |")
+  tab.click("Undo")
+  click_cell(tab, :october, 3)
+  if each(true, false) { tab.press("delete") } else { type_level(tab, "") }
+  expect tab.count(css(".follows")) == 48
+  expect score_now(tab) == "11 of 23" and may_csv(tab) == at_first
+}
+
+test "six cells are pasted at once, and only the low and high ones may be empty" {
+  tab = open_design(saved: mill_weir_in_may(high: wet_may))
+  tab.click(role(:tab, "River levels"))
+  before = tab.texts(css("td"))
+  click_cell(tab, :may, 0)
+  tab.paste(css(":focus"), "14.11\t\t14.005\t12.11\t\t")
+  expect tab.has_text(css(".news"), "In May, Usual downstream: must be a number")
+  expect tab.texts(css("td")) == before and tab.is_disabled("Undo")
+
+  tab.paste(css(":focus"), "14.11\t12.31\t14.005\t12.11\t\t")
+  expect levels_in(tab, :may) == "14.11 | 12.31 | 14.01 | 12.11 | Blank, so 14.11 | Blank, so 12.31"
+  expect score_now(tab) == "9 of 23"
+  tab.click("Undo")
+  expect tab.texts(css("td")) == before and tab.is_disabled("Undo")
+  expect score_now(tab) == "10 of 23"
+}
+
+test "each low or high level is rounded, and refused, as a usual one is" {
+  set_time_limit(120s)
+  tab = open_january()
+  for i, name in ["low upstream", "low downstream", "high upstream", "high downstream"] {
+    click_cell(tab, :february, i + 2)
+    type_level(tab, "1,810")
+    expect tab.has_text(css(".news"), "February's {name} level wasn't changed. Enter a number")
+    tab.press("escape")
+    tab.paste(css(":focus"), "9000.005")
+    expect tab.texts(css(".news"))[0].lower_ascii().contains("february, {name}: must be a number")
+    type_level(tab, "1{i},425")
+  }
+
+  tab.reload()
+  tab.click(role(:tab, "River levels"))
+  expect levels_in(tab, :february) == "14.38 | 12.79 | 10.43 | 11.43 | 12.43 | 13.43"
+}
+
+test "a typed low level leaves alone what another tab has done to the rest of its month" {
+  (typist, other) = (open_january(), open_tab("/"))
+  other.click(role(:tab, "River levels"))
+  click_cell(typist, :january, 2)
+  typist.press("f2")
+  typist.type(css("td input"), "14")
+  click_cell(other, :january, 3)
+  other.paste(css(":focus"), "12\t15\t13")
+  typist.press("enter")
+  expect levels_in(typist, :january) == "14.42 | 12.86 | 14.00 | 12.00 | 15.00 | 13.00"
+}
+
+test "on a phone, the last level can be reached and entered, with its month still in view" {
+  tab = open_january()
+  tab.resize(390, 800)
+  for _ in 0..5 { tab.press("right") }
+  type_level(tab, "13.2")
+  expect levels_in(tab, :january).ends_with("| 13.20")
+  (month, level) =
+    (tab.bounding_box(css("td", text: "January")), tab.bounding_box(css("td", text: "13.20")))
+  expect 0.0 <= month.x and month.x + month.width <= level.x and level.x + level.width <= 390.0
 }
