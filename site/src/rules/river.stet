@@ -82,6 +82,9 @@ pub fn River.at(self, month: Month, water: Water) -> Levels {
   }
 }
 
+// Whether any low or high level has been entered.
+pub fn River.has_extremes(self) -> Bool { (@low + @high).any(it => it != Extreme {}) }
+
 // Sets a month's usual water.
 pub fn River.set(edit self, month: Month, levels: Levels) {
   claim @at(month, :usual) == levels

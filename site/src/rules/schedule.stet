@@ -109,7 +109,8 @@ pub fn as_csv(drawn: Design, month: Month) -> Text {
   flows = Year(drawn.ladder, drawn.river)
   var writer = csv.Writer.for_people(',')
   writer.write_row(["Site", drawn.site])
-  for warning in wording.warnings(drawn.ladder, flows) { writer.write_row(["Warning", warning]) }
+  warnings = wording.warnings(drawn.ladder, flows) + wording.level_warnings(drawn.river)
+  for warning in warnings { writer.write_row(["Warning", warning]) }
 
   listings = [
     openings(drawn.ladder, flows, month),

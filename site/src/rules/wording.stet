@@ -2,7 +2,7 @@
 import ./climb { Climb }
 import ./ladder { Ladder, OpeningKind }
 import ./passage { Fault, Place }
-import ./river { Water }
+import ./river { Month, River, Side, Water }
 import ./units { nearest_centimeter }
 import ./year { Verdict, Year }
 
@@ -101,6 +101,45 @@ fn design_month_warning(built: Ladder, flows: Year) -> Text? {
   }
 
   none
+}
+
+// A low level that's above the usual one, or a high one below it, is likely to be a slip.
+pub fn level_warnings(site: River) -> List<Text> {
+  var found = List<Text>()
+  for month in Month.all {
+    for (water, way) in [(Water.low, "above"), (Water.high, "below")] {
+      sides = Side.all.filter(side => {
+        (level, usual) = (side.level(site.at(month, water)), side.level(site.at(month, :usual)))
+        if water == :low { level > usual } else { level < usual }
+      })
+
+      first = sides.first() else continue
+      place = if sides.size == 1 { "the {first.name} side" } else { "both sides" }
+      found.push(
+        "{month.label}'s {water.name} water is {way} its usual water on {place}, and is judged as it was entered."
+      )
+    }
+  }
+
+  found
+}
+
+// A low or high water that just repeats the usual one isn't listed again, and with no such levels
+// at all, there's only one water to speak of.
+pub fn backflow_warning(site: River) -> Text? {
+  var times = List<Text>()
+  for month in Month.all {
+    for water in Water.all {
+      levels = site.at(month, water)
+      if levels.fall() >= 0 or (water != :usual and levels == site.at(month, :usual)) { continue }
+      times.push(
+        if site.has_extremes() { "{month.label} at {water.name} water" } else { month.label }
+      )
+    }
+  }
+
+  if times.is_empty() { return none }
+  "The river is higher downstream in {times.join(", ")}, so no fish passes then."
 }
 
 // The fall is added up from the drops, and not taken from the river.

@@ -1,3 +1,6 @@
+import ./river { Extreme, Levels }
+import ./samples { sample_river }
+
 test remedy {
   :backflow, :slot, false                => "Check this month's river levels."
   :no_wall(0.5, 0.8), :slot, false       => "Try narrower slots or wider pools."
@@ -12,4 +15,34 @@ test remedy {
   :shallow(0.1, 0.2), :notch, false      => "Try deeper pools, or make this the design month."
   :short(1, 2), :slot, false             => "Try longer pools."
   :rough(300, 200), :slot, false         => "Try longer or wider pools, or narrower openings."
+}
+
+test "a level on the wrong side of the usual one is warned of, by its month, water and side" {
+  var site = sample_river()
+  site.low[0] = Extreme { upstream: 11, downstream: 10 }
+  site.high[0] = site.low[0]
+  site.low[1] = Extreme { upstream: 10.99, downstream: 9.99 }
+  site.high[1] = Extreme { upstream: 11.01, downstream: 10.01 }
+  expect level_warnings(site).is_empty()
+
+  site.low[2] = Extreme { upstream: 11.01, downstream: 9 }
+  site.high[2] = Extreme { downstream: 9.99 }
+  site.high[11] = Extreme { upstream: 10.5, downstream: 9.5 }
+  expect level_warnings(site) == [
+    "March's low water is above its usual water on the upstream side, and is judged as it was entered.",
+    "March's high water is below its usual water on the downstream side, and is judged as it was entered.",
+    "December's high water is below its usual water on both sides, and is judged as it was entered.",
+  ]
+}
+
+test "every water that runs backward is named, even if one of its levels is blank" {
+  var site = sample_river()
+  site.high[0] = Extreme { downstream: 11 }
+  expect backflow_warning(site) is none
+
+  site.set(:february, Levels { upstream: 11, downstream: 11.5 })
+  site.low[2] = Extreme { upstream: 9.99 }
+  site.high[2] = Extreme { downstream: 11.01 }
+  expect backflow_warning(site)
+    == "The river is higher downstream in February at usual water, March at low water, March at high water, so no fish passes then."
 }

@@ -6,6 +6,7 @@ import widgets/toasts
 import ../rules/reading { Reading, what_fits }
 import ../rules/river { Levels, Month, River }
 import ../rules/units { Meters }
+import ../rules/wording
 import ../state/project
 import ./hydrograph { Hydrograph }
 
@@ -67,8 +68,6 @@ fn refusal(entry: grid.Editing<Line>) -> Text? {
 }
 
 pub view RiverLevels() {
-  live reversed = Month.all.filter(month => project.river.at(month, :usual).fall() < 0)
-
   <div class="levels">
     <section class="panel">
       <h2>"River levels"</h2>
@@ -86,13 +85,25 @@ pub view RiverLevels() {
         "The band between the levels is what a fish has to climb. Drag a point to change it."
       </p>
       <Hydrograph/>
-      if not @reversed.is_empty() {
-        <p class="alert warning" role="alert">
-          "The river is higher downstream in {@reversed.map(month => month.label).join(", ")}, so no fish passes then."
-        </p>
+      if wording.backflow_warning(project.river) is some(warning) {
+        <p class="alert warning" role="alert">{warning}</p>
       }
+      <LevelWarnings/>
     </section>
   </div>
+}
+
+// They share one box, since a paste in the wrong columns can bring two for every month.
+pub view LevelWarnings() {
+  warnings = wording.level_warnings(project.river)
+
+  if not warnings.is_empty() {
+    <div class="alert warning" role="alert">
+      <ul class="level-warnings">
+        for warning in warnings { <li>{warning}</li> }
+      </ul>
+    </div>
+  }
 }
 
 fn level_column(field: Str, label: Str) -> data_table.Column {

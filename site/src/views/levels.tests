@@ -267,3 +267,31 @@ test "on a phone, the last level can be reached and entered, with its month stil
     (tab.bounding_box(css("td", text: "January")), tab.bounding_box(css("td", text: "13.20")))
   expect 0.0 <= month.x and month.x + month.width <= level.x and level.x + level.width <= 390.0
 }
+
+test "a low water that's above the usual one is accepted, and warned of in all three places" {
+  set_time_limit(120s)
+  warning =
+    "May's low water is above its usual water on both sides, and is judged as it was entered."
+  tab = open_january()
+  click_cell(tab, :may, 2)
+  tab.paste(css(":focus"), "14.60\t12.50")
+  expect tab.texts(css(".alert")) == [warning]
+  expect may_csv(tab).contains("\nWarning,\"{warning}\"\r")
+  tab.click(role(:tab, "Concept sheet"))
+  tab.set_printing(true)
+  expect tab.texts(css(".alert")) == [warning]
+}
+
+test "a high water that runs backward is pointed out, but isn't the design month's concern" {
+  var sluice = examples.all[2]
+  sluice.ladder.design_month = :may
+  tab = open_design(saved: sluice)
+  tab.click(role(:tab, "River levels"))
+  click_cell(tab, :may, 4)
+  tab.paste(css(":focus"), "3.50\t3.60")
+  expect tab.texts(css(".alert"))
+    == ["The river is higher downstream in May at high water, so no fish passes then."]
+  tab.click(role(:tab, "Ladder"))
+  expect tab.is_visible("Roach, May: stopped at Slot 1 (backflow) at high water")
+  expect tab.count(css(".alert")) == 0
+}

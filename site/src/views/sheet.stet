@@ -10,6 +10,7 @@ import ../state/focus
 import ../state/project
 import ./chart { Chart }
 import ./controls { Warnings }
+import ./levels { LevelWarnings }
 import ./method { Method }
 import ./plan { Plan }
 import ./trial { Trial }
@@ -41,6 +42,7 @@ pub view Sheet() {
       </header>
       <Summary/>
       <Warnings/>
+      <LevelWarnings/>
     </section>
     <Trial/>
     <div class="pair">
