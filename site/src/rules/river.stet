@@ -82,6 +82,12 @@ pub fn River.at(self, month: Month, water: Water) -> Levels {
   }
 }
 
+// The lowest and the highest of a month's three levels on one side, whichever waters they are.
+pub fn River.range(self, month: Month, side: Side) -> (Level, Level) {
+  levels = Water.all.map(water => side.level(@at(month, water))).sorted()
+  (levels[0], levels[2])
+}
+
 // Whether any low or high level has been entered.
 pub fn River.has_extremes(self) -> Bool { (@low + @high).any(it => it != Extreme {}) }
 

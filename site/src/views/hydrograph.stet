@@ -1,5 +1,5 @@
-// A graph of the river's levels, whose points can be dragged.
-import ../rules/river { Level, Month, River, Side }
+// A graph of the river's levels, whose usual points can be dragged.
+import ../rules/river { Level, Month, River, Side, Water }
 import ../rules/units { Meters, nearest }
 import ../state/project
 
@@ -14,7 +14,8 @@ const max_gridlines = 8
 data Axis { low: Int, high: Int, step: Int }
 
 fn Axis.new(site: River) -> Axis {
-  all = site.months.flat_map(it => [it.upstream.units, it.downstream.units]).sorted()
+  waters = Month.all.flat_map(month => Water.all.map(water => site.at(month, water)))
+  all = waters.flat_map(it => [it.upstream.units, it.downstream.units]).sorted()
   (low, high) = (all[0], all[all.size - 1])
   var step = 25
   while step * max_gridlines < high - low { step *= 2 }
@@ -34,6 +35,13 @@ fn month_x(month: Month) -> F64 { left + (width - left) * (F64(Int(month)) + 0.5
 
 fn points(side: Side, axis: Axis) -> List<Text> {
   Month.all.map(month => "{month_x(month)},{axis.y(side.level(project.river.at(month, :usual)))}")
+}
+
+// Goes along the top of a side's range, and back along its bottom.
+fn range_outline(side: Side, axis: Axis) -> Text {
+  highest = Month.all.map(month => "{month_x(month)},{axis.y(project.river.range(month, side).1)}")
+  lowest = Month.all.map(month => "{month_x(month)},{axis.y(project.river.range(month, side).0)}")
+  (highest + lowest.reversed()).join(" ")
 }
 
 // The axis stays as it was when the point was picked up, or the point would slip from the pointer.
@@ -73,6 +81,9 @@ pub view Hydrograph() {
       class="band"
       points={(points(:upstream, @axis) + points(:downstream, @axis).reversed()).join(" ")}
     />
+    for side in Side.all {
+      <polygon class="range {side.name}" points={range_outline(side, @axis)}/>
+    }
     for side in Side.all {
       <polyline class={side.name} points={points(side, @axis).join(" ")}/>
       for month in Month.all {
@@ -117,12 +128,13 @@ view Falls(axis: Axis) {
     </text>
   }
 
-  july = project.river.at(:july, :usual)
+  (_, highest) = project.river.range(:july, :upstream)
+  (lowest, _) = project.river.range(:july, :downstream)
 
-  <text class="upstream" x={month_x(:july)} y={axis.y(july.upstream) - 24.0}>
+  <text class="upstream" x={month_x(:july)} y={axis.y(highest) - 24.0}>
     "Above the barrier"
   </text>
-  <text class="downstream" x={month_x(:july)} y={axis.y(july.downstream) + 26.0}>
+  <text class="downstream" x={month_x(:july)} y={axis.y(lowest) + 26.0}>
     "Below the barrier"
   </text>
 }

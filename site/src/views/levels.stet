@@ -79,10 +79,10 @@ pub view RiverLevels() {
       </p>
       <LevelGrid/>
     </section>
-    <section class="panel">
+    <section class="panel graph">
       <h2>"The fall through the year"</h2>
       <p class="hint">
-        "The band between the levels is what a fish has to climb. Drag a point to change it."
+        "The band between the usual levels is what a fish has to climb. Each side is shaded from its low water to its high water. Drag a point to change a usual level."
       </p>
       <Hydrograph/>
       if wording.backflow_warning(project.river) is some(warning) {

@@ -1,7 +1,8 @@
 import test_tabs { BrowserTab, css, open_tab, role }
 import ../helpers { number_in, open_design, score }
 import ../rules/examples
-import ../rules/samples { mill_weir_in_may, wet_may }
+import ../rules/river { Extreme }
+import ../rules/samples { mill_weir_in_may, sample_design, wet_may }
 
 with test_tabs
 
@@ -294,4 +295,35 @@ test "a high water that runs backward is pointed out, but isn't the design month
   tab.click(role(:tab, "Ladder"))
   expect tab.is_visible("Roach, May: stopped at Slot 1 (backflow) at high water")
   expect tab.count(css(".alert")) == 0
+}
+
+// The levels at which a side's shading has its corners for March, top first.
+fn shaded_in_march(tab: BrowserTab, side: Str) -> List<Text> {
+  at_11 = number_in(tab, ".upstream.april", "cy")
+  per_meter = number_in(tab, ".downstream.april", "cy") - at_11
+  corners = (tab.attribute(css(".range.{side}"), "points") else panic("it's drawn")).words().list()
+  [corners[2], corners[21]].map(corner => {
+    y = corner.cut(',').1?.to_float() else panic("that isn't a point")
+    expect 0.0 < y < 500.0
+    (11.0 - (y - at_11) / per_meter).to_fixed(2)
+  })
+}
+
+test "the graph shades each side's range, and dragging moves only the usual level" {
+  var sample = sample_design()
+  sample.river.low[2] = Extreme { downstream: 8.5 }
+  sample.river.high[2] = Extreme { upstream: 12.5, downstream: 9.5 }
+  tab = open_design(saved: sample)
+  tab.click(role(:tab, "River levels"))
+  expect shaded_in_march(tab, "upstream") == ["12.50", "11.00"]
+  expect shaded_in_march(tab, "downstream") == ["10.00", "8.50"]
+  expect tab.count(css(".hydrograph circle")) == 24
+
+  january_y = number_in(tab, ".downstream.january", "cy")
+  tab.hover(css(".upstream.march"))
+  tab.pointer_down()
+  tab.point_at(css(".hydrograph"), 200.0, january_y)
+  tab.pointer_up()
+  expect levels_in(tab, :march) == "10.50 | 10.00 | Blank, so 10.50 | 8.50 | 12.50 | 9.50"
+  expect shaded_in_march(tab, "upstream") == ["12.50", "10.50"]
 }
