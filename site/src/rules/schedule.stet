@@ -3,26 +3,26 @@ import csv
 import ./design { Design }
 import ./ladder { Ladder }
 import ./limit_text { Limit }
-import ./river { Month }
+import ./river { Month, Water }
 import ./species { Species }
 import ./units { Millimeters, in_meters, nearest_centimeter }
-import ./wording { place_name }
+import ./wording { at_water, place_name }
 import ./year { Year }
 
 pub data Listing { title: Text, headings: List<Text>, rows: List<List<Text>> = [] }
 
 fn level(height: Millimeters) -> Text { in_meters(height).to_fixed(3) }
 
-pub fn openings(built: Ladder, flows: Year, month: Month) -> Listing {
+pub fn openings(built: Ladder, flows: Year, month: Month, water: Water) -> Listing {
   var listing = Listing {
-    title: "Openings in {month.label}",
+    title: "Openings in {month.label}{at_water(water)}",
     headings: [
       "Opening", "Width (m)", "Sill level (m)", "Wall top (m)", "Over sill (m)", "Drop (mm)",
       "Speed (m/s)",
     ],
   }
 
-  for i, opening in flows.at(month, :usual).openings {
+  for i, opening in flows.at(month, water).openings {
     listing.rows.push([
       place_name(:opening(i), built),
       "{opening.width}",
@@ -37,16 +37,16 @@ pub fn openings(built: Ladder, flows: Year, month: Month) -> Listing {
   listing
 }
 
-pub fn pools(built: Ladder, flows: Year, month: Month) -> Listing {
+pub fn pools(built: Ladder, flows: Year, month: Month, water: Water) -> Listing {
   var listing = Listing {
-    title: "Pools in {month.label}",
+    title: "Pools in {month.label}{at_water(water)}",
     headings: [
       "Pool", "Length (m)", "Width (m)", "Bed level (m)", "Water level (m)", "Depth (m)",
       "Churn (W/m³)",
     ],
   }
 
-  route = flows.at(month, :usual)
+  route = flows.at(month, water)
   for i, pool in route.pools {
     note = if pool.kind == :bend { " (bend)" } else { "" }
     listing.rows.push([
@@ -105,7 +105,7 @@ fn monthly(name: Str, cell: fn(Month) -> Text) -> List<Text> {
 }
 
 // Every table, one under another.
-pub fn as_csv(drawn: Design, month: Month) -> Text {
+pub fn as_csv(drawn: Design, month: Month, water: Water) -> Text {
   flows = Year(drawn.ladder, drawn.river)
   var writer = csv.Writer.for_people(',')
   writer.write_row(["Site", drawn.site])
@@ -113,8 +113,8 @@ pub fn as_csv(drawn: Design, month: Month) -> Text {
   for warning in warnings { writer.write_row(["Warning", warning]) }
 
   listings = [
-    openings(drawn.ladder, flows, month),
-    pools(drawn.ladder, flows, month),
+    openings(drawn.ladder, flows, month, water),
+    pools(drawn.ladder, flows, month, water),
     verdicts(drawn, flows),
     river_levels(flows),
     species_limits(drawn.species),

@@ -1,4 +1,4 @@
-// A cut along the length of the ladder, in the month that's in focus.
+// A cut along the length of the ladder, in the month and at the water that are in focus.
 import extra/zoomable { Zoomable }
 import ../geometry/section_layout { Layout, Reach, ground_bottom, width }
 import ../rules/hydraulics { Channel }
@@ -20,7 +20,7 @@ pub view Section() {
         class="section"
         viewBox="0 0 {width} {ground_bottom + gauges.height}"
         role="img"
-        aria-label="The ladder in {focus.month.label}. The concept sheet lists its figures."
+        aria-label="The ladder in {focus.month.label}{wording.at_water(focus.water)}. The concept sheet lists its figures."
       >
         <Backdrop reaches={@reaches}/>
         <Water reaches={@reaches}/>
@@ -38,7 +38,7 @@ pub view Section() {
         <Gauges layout={@layout}/>
         if focus.obstacle is some(found) { <Flag x={@layout.x(found.place)} obstacle={found}/> }
         if focus.species is some(fish) {
-          <Swimmer key="{fish.id} {focus.month.name}" layout={@layout} shape={fish.shape}/>
+          <Swimmer key="{fish.id} {focus.month.name} {focus.water.name}" layout={@layout} shape={fish.shape}/>
         }
       </svg>
     </Zoomable>

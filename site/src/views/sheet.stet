@@ -19,7 +19,7 @@ import ./trial { Trial }
 const byte_order_mark = "\u{feff}"
 
 fn download_csv() {
-  text = schedule.as_csv(project.current, focus.month)
+  text = schedule.as_csv(project.current, focus.month, focus.water)
   Files.download(File(["{byte_order_mark}{text}"], "{project.current.title()}.csv"))
 }
 
@@ -46,8 +46,10 @@ pub view Sheet() {
     </section>
     <Trial/>
     <div class="pair">
-      <Figures listing={schedule.openings(project.ladder, project.flows, focus.month)}/>
-      <Figures listing={schedule.pools(project.ladder, project.flows, focus.month)}/>
+      <Figures
+        listing={schedule.openings(project.ladder, project.flows, focus.month, focus.water)}
+      />
+      <Figures listing={schedule.pools(project.ladder, project.flows, focus.month, focus.water)}/>
     </div>
     <Chart/>
     <Plan/>

@@ -2,7 +2,7 @@ import test_tabs { BrowserTab, css, role }
 import ../helpers { open_design }
 import ../rules/ladder { Ladder, OpeningKind, OpeningWidth }
 import ../rules/river { Levels }
-import ../rules/samples { nine_pools, sample_design }
+import ../rules/samples { dry_may, mill_weir_in_may, nine_pools, sample_design, wet_may }
 
 with test_tabs
 
@@ -84,7 +84,7 @@ test "a CSV file keeps a level below the datum as a number, and a name from bein
   var sample = sample_design()
   sample.site = "=1+1"
   for edit levels in sample.river.months { (levels.upstream, levels.downstream) = (0.5, -0.5) }
-  text = schedule.as_csv(sample, :may)
+  text = schedule.as_csv(sample, :may, :usual)
 
   // The writer quotes the whole of such a row.
   expect text.contains(`"Slot 1","0.30","-1.400","0.000","1.10","200","1.98"`)
@@ -173,4 +173,29 @@ test "a ladder with no wall and a backward design month is warned of twice, in a
   tab.set_printing(true)
   expect tab.texts(css(".alert")) == [wall, backward]
   expect tab.downloads()[0].text().contains("\nWarning,\"{wall}\"\r\nWarning,\"{backward}\"\r")
+}
+
+test "the schedule and its CSV file have the water that's shown, over the same concrete" {
+  set_time_limit(120s)
+  tab = open_design(saved: mill_weir_in_may(low: dry_may, high: wet_may))
+  tab.click(role(:tab, "Concept sheet"))
+  (choice, title, ending) = each(
+    ("Low water", "May at low water", " 1.96"),
+    ("Usual water", "May", " 164 1.79"),
+    ("High water", "May at high water", " 240 2.17"),
+  )
+  tab.click(choice)
+  (openings, pools) = (rows(tab, "Openings in {title}"), rows(tab, "Pools in {title}"))
+  expect openings[0].starts_with("Slot 1 0.30 11.542 13.278 ") and openings[0].ends_with(ending)
+  expect openings[10].starts_with("Slot 11 0.30 13.178 14.900 ")
+  expect pools[0].starts_with("Pool 1 2.80 1.90 11.624 ")
+  expect pools[0].contains(" 0.68 ") == (choice == "Low water")
+
+  tab.click("Download CSV")
+  lines = tab.downloads()[0].text().replace(",", " ")
+  for heading in ["Openings in {title}", "Pools in {title}"] {
+    expect lines.contains("\n{heading}\r") and lines.contains(rows(tab, heading).join("\r\n"))
+  }
+
+  expect lines.contains(" stopped at Pool 1 (shallow) at low water ")
 }

@@ -1,7 +1,10 @@
-.months { display: grid; grid-template-columns: repeat(12, 1fr); padding: 3px; border-radius: 9px; background: var(--muted) }
-.months button { position: relative; justify-content: center; padding: 0.4rem 0.55rem 0.5rem; border-radius: 7px; font-size: 0.8rem; text-align: center }
-.months button:hover { background: var(--card) }
-.months button[aria-pressed="true"] { background: var(--primary); color: var(--primary-foreground) }
+.pickers { display: flex; flex-wrap: wrap; gap: 0.5rem }
+.picker { display: grid; padding: 3px; border-radius: 9px; background: var(--muted) }
+.picker button { position: relative; justify-content: center; padding: 0.4rem 0.35rem 0.5rem; border-radius: 7px; font-size: 0.8rem; text-align: center }
+.picker button:hover { background: var(--card) }
+.picker button[aria-pressed="true"] { background: var(--primary); color: var(--primary-foreground) }
+.months { grid-template-columns: repeat(12, 1fr) }
+.waters { grid-template-columns: repeat(3, 1fr) }
 
 /* A bar marks the months in which the species that's being followed migrates. */
 .months .in-season::after { content: ""; position: absolute; inset: auto 30% 3px; height: 2px; border-radius: 2px; background: currentColor }
@@ -19,5 +22,6 @@
 .outcome :global(svg) { flex: none; width: 1.3rem; height: 1.3rem }
 
 @media (max-width: 40rem) {
-  .months { grid-template-columns: repeat(6, 1fr); width: 100% }
+  .pickers, .picker { width: 100% }
+  .months { grid-template-columns: repeat(6, 1fr) }
 }

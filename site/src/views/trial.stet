@@ -1,7 +1,9 @@
-// One species' try at the ladder in one month: the pickers, the section and the verdict.
+// One species' try at the ladder in one month, at one water: the pickers, the section and the
+// verdict.
 import icons { Icon }
-import ../rules/river { Month }
-import ../rules/wording
+import ../rules/passage { Fault }
+import ../rules/river { Month, Water }
+import ../rules/wording { at_water, place_name }
 import ../state/focus
 import ../state/project
 import ./fish_art { Portrait }
@@ -11,10 +13,10 @@ pub view Trial() {
   <section class="panel">
     <header>
       <hgroup>
-        <h2>"The climb in {focus.month.label}"</h2>
+        <h2>"The climb in {focus.month.label}{at_water(focus.water)}"</h2>
         <p class="hint totals">{wording.totals(focus.climb)}</p>
       </hgroup>
-      <MonthPicker/>
+      <div class="pickers screen-only"><MonthPicker/><WaterPicker/></div>
     </header>
     <SpeciesPicker/>
     <Section/>
@@ -23,7 +25,7 @@ pub view Trial() {
 }
 
 view MonthPicker() {
-  <div class="months screen-only" role="group" aria-label="Month">
+  <div class="picker months" role="group" aria-label="Month">
     for month in Month.all {
       <button
         class="plain"
@@ -33,6 +35,21 @@ view MonthPicker() {
         on.click={focus.show_month(month)}
       >
         {month.short}
+      </button>
+    }
+  </div>
+}
+
+view WaterPicker() {
+  <div class="picker waters" role="group" aria-label="Water">
+    for water in [Water.low, Water.usual, Water.high] {
+      <button
+        class="plain"
+        aria-label="{water.label} water"
+        aria-pressed={focus.water == water}
+        on.click={focus.show_water(water)}
+      >
+        {water.label}
       </button>
     }
   </div>
@@ -54,20 +71,30 @@ view SpeciesPicker() {
   </div>
 }
 
+fn advice(fault: Fault) -> Text {
+  remedy = wording.remedy(fault, project.ladder.opening, focus.month == project.ladder.design_month)
+  "{wording.reason(fault)} {remedy}"
+}
+
 view Verdict() {
   fish = focus.species else return
+  verdict = project.flows.verdict(fish, focus.month)
 
-  <div class="outcome" class.stopped={focus.obstacle is not none} role="status">
-    <Icon name={if focus.obstacle is none { icons.circle_check } else { icons.octagon_x }}/>
+  <div class="outcome" class.stopped={verdict.obstacle is not none} role="status">
+    <Icon name={if verdict.obstacle is none { icons.circle_check } else { icons.octagon_x }}/>
     <p>
       if focus.obstacle is some(found) {
         <strong>
-          "{fish.name} is stopped at {wording.place_name(found.place, project.ladder)}."
+          "{fish.name} is stopped at {place_name(found.place, project.ladder)}{at_water(focus.water)}."
         </strong>
-        " {wording.reason(found.fault)}"
-        " {wording.remedy(found.fault, project.ladder.opening, focus.month == project.ladder.design_month)}"
+        " {advice(found.fault)}"
+      } else if verdict.obstacle is some(found) {
+        <strong>
+          "{fish.name} passes at {focus.water.name} water, but is stopped at {place_name(found.place, project.ladder)} at {verdict.water.name} water."
+        </strong>
+        " {advice(found.fault)}"
       } else {
-        <strong>"{fish.name} passes."</strong>
+        <strong>"{fish.name} passes{at_water(focus.water)}."</strong>
         " Every pool and opening is within its limits."
       }
       if not fish.season.has(focus.month) { " It doesn't migrate in {focus.month.label}." }

@@ -1,8 +1,8 @@
-import test_tabs { css }
+import test_tabs { css, role }
 import ../helpers { number_in, open_design }
 import ../rules/ladder { OpeningKind }
-import ../rules/river { Level, Levels }
-import ../rules/samples { nine_pools, sample_design }
+import ../rules/river { Extreme, Level, Levels }
+import ../rules/samples { dry_may, mill_weir_in_may, nine_pools, sample_design, wet_may }
 
 with test_tabs
 
@@ -112,4 +112,61 @@ test "in any month, too little water calls first for a lower sill, if there's on
 
     expect tab.has_text(css(".outcome"), "and it needs 2.00 m. {advice}")
   }
+}
+
+test "the heading, the drawings, the readings and the sentence show the chosen water" {
+  tab = open_design(saved: mill_weir_in_may(low: dry_may, high: wet_may))
+  expect tab.texts(css(".waters button")) == ["Low", "Usual", "High"]
+  expect tab.texts(css(".waters [aria-pressed=true]")) == ["Usual"]
+  expect tab.is_visible("The climb in May") and tab.count(css(".flag, .plan .obstacle")) == 0
+  expect tab.texts(css(".outcome.stopped")) == [
+    "Atlantic salmon passes at usual water, but is stopped at Pool 1 at low water. The pool is 0.68 m deep, and it needs 0.80 m. Try deeper pools.",
+  ]
+
+  tab.click("Low water")
+  expect tab.is_visible("The climb in May at low water")
+  expect tab.name_of(css("svg.section")).starts_with("The ladder in May at low water.")
+  expect tab.texts(css(".totals")) == ["10 pools · 11 drops add up to 1.90 m · 314 L/s"]
+  expect tab.texts(css(".river-level")) == ["12.11 m", "14.01 m"]
+  expect tab.texts(css(".flag, .plan .obstacle")) == ["Pool 1: shallow", "1"]
+  expect tab.texts(css(".gauge-speed .reading"))[0] == "1.96"
+  expect tab.is_visible("Atlantic salmon is stopped at Pool 1 at low water.")
+
+  // The barbel's month is lost at low water first, but this is about the water on show.
+  tab.click("High water")
+  expect tab.is_visible(
+    "Atlantic salmon passes at high water, but is stopped at Pool 1 at low water."
+  )
+  tab.click("Follow Barbel")
+  expect tab.texts(css(".outcome")) == [
+    "Barbel is stopped at Slot 1 at high water. The drop is 240 mm, and its limit is 200 mm. Try more pools.",
+  ]
+}
+
+test "the water stays when the month changes, and is the usual one again in another design" {
+  var mill = mill_weir_in_may()
+  mill.river.low[2] = Extreme { upstream: 14.10, downstream: 12.20 }
+  tab = open_design(saved: mill)
+  tab.click("Low water")
+  expect tab.is_visible("Atlantic salmon passes at low water.") and tab.count(css(".stopped")) == 0
+  tab.click("March")
+  tab.click("Follow River lamprey")
+  expect tab.is_visible("The climb in March at low water")
+  expect tab.texts(css(".flag")) == ["Slot 1: drop"]
+  expect tab.is_visible("River lamprey, March: stopped at Slot 5 (speed)")
+
+  tab.click("Examples")
+  tab.click("Corrie Burn Dam")
+  tab.click(role(:button, "Replace"))
+  expect tab.is_visible("The climb in October")
+}
+
+test "a fish that passes only at low water is told that the usual water stops it" {
+  var sample = sample_design()
+  sample.river.low[4] = Extreme { upstream: 10.7 }
+  tab = open_design(saved: sample)
+  tab.type("Pool count", "5")
+  tab.click("May")
+  tab.click("Low water")
+  expect tab.is_visible("Trout passes at low water, but is stopped at Slot 1 at usual water.")
 }
