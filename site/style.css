@@ -14,6 +14,8 @@
   --stop: light-dark(#d9531e, #ff8552);
   --stop-soft: light-dark(#fcdcc6, #532a15);
   --stop-text: light-dark(#8f2f08, #ffc5a6);
+  --caution-soft: light-dark(#fdf0b8, #453a0c);
+  --caution-text: light-dark(#654d00, #f5e08c);
 }
 
 html, body { background: var(--paper) }

@@ -6,12 +6,16 @@
 .verdict.in-season { background: var(--stop-soft); color: var(--stop-text) }
 .verdict.in-season.passes { background: var(--pass); color: white }
 
+/* The outline tells these apart without their color too. */
+.verdict.in-season.extreme { border: 1px dashed currentColor; background: var(--caution-soft); color: var(--caution-text) }
+
 button.verdict {
   display: grid; place-content: center; place-items: center; gap: 0;
-  width: 100%; min-width: 3.4rem; height: 2.3rem; padding: 0;
+  width: 100%; min-width: 3.4rem; height: 2.7rem; padding: 0;
   font-size: 0.72rem; line-height: 1.15; white-space: nowrap;
   transition: background-color 0.2s;
 }
+button.verdict small { font-size: 0.64rem; line-height: inherit; color: inherit }
 button.verdict:not(.in-season) :global(svg) { width: 0.8rem; opacity: 0.7 }
 button.verdict.in-season :global(svg) { width: 1.1rem; height: 1.1rem }
 button.verdict:hover { filter: brightness(0.94) }

@@ -37,6 +37,7 @@ pub view Chart() {
       <ul class="legend">
         <li><i class="verdict passes in-season"></i>"Passes"</li>
         <li><i class="verdict in-season"></i>"First obstacle"</li>
+        <li><i class="verdict in-season extreme"></i>"Stopped only at low or high water"</li>
         <li><i class="verdict"></i>"Not migrating"</li>
       </ul>
     </header>
@@ -63,11 +64,13 @@ view Cell(fish: Species, verdict: Verdict) {
     class="plain verdict"
     class.passes={verdict.obstacle is none}
     class.in-season={verdict.is_in_season}
+    class.extreme={verdict.water != :usual}
     aria-label="{fish.name}, {verdict.month.label}: {wording.outcome(verdict, project.ladder)}"
     aria-current={focus.species?.id == fish.id and focus.month == verdict.month}
     on.click={
       focus.show_species(fish.id)
       focus.show_month(verdict.month)
+      focus.show_water(verdict.water)
     }
   >
     match verdict.obstacle {
@@ -78,6 +81,10 @@ view Cell(fish: Species, verdict: Verdict) {
         <span>{wording.keyword(found.fault)}</span>
       }
       else => <Icon name={icons.x}/>
+    }
+    if verdict.water != :usual {
+      " "
+      <small>"{verdict.water.name} water"</small>
     }
   </button>
 }

@@ -1,6 +1,6 @@
 import test_tabs { css }
 import ../helpers { open_design, score }
-import ../rules/samples { sample_design }
+import ../rules/samples { dry_may, mill_weir_in_may, sample_design, wet_may }
 
 with test_tabs
 
@@ -37,4 +37,29 @@ test "the chart shows all of a long name" {
   sample.species[0].name = "Atlantic salmon (spring run)"
   sample.species[1].name = "Atlantic salmon (grilse)"
   expect not open_design(saved: sample).overflows_horizontally(css(".chart td:first-child"))
+}
+
+test "a cell names a low or high water, has its own look, and brings that water up" {
+  tab = open_design(saved: mill_weir_in_may(low: dry_may))
+  expect score(tab) == "9 of 23"
+  expect tab.texts(css(".chart tbody td:nth-child(14)"))[..3] == ["3 of 6", "5 of 5", "1 of 3"]
+  expect tab.texts(css("button.extreme.in-season"))
+    == ["Pool 1 shallow low water", "Slot 1 speed low water"]
+  expect tab.texts(css(".legend li:has(.extreme)")) == ["Stopped only at low or high water"]
+  for (cell, heading) in [
+    ("Atlantic salmon, May: stopped at Pool 1 (shallow) at low water", "May at low water"),
+    ("Brown trout, May: passes, not migrating", "May"),
+    ("Barbel, May: stopped at Slot 1 (speed) at low water", "May at low water"),
+    ("Roach, May: stopped at Slot 1 (drop)", "May"),
+  ] {
+    tab.click(cell)
+    expect tab.is_visible("The climb in {heading}")
+  }
+}
+
+test "a cell that's lost at high water says so, in season or out" {
+  tab = open_design(saved: mill_weir_in_may(high: wet_may))
+  expect tab.texts(css("button.extreme")) == ["high water", "Slot 1 drop high water"]
+  tab.click("Barbel, May: stopped at Slot 1 (drop) at high water")
+  expect tab.is_visible("The climb in May at high water") and score(tab) == "10 of 23"
 }
