@@ -1,4 +1,5 @@
-.chart :global(td.month) { padding: 2px }
+.chart :global(td.month) { padding: 2px 1px }
+.chart :global(:is(th:not(:first-child), td:last-child)) { padding-inline: 0 }
 .chart :global(th:not(:first-child, :last-child)) { text-align: center }
 .chart :global(td) { border: 0 }
 
@@ -11,7 +12,7 @@
 
 button.verdict {
   display: grid; place-content: center; place-items: center; gap: 0;
-  width: 100%; min-width: 3.4rem; height: 2.7rem; padding: 0;
+  width: 100%; min-width: 3.4rem; height: 2.9rem; padding: 0;
   font-size: 0.72rem; line-height: 1.15; white-space: nowrap;
   transition: background-color 0.2s;
 }

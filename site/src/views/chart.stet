@@ -23,12 +23,12 @@ pub view Chart() {
       month => data_table.column(
         month.name,
         month.short,
-        width: 64,
+        width: 58,
         cell_class: "month",
         has_data: false,
       )
     )
-    + [data_table.column("score", "Season", sortable: false, width: 84, numeric: true)]
+    + [data_table.column("score", "Season", sortable: false, width: 58, numeric: true)]
   live table = data_table.table(@lines, line => "{line.index}", @columns, is_paged: false)
 
   <section class="panel chart">

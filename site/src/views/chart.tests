@@ -1,5 +1,6 @@
 import test_tabs { css }
 import ../helpers { open_design, score }
+import ../rules/river { Month }
 import ../rules/samples { dry_may, mill_weir_in_may, sample_design, wet_may }
 
 with test_tabs
@@ -62,4 +63,14 @@ test "a cell that's lost at high water says so, in season or out" {
   expect tab.texts(css("button.extreme")) == ["high water", "Slot 1 drop high water"]
   tab.click("Barbel, May: stopped at Slot 1 (drop) at high water")
   expect tab.is_visible("The climb in May at high water") and score(tab) == "10 of 23"
+}
+
+test "the whole chart shows in a window 1280 pixels wide, even beside a scroll bar" {
+  var mill = mill_weir_in_may(low: dry_may, high: wet_may)
+  mill.species[1].season = Month.all
+  tab = open_design(saved: mill)
+  tab.resize(each(1280, 1263), 800)
+  (panel, season) = (tab.bounding_box(css(".chart")), tab.bounding_box(css("th", text: "Season")))
+  expect season.x + season.width <= panel.x + panel.width - 16.0
+  expect not tab.overflows_horizontally(css(".chart :is(th, td, button)"))
 }
