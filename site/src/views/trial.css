@@ -1,6 +1,8 @@
+/* There's room for the longest heading, so that a click doesn't move the pickers. */
+hgroup { flex: 1 1 26rem }
 .pickers { display: flex; flex-wrap: wrap; gap: 0.5rem }
 .picker { display: grid; padding: 3px; border-radius: 9px; background: var(--muted) }
-.picker button { position: relative; justify-content: center; padding: 0.4rem 0.35rem 0.5rem; border-radius: 7px; font-size: 0.8rem; text-align: center }
+.picker button { position: relative; justify-content: center; padding: 0.4rem 0.55rem 0.5rem; border-radius: 7px; font-size: 0.8rem; text-align: center }
 .picker button:hover { background: var(--card) }
 .picker button[aria-pressed="true"] { background: var(--primary); color: var(--primary-foreground) }
 .months { grid-template-columns: repeat(12, 1fr) }
@@ -22,6 +24,7 @@
 .outcome :global(svg) { flex: none; width: 1.3rem; height: 1.3rem }
 
 @media (max-width: 40rem) {
+  .panel hgroup h2 { font-size: 1.1rem }
   .pickers, .picker { width: 100% }
   .months { grid-template-columns: repeat(6, 1fr) }
 }

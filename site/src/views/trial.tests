@@ -170,3 +170,16 @@ test "a fish that passes only at low water is told that the usual water stops it
   tab.click("Low water")
   expect tab.is_visible("Trout passes at low water, but is stopped at Slot 1 at usual water.")
 }
+
+test "the pickers stay under the pointer as the heading grows" {
+  set_time_limit(120s)
+  tab = open_design()
+  tab.click("May")
+  for width in [390, 1024, 1280, 1440] {
+    tab.resize(width, 800)
+    before = tab.bounding_box(css(".waters"))
+    for choice in ["September", "High water"] { tab.click(choice) }
+    expect tab.bounding_box(css(".waters")) == before
+    for choice in ["May", "Usual water"] { tab.click(choice) }
+  }
+}
