@@ -3,7 +3,7 @@ import csv
 import ./design { Design }
 import ./ladder { Ladder }
 import ./limit_text { Limit }
-import ./river { Month, Water }
+import ./river { Month, River, Water }
 import ./species { Species }
 import ./units { Millimeters, in_meters, nearest_centimeter }
 import ./wording { at_water, place_name }
@@ -63,17 +63,24 @@ pub fn pools(built: Ladder, flows: Year, month: Month, water: Water) -> Listing 
   listing
 }
 
-pub fn river_levels(flows: Year) -> Listing {
-  Listing {
+pub fn river_levels(site: River, flows: Year) -> Listing {
+  var listing = Listing {
     title: "River levels and flows",
     headings: monthly("Month", month => month.short),
-    rows: [
-      monthly("Upstream (m)", month => "{flows.at(month, :usual).levels.upstream}"),
-      monthly("Downstream (m)", month => "{flows.at(month, :usual).levels.downstream}"),
-      monthly("Fall (m)", month => "{nearest_centimeter(flows.at(month, :usual).levels.fall())}"),
-      monthly("Ladder flow (L/s)", month => "{flows.at(month, :usual).liters_per_second}"),
-    ],
   }
+
+  for water in Water.all {
+    if water != :usual and not site.has_extremes() { continue }
+    at = at_water(water)
+    listing.rows.extend([
+      monthly("Upstream{at} (m)", month => "{flows.at(month, water).levels.upstream}"),
+      monthly("Downstream{at} (m)", month => "{flows.at(month, water).levels.downstream}"),
+      monthly("Fall{at} (m)", month => "{nearest_centimeter(flows.at(month, water).levels.fall())}"),
+      monthly("Ladder flow{at} (L/s)", month => "{flows.at(month, water).liters_per_second}"),
+    ])
+  }
+
+  listing
 }
 
 pub fn species_limits(all_fish: [Species]) -> Listing {
@@ -116,7 +123,7 @@ pub fn as_csv(drawn: Design, month: Month, water: Water) -> Text {
     openings(drawn.ladder, flows, month, water),
     pools(drawn.ladder, flows, month, water),
     verdicts(drawn, flows),
-    river_levels(flows),
+    river_levels(drawn.river, flows),
     species_limits(drawn.species),
   ]
   for listing in listings {

@@ -6,7 +6,11 @@ pub view Method() {
     <div class="method">
       <p>
         <b>"Levels. "</b>
-        "The bed is set so that the drops are equal in the design month. It slopes, and a pool's bed and depth are given at its middle. In each month, the pools settle where the same flow passes every opening. Walls clear the highest month's water by 0.30 m."
+        "The bed is set so that the drops are equal at the design month's usual water. It slopes, and a pool's bed and depth are given at its middle. At each water, the pools settle where the same flow passes every opening. Walls clear every water of every month by 0.30 m."
+      </p>
+      <p>
+        <b>"Low and high water. "</b>
+        "A species passes a month only if it passes at its usual, low and high water, and the obstacle that's named is at the first of those to stop it. A low or high level that's left blank follows the usual one. Levels between the three aren't tried."
       </p>
       <p>
         <b>"Flow. "</b>
@@ -21,7 +25,7 @@ pub view Method() {
       </p>
       <p>
         <b>"What's left out. "</b>
-        "Whether fish find the entrance, floods and droughts within a month, debris, water temperature, and the thickness of the walls. If the river runs backward, its fall is just shared equally, and the flow and churn are shown as 0. Figures are judged as they're shown, after rounding."
+        "Whether fish find the entrance, floods and droughts beyond a month's low and high water, debris, water temperature, and the thickness of the walls. If the river runs backward, its fall is just shared equally, and the flow and churn are shown as 0. Figures are judged as they're shown, after rounding."
       </p>
     </div>
   </section>

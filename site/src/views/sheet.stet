@@ -53,7 +53,7 @@ pub view Sheet() {
     </div>
     <Chart/>
     <Plan/>
-    <Figures listing={schedule.river_levels(project.flows)}/>
+    <Figures listing={schedule.river_levels(project.river, project.flows)}/>
     <Figures listing={schedule.species_limits(project.species)}/>
     <Method/>
   </div>

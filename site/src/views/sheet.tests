@@ -1,7 +1,9 @@
+import crc
 import test_tabs { BrowserTab, css, role }
 import ../helpers { open_design }
+import ../rules/examples
 import ../rules/ladder { Ladder, OpeningKind, OpeningWidth }
-import ../rules/river { Levels }
+import ../rules/river { Extreme, Levels }
 import ../rules/samples { dry_may, mill_weir_in_may, nine_pools, sample_design, wet_may }
 
 with test_tabs
@@ -198,4 +200,40 @@ test "the schedule and its CSV file have the water that's shown, over the same c
   }
 
   expect lines.contains(" stopped at Pool 1 (shallow) at low water ")
+}
+
+test "the river's table and the summary's flows cover every water, with blanks filled in" {
+  tab = open_design(saved: mill_weir_in_may(low: Extreme { downstream: 12.11 }, high: wet_may))
+  tab.click(role(:tab, "Concept sheet"))
+  expect tab.texts(css(".summary dd"))[4] == "302 to 545 L/s"
+  expect tab.has_text(css(".method"), "Levels between the three aren't tried.")
+  cells = tab.texts(css(`table[aria-label="River levels and flows"] td`)).chunks(13).list()
+  expect cells.map(row => "{row[0]}: {row[5]}") == [
+    "Upstream (m): 14.11",
+    "Downstream (m): 12.31",
+    "Fall (m): 1.80",
+    "Ladder flow (L/s): 351",
+    "Upstream at low water (m): 14.11",
+    "Downstream at low water (m): 12.11",
+    "Fall at low water (m): 2.00",
+    "Ladder flow at low water (L/s): 353",
+    "Upstream at high water (m): 14.60",
+    "Downstream at high water (m): 12.50",
+    "Fall at high water (m): 2.10",
+    "Ladder flow at high water (L/s): 545",
+  ]
+
+  // June has no such levels, so it has the same figures three times.
+  june = cells.map(row => row[6])
+  expect june[..3] == ["14.04", "12.20", "1.84"] and june[4..8] == june[..4] == june[8..]
+
+  tab.click("Download CSV")
+  lines = tab.downloads()[0].text().replace(",", " ")
+  expect lines.contains("\n{rows(tab, "River levels and flows").join("\r\n")}\r")
+}
+
+// These checksums are of the files that the page wrote before it knew of low and high water.
+test "a design with no low or high levels has the CSV file that it always had" {
+  checksums = examples.all[..3].map(example => crc.crc32(0, schedule.as_csv(example, :may, :usual)))
+  expect checksums == [1_438_572_244, 2_564_371_538, 1_010_541_460]
 }
