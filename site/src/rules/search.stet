@@ -2,7 +2,7 @@
 // each for as long as it passes as many. That finds a good ladder, but maybe not the best.
 import ./design { Design }
 import ./ladder { Ladder, OpeningKind, PoolCount, evenly_spaced, max_pools }
-import ./river { Month }
+import ./river { Month, Side }
 import ./species { Limits, Species }
 import ./units { Meters }
 import ./year { Year }
@@ -57,22 +57,47 @@ pub fn within_reach(brief: Design) -> Design {
 }
 
 pub fn starting_points(brief: Design) -> List<Ladder> {
+  // The plain depths are tried too, so that one month that's beyond help doesn't deepen them all.
+  extra = drawdown(brief)
+  spares = spare_depths + spare_depths.map(it => it + extra).filter(it => not spare_depths.has(it))
+
   var ladders = List<Ladder>()
   for design_month in hardest_months(brief) {
     for opening in OpeningKind.all {
-      for spare in spare_depths { ladders.push(oversized(brief, design_month, opening, spare)) }
+      for spare in spares { ladders.push(oversized(brief, design_month, opening, spare)) }
     }
   }
 
   ladders
 }
 
-// Of the months in which fish migrate, those with the least water and the greatest fall.
+fn migration_months(brief: Design) -> List<Month> {
+  Month.all.filter(month => brief.species.any(fish => fish.season.has(month)))
+}
+
+// Of the months in which fish migrate, those with the least water and the greatest fall. This goes
+// by the usual water, since that's what sets the bed.
 fn hardest_months(brief: Design) -> List<Month> {
-  wanted = Month.all.filter(month => brief.species.any(fish => fish.season.has(month)))
+  wanted = migration_months(brief)
   driest = wanted.min_by(month => brief.river.at(month, :usual).upstream)
   steepest = wanted.max_by(month => brief.river.at(month, :usual).fall())
   wanted.filter(month => driest == month or steepest == month)
+}
+
+// How far the river sinks below its lowest usual level while fish migrate, on the side where that's
+// further. No bed follows it down, so the pools have to be that much deeper.
+fn drawdown(brief: Design) -> Meters {
+  wanted = migration_months(brief)
+  var furthest = 0
+  for side in Side.all {
+    usual = wanted.map(month => side.level(brief.river.at(month, :usual)).units).min() else return 0
+    for month in wanted {
+      (lowest, _) = brief.river.range(month, side)
+      furthest = max(furthest, usual - lowest.units)
+    }
+  }
+
+  Meters.units(furthest.round_up(step))
 }
 
 fn oversized(brief: Design, design_month: Month, opening: OpeningKind, spare: Meters) -> Ladder {

@@ -1,12 +1,18 @@
 import ./examples
-import ./samples { nine_pools, sample_design }
+import ./river { Extreme }
+import ./samples { nine_pools, ranging_mill_weir, sample_design }
 import ./species { Species }
+
+fn suggestion(brief: Design) -> Ladder {
+  var best = brief.ladder
+  for start in starting_points(brief) { best = better_of(brief, best, trimmed(brief, start)) }
+  best
+}
 
 test "every example can be opened to all its fish" {
   set_time_limit(120s)
   brief = examples.all[each(0..3)]
-  var best = brief.ladder
-  for start in starting_points(brief) { best = better_of(brief, best, trimmed(brief, start)) }
+  best = suggestion(brief)
   expect passable(brief, best) == brief.species.sum(fish => fish.season.size)
   expect best.pools.size < 30 and best.pool_length < 4
 }
@@ -67,8 +73,47 @@ test "where only the wall calls for wide pools, they're trimmed to twice the slo
   var brief = nine_pools(river.Levels { upstream: 10.1, downstream: 10 }, true)
   width = Meters.units(each(45, 60, 80))
   (brief.species[0].limits.min_opening_width, brief.species[0].limits.max_churn) = (width, 1000)
-  var best = brief.ladder
-  for start in starting_points(brief) { best = better_of(brief, best, trimmed(brief, start)) }
+  best = suggestion(brief)
   expect passable(brief, best) == 1
   expect best.opening_width == width and best.pool_width == width * 2
+}
+
+// These are what the page suggested before it knew of low and high water.
+test "a design with no low or high levels gets the suggestion that it always got" {
+  set_time_limit(120s)
+  (index, expected) = each(
+    (0, "14 of 2.70 by 1.80 by 0.80, 2 bends, slot 0.30, sill 0.40, july"),
+    (1, "27 of 2.70 by 1.80 by 0.80, 3 bends, notch 0.30, sill 0.40, july"),
+    (2, "9 of 3.00 by 2.00 by 1.00, 1 bends, slot 0.45, sill 0.50, july"),
+  )
+  found = suggestion(examples.all[index])
+  size = "{found.pools.size} of {found.pool_length} by {found.pool_width} by {found.pool_depth}"
+  openings = "{found.opening.name} {found.opening_width}, sill {found.notch_sill}"
+  expect "{size}, {found.bend_count()} bends, {openings}, {found.design_month.name}" == expected
+}
+
+test "a suggestion is sized for all three waters" {
+  set_time_limit(120s)
+  brief = ranging_mill_weir()
+  found = suggestion(brief)
+  expect passable(brief, found) == 23 and found.pools.size == 16
+}
+
+test "a suggestion is deep enough for a river that sinks far, whichever water it's entered as" {
+  set_time_limit(120s)
+  var brief = nine_pools(river.Levels { upstream: 11, downstream: 10 }, true)
+  sunk = each(Extreme { upstream: 9.7, downstream: 8.7 }, Extreme { downstream: 8.7 })
+  if each(true, false) { brief.river.low[6] = sunk } else { brief.river.high[6] = sunk }
+  expect passable(brief, brief.ladder) == 0 and passable(brief, suggestion(brief)) == 1
+}
+
+test "a low water that no ladder could serve, or that no fish meets, doesn't deepen the pools" {
+  set_time_limit(120s)
+  var brief = nine_pools(river.Levels { upstream: 11, downstream: 10 }, true)
+  brief.species[0].season = [:june, :july]
+  depth = suggestion(brief).pool_depth
+  brief.river.low[0] = Extreme { downstream: 9.5 }
+  expect drawdown(brief) == 0
+  brief.river.low[6] = Extreme { upstream: 1.1 }
+  expect suggestion(brief).pool_depth == depth
 }

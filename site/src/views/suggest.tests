@@ -1,8 +1,9 @@
-import test_tabs { css, wait }
+import test_tabs { css, role, wait }
 import ../helpers { open_design, score }
+import ../rules/examples
 import ../rules/library
-import ../rules/river { Levels }
-import ../rules/samples { nine_pools, sample_design }
+import ../rules/river { Levels, Month }
+import ../rules/samples { nine_pools, ranging_mill_weir, sample_design }
 import ../rules/species { Limits, Species }
 
 with test_tabs
@@ -70,4 +71,40 @@ test "a fish that needs 0.80 m slots is offered pools that are twice as wide" {
   expect tab.attribute("Slots", "aria-pressed") == "true" and tab.value("Opening width") == "80"
   expect tab.value("Pool width").to_int() is some(width) and width >= 160
   expect score(tab) == "1 of 1"
+}
+
+test "a year of pasted low and high water is scored, suggested for, and kept" {
+  set_time_limit(120s)
+  site = ranging_mill_weir().river
+  lines = Month.all.map(month => {
+    (low, high) = (site.at(month, :low), site.at(month, :high))
+    "{low.upstream}\t{low.downstream}\t{high.upstream}\t{high.downstream}\n"
+  })
+
+  tab = open_design(saved: examples.mill_weir)
+  tab.click(role(:tab, "River levels"))
+  tab.click(css(`tr[aria-rowindex="2"] td:nth-child(4)`))
+  tab.paste(css(":focus"), lines.join(""))
+  levels = tab.texts(css("td"))
+  tab.click(role(:tab, "Concept sheet"))
+  expect tab.texts(css(".summary dd"))[4..] == ["265 to 549 L/s", "7 of 23"]
+  wall_tops = tab.texts(css(`table[aria-label="Openings in May"] td:nth-child(4)`))
+  expect (wall_tops[0], wall_tops[10]) == ("13.755", "15.020")
+
+  tab.click(role(:tab, "Ladder"))
+  tab.click("Suggest a ladder")
+  wait(1s)
+  expect score(tab) == "23 of 23" and tab.value("Pool count") == "16"
+
+  tab.reload()
+  expect score(tab) == "23 of 23"
+  tab.click("Save file")
+  tab.click("Examples")
+  tab.click("Corrie Burn Dam")
+  tab.click("Replace")
+  tab.add_file("mine.json", "application/json", tab.downloads()[0].body)
+  tab.type("Open", "mine.json")
+  expect score(tab) == "23 of 23" and tab.value("Pool count") == "16"
+  tab.click(role(:tab, "River levels"))
+  expect tab.texts(css("td")) == levels and tab.count(css(".follows")) == 0
 }
