@@ -2,13 +2,18 @@
 import ./design { Design }
 import ./ladder { Ladder, evenly_spaced }
 import ./library
-import ./river { Level, Levels, River }
+import ./river { Extreme, Extremes, Level, Levels, River }
+import ./wording
 import ./year { Year }
 
 fn river_of(upstream: [Level], downstream: [Level]) -> River {
   River {
     months: List.filled_by(12, i => Levels { upstream: upstream[i], downstream: downstream[i] }),
   }
+}
+
+fn extremes_of(upstream: [Level], downstream: [Level]) -> Extremes {
+  List.filled_by(12, i => Extreme { upstream: upstream[i], downstream: downstream[i] })
 }
 
 pub const mill_weir = Design {
@@ -74,11 +79,49 @@ const lowland_sluice = Design {
   },
 }
 
-pub const all: List<Design> = [mill_weir, hill_dam, lowland_sluice]
+const spate_weir = Design {
+  site: "Raven Force Weir",
+  river: River {
+    ..river_of(
+      [61.52, 61.48, 61.43, 61.36, 61.30, 61.25, 61.22, 61.24, 61.30, 61.40, 61.47, 61.52],
+      [60.02, 59.96, 59.88, 59.77, 59.68, 59.60, 59.56, 59.59, 59.68, 59.83, 59.94, 60.02],
+    ),
+    low: extremes_of(
+      [61.38, 61.36, 61.32, 61.26, 61.20, 61.16, 61.14, 61.15, 61.19, 61.27, 61.34, 61.38],
+      [59.80, 59.77, 59.71, 59.62, 59.53, 59.47, 59.44, 59.45, 59.51, 59.63, 59.74, 59.80],
+    ),
+    high: extremes_of(
+      [62.02, 61.94, 61.82, 61.66, 61.55, 61.46, 61.42, 61.50, 61.64, 61.86, 61.98, 62.04],
+      [60.28, 60.20, 60.08, 59.93, 59.82, 59.72, 59.68, 59.73, 59.86, 60.07, 60.20, 60.29],
+    ),
+  },
+  species: [library.salmon, library.trout, library.grayling, library.barbel],
+  ladder: Ladder {
+    pools: evenly_spaced(9, 1),
+    pool_length: 2.8,
+    pool_width: 1.8,
+    pool_depth: 0.95,
+    opening: :slot,
+    opening_width: 0.3,
+    notch_sill: 0.3,
+    design_month: :may,
+  },
+}
+
+pub const all: List<Design> = [mill_weir, hill_dam, lowland_sluice, spate_weir]
 
 test "each example passes some fish and stops others" {
   for example in all {
     tally = Year(example.ladder, example.river).tally(example.species)
     expect 0 < tally.passable < tally.wanted
   }
+}
+
+test "the last example has every level, in order, and loses months at low and at high water" {
+  site = spate_weir.river
+  expect (site.low + site.high).all(it => it.upstream is not none and it.downstream is not none)
+  expect wording.level_warnings(site).is_empty() and wording.backflow_warning(site) is none
+  flows = Year(spate_weir.ladder, site)
+  waters = spate_weir.species.flat_map(fish => fish.season.map(it => flows.verdict(fish, it).water))
+  expect waters.has(:low) and waters.has(:high)
 }

@@ -75,7 +75,10 @@ pub fn river_levels(site: River, flows: Year) -> Listing {
     listing.rows.extend([
       monthly("Upstream{at} (m)", month => "{flows.at(month, water).levels.upstream}"),
       monthly("Downstream{at} (m)", month => "{flows.at(month, water).levels.downstream}"),
-      monthly("Fall{at} (m)", month => "{nearest_centimeter(flows.at(month, water).levels.fall())}"),
+      monthly(
+        "Fall{at} (m)",
+        month => "{nearest_centimeter(flows.at(month, water).levels.fall())}",
+      ),
       monthly("Ladder flow{at} (L/s)", month => "{flows.at(month, water).liters_per_second}"),
     ])
   }

@@ -11,7 +11,7 @@ fn suggestion(brief: Design) -> Ladder {
 
 test "every example can be opened to all its fish" {
   set_time_limit(120s)
-  brief = examples.all[each(0..3)]
+  brief = examples.all[each(0..4)]
   best = suggestion(brief)
   expect passable(brief, best) == brief.species.sum(fish => fish.season.size)
   expect best.pools.size < 30 and best.pool_length < 4
