@@ -23,4 +23,6 @@ pub fn show_water(wanted: Water) { @water = wanted }
 
 pub fn show_species(id: SpeciesId) { @chosen_species = id }
 
-pub fn reset() { (@chosen_month, @water, @chosen_species) = (none, :usual, none) }
+pub fn reset() {
+  (@chosen_month, @water, @chosen_species) = (none, :usual, none)
+}

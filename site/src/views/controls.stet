@@ -17,7 +17,9 @@ pub view Controls() {
     >
       for month in Month.all { <option value={month.name}>{month.label}</option> }
     </select>
-    <small>"The bed is set for equal drops, and the depth above, at this month's usual water."</small>
+    <small>
+      "The bed is set for equal drops, and the depth above, at this month's usual water."
+    </small>
   </label>
   <Warnings/>
 }

@@ -131,10 +131,6 @@ view Falls(axis: Axis) {
   (_, highest) = project.river.range(:july, :upstream)
   (lowest, _) = project.river.range(:july, :downstream)
 
-  <text class="upstream" x={month_x(:july)} y={axis.y(highest) - 24.0}>
-    "Above the barrier"
-  </text>
-  <text class="downstream" x={month_x(:july)} y={axis.y(lowest) + 26.0}>
-    "Below the barrier"
-  </text>
+  <text class="upstream" x={month_x(:july)} y={axis.y(highest) - 24.0}>"Above the barrier"</text>
+  <text class="downstream" x={month_x(:july)} y={axis.y(lowest) + 26.0}>"Below the barrier"</text>
 }

@@ -38,7 +38,11 @@ pub view Section() {
         <Gauges layout={@layout}/>
         if focus.obstacle is some(found) { <Flag x={@layout.x(found.place)} obstacle={found}/> }
         if focus.species is some(fish) {
-          <Swimmer key="{fish.id} {focus.month.name} {focus.water.name}" layout={@layout} shape={fish.shape}/>
+          <Swimmer
+            key="{fish.id} {focus.month.name} {focus.water.name}"
+            layout={@layout}
+            shape={fish.shape}
+          />
         }
       </svg>
     </Zoomable>
