@@ -23,6 +23,12 @@ pub fn passable(brief: Design, built: Ladder) -> Int {
     }
   }
 
+  prove if built.opening.leaves_no_wall(built.opening_width, built.pool_width) {
+    every fish in brief.species {
+      Month.all.count(month => fish.season.has(month) and flows.suits(fish, month)) == 0
+    }
+  }
+
   flows.tally(brief.species).passable
 }
 

@@ -33,6 +33,8 @@ pub fn Year.new(built: Ladder, site: River) -> Year {
     has_same_concrete(route, result.at(built.design_month, :usual))
   }
 
+  claim every route in result.climbs { is_in(route, Channel(built, site)) }
+
   // It's set for equal drops, and the pools' depth, at the design month's usual water.
   claim every route in result.climbs {
     every i, pool in route.pools { is_millimeter_of(pool.bed, design_bed(built, site, i)) }
@@ -52,19 +54,47 @@ pub fn Year.new(built: Ladder, site: River) -> Year {
     hydraulics.channel_follows_design(built, site, i)
   }
 
-  // Settling the water is the slow part, so one that's the same as the usual isn't settled again.
-  var climbs = site.months.map(levels => Climb(channel, levels))
-  for i in 12..36 {
-    levels = site.at(Month.all[i % 12], Water.all[i / 12])
-    usual = climbs[i % 12]
-    climbs.push(if levels == usual.levels { usual } else { Climb(channel, levels) })
+  usual = site.months.map(levels => Climb(channel, levels))
+  low = climbs_at(:low, channel, site, usual)
+  high = climbs_at(:high, channel, site, usual)
+  Year { climbs: usual + low + high }
+}
+
+// Whether a climb has a channel's openings and pools, with its concrete where the channel has it.
+spec fn is_in(route: Climb, channel: Channel) -> Bool {
+  has_openings_of(route, channel.ladder)
+    and has_pools_of(route, channel.ladder)
+    and (every i, opening in route.openings { opening.sill == nearest_millimeter(channel.sill(i)) })
+    and (every i, pool in route.pools { pool.bed == nearest_millimeter(channel.bed_of_pool(i)) })
+}
+
+// Settling the water is the slow part, so one that's the same as the usual isn't settled again.
+fn climbs_at(water: Water, channel: Channel, site: River, usual: [Climb]) -> List<Climb> {
+  proved require usual.size == 12 and every route in usual { is_in(route, channel) }
+  claim result.size == 12 and every route in result { is_in(route, channel) }
+  claim every month: Month { result[Int(month)].levels == site.at(month, water) }
+
+  var climbs = List<Climb>()
+  for i, month in Month.all {
+    levels = site.at(month, water)
+    climbs.push(if levels == usual[i].levels { usual[i] } else { Climb(channel, levels) })
   }
 
-  Year { climbs }
+  climbs
 }
 
 pub fn Year.at(self, month: Month, water: Water) -> read Climb {
   @climbs[12 * Int(water) + Int(month)]
+}
+
+// No low or high level ever moves a bed or a sill, by so much as a millimeter.
+pub proof fn extremes_move_no_concrete(built: Ladder, site: River, other: River) {
+  require site.months == other.months
+  claim if Year.new(built, site) returns flows and Year.new(built, other) returns moved {
+    every route in flows.climbs {
+      every other_route in moved.climbs { has_same_concrete(route, other_route) }
+    }
+  }
 }
 
 // A wall clears every water of every month, so that all the flow goes through its opening.
@@ -79,6 +109,17 @@ pub fn Year.wall_top(self, opening: Size) -> Millimeters {
   }
 
   highest + freeboard
+}
+
+// No level that was entered, for any water of any month, comes within 0.30 m of topping the wall
+// that holds it back.
+pub proof fn river_stays_out(built: Ladder, site: River, month: Month, water: Water) {
+  claim if Year.new(built, site) returns flows
+      and flows.wall_top(0) returns entrance
+      and flows.wall_top(built.pools.size) returns exit {
+    entrance >= site.at(month, water).downstream.units * 10 + 300
+      and exit >= site.at(month, water).upstream.units * 10 + 300
+  }
 }
 
 // `water` is the first that stops the fish, or the usual one if none does.
@@ -116,6 +157,24 @@ pub fn Year.verdict(self, fish: Species, month: Month) -> Verdict {
   }
 
   Verdict { month, is_in_season, water: :usual, obstacle: none }
+}
+
+// Whatever the rule above says, no month is promised to a fish if, at any of its waters, the river
+// runs backward, or the fall is more than all the fish's highest drops put together.
+pub proof fn no_false_month(built: Ladder, site: River, fish: Species, month: Month, water: Water) {
+  claim if Year.new(built, site) returns flows and flows.suits(fish, month) {
+    0 <= site.at(month, water).fall() <= (built.pools.size + 1) * fish.limits.max_drop
+  }
+
+  if Year.new(built, site) returns flows and flows.suits(fish, month) {
+    prove flows.suits_at(fish, month, water)
+    drops_bound_the_fall(flows.at(month, water), fish.limits.max_drop)
+  }
+}
+
+proof fn drops_bound_the_fall(route: Climb, most: Millimeters) {
+  require every opening in route.openings { 0 <= opening.drop <= most }
+  claim 0 <= route.levels.fall() <= (route.pools.size + 1) * most
 }
 
 // No fish passes a slot that's more than half as wide as a straight pool. Whatever the month, the
