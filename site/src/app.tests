@@ -1,6 +1,7 @@
 import test_tabs { css, open_blank_tab, open_tab, role }
 import ./helpers { open_design }
-import ./rules/river { Month }
+import ./rules/examples
+import ./rules/river { Extreme, Month }
 import ./rules/samples { sample_design }
 import ./rules/units { Meters }
 
@@ -70,6 +71,25 @@ test "every screen can draw a river that's dry, drowned, reversed or mistyped" {
   tab.click(role(:tab, "Concept sheet"))
   drops = tab.texts(css(".gauge-drop .reading")).filter_map(text => text.to_int())
   expect drops.size == 5 and drops.sum() == odd.river.at(:may, :usual).fall()
+}
+
+test "every screen fits a phone, and cuts nothing off, at the wildest low and high water" {
+  set_time_limit(120s)
+  var odd = examples.all[3]
+  odd.ladder.set_pool_count(40)
+  odd.river.low[4] = Extreme { upstream: -500, downstream: 9000 }
+  odd.river.high[4] = Extreme { upstream: 9000, downstream: -500 }
+  tab = open_design(saved: odd)
+  tab.resize(390, 800)
+  (choice, fall) = each(("Low water", -9_500_000), ("High water", 9_500_000))
+  tab.click(choice)
+  for shown in Screen.all {
+    tab.click(role(:tab, shown.label))
+    expect not tab.overflows_horizontally(css("html, td"))
+  }
+
+  drops = tab.texts(css(".gauge-drop .reading")).filter_map(text => text.to_int())
+  expect drops.size == 41 and drops.sum() == fall
 }
 
 test "random use never breaks the page" {
