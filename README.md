@@ -38,25 +38,28 @@ These are proved, for every design and every pair of river levels:
 
 - **The drops add up to the difference between the river levels,** to the millimeter. Unless the river is higher below the barrier, none of them is negative.
 - **There's always one more drop than pools.**
-- **What's judged is what was designed.** Each month has its own river levels, the pools' number, kinds, lengths and widths, and the openings' kind, width and count since the last rest. The beds and sills are the same all year, and are where the design month puts them, to the nearest millimeter.
+- **What's judged is what was designed.** Each water of each month has its own river levels, as entered or with a blank following the usual one. It has the pools' number, kinds, lengths and widths, and the openings' kind, width and count since the last rest. The beds and sills are the same all year, and are where the design month's usual water puts them, to the nearest millimeter.
+- **No low or high level ever moves a bed or a sill.**
 - **A depth is the water's height above the bed or the sill,** to the nearest centimeter, and is zero where that's dry. Unless the river runs backward, a jet's speed is √(2gΔh) for its own drop, to the nearest centimeter a second, and is zero over a dry sill.
-- **A species passes if, and only if, every pool and opening meets its limits,** going by the figures that were worked out for them.
+- **A species passes at a water if, and only if, every pool and opening meets its limits,** going by the figures that were worked out for them.
+- **It passes a month if, and only if, it passes at usual, low and high water.** Otherwise the obstacle is at the first of those that stops it.
 - **The first obstacle is named.** That place does break a limit, and no place downstream of it does. The reason is the first that's true there, in the order given below, and carries the right figure and limit.
-- No fish passes a dry pool or sill, a sill that's no lower than the river above, a river that runs backward, or a fall that's more than all its highest drops put together.
+- No fish passes a dry pool or sill, a sill that's no lower than the river above, a river that runs backward, or a fall that's more than all its highest drops put together. No month is passable if one of its waters runs backward or has such a fall.
 - **A fish that keeps to the bed passes only slots, and only with its least water on both sides of every sill,** to the nearest centimeter.
 - **No fish passes a slot that's more than half as wide as a straight pool.** Each is stopped at Slot 1.
 - The score counts just the months in which a species both migrates and passes, out of those in which it migrates.
-- Each wall is at least 0.30 m above the water on both its sides, in every month.
+- **Each wall is at least 0.30 m above the water on both its sides,** at all three waters of every month.
 - Toggling a bend or a migration month changes nothing else. Setting the number of pools or bends changes only the row of pools, and leaves as many pools as were asked for.
 - **An entry for one species changes no other, and changes nothing if that one has gone.** Species are known by ids, which are distinct when a design is opened or read back. It's only tested that an entry does reach its own species, that an added one gets a new id, which is random, and that a removal takes just one.
 - Of two ladders, the search keeps the one that it counts more passable months for. It never takes a new one whose slots leave no wall.
 
 The proofs stop in three places. They take the pools' water levels, the flow and the churn as the hydraulics give them. They cover the rules, and not the views that call them. And they're about calculations that finish. That none of them panics is only tested, and so are these:
 
-- **The hydraulics:** how the fall is shared among the openings, and so each pool's level, and the flow and churn. They're compared with answers worked out by hand, with two from a separate simulation, and with a slow, plain model on generated ladders at weirs of up to 20 m. On generated ladders, every opening also has to pass the same flow, and the design month has to have equal drops and the chosen depth. Nothing has been compared with a real fish pass.
+- **The hydraulics:** how the fall is shared among the openings, and so each pool's level, and the flow and churn. They're compared with answers worked out by hand, with two from a separate simulation, and with a slow, plain model on generated ladders at weirs of up to 20 m. On generated ladders, every opening also has to pass the same flow, and the design month's usual water has to have equal drops and the chosen depth. Nothing has been compared with a real fish pass.
 - The number and spacing of the bends, which is tried for every count of pools and bends.
 - How a typed or pasted level is read and rounded, which is tried on generated levels.
 - That a wall is no higher than it needs to be.
+- Which levels are warned of, and that a design with no low or high levels has the CSV file and the suggestion that it used to, which is tried on the first three examples.
 - Which species the search aims for, how it counts a ladder's months and breaks a tie, and how good a suggestion is. It may not be the best.
 - All that the page shows and does, including its wording, drawings, schedule, files and Undo.
 
@@ -64,16 +67,21 @@ The ranges of levels, sizes and limits, and the counts of months and pools, are 
 
 ## What was decided where the brief is silent
 
-- The bed is set so that the drops are equal, and the pools have their depth, in a *design month*. In other months the concrete stays put and the water finds its own levels. So changing the design month's levels moves the bed. No bed can do that if the notches' sills are above that month's water, or its river runs backward, and the controls, the concept sheet and the CSV file warn of both. The concept sheet gives the formulas, their fixed coefficients, and what they leave out.
+- The bed is set so that the drops are equal, and the pools have their depth, at a *design month*'s usual water. At any other, the concrete stays put and the water finds its own levels. So changing the design month's usual levels moves the bed. No bed can do that if the notches' sills are above that month's water, or its river runs backward, and the controls, the concept sheet and the CSV file warn of both. The concept sheet gives the formulas, their fixed coefficients, and what they leave out.
 - Steps are numbered from downstream, in the order that a fish meets them: Slot 1, Pool 1, Slot 2 and so on.
 - An opening is judged by whether it runs backward, whether it leaves a wall, the water over its sill on the upstream side, its width, whether it reaches the bed, the water over its sill on the downstream side, its drop, its speed, and the openings since the last rest. A notch stops only a fish that keeps to the bed, and so does a slot that's *perched*, with less than that fish's least water on its downstream side. Any other fish is taken to leap, within its limits. A pool is judged by its depth at its middle, its length and its churn. If a place breaks several limits, the first in that order is given.
 - A slot that's more than half as wide as a straight pool leaves *no wall* to make a drop. Such a ladder can be drawn, saved and opened, but the controls, the concept sheet and the CSV file warn that its figures can't be trusted. A notch may be as wide as its pool, since its sill is the wall.
 - Figures are judged as they're shown, after rounding, and one that's exactly at its limit passes.
 - A resting bend is one of the pools. It's as long as the others and twice as wide, counts twice in the unfolded length, and always gives a full rest. Moving the slider for pools or bends spaces the bends evenly again.
 - A ladder has 1 to 40 pools, and its openings are all alike.
-- A month whose downstream level is the higher one is accepted, and no fish passes in it. Its fall is just shared equally, and its flow and churn are shown as 0. If the levels are equal, the water is still, and a fish passes if its limits are met.
+- A water whose downstream level is the higher one is accepted, and no fish passes in its month. Its fall is just shared equally, and its flow and churn are shown as 0. If the levels are equal, the water is still, and a fish passes if its limits are met.
 - Where the flow is shown as 0 L/s, neither drawing has a jet, and the plan rings an opening that stops the fish.
 - The score counts each month once for each species that migrates in it.
+- The table's fall, the graph's falls and the summary's slope are the usual water's. A blank cell shows the level that it follows, and is copied as a blank.
+- The warning of a river that's higher downstream names each water, unless the design has no low or high levels. It leaves out a low or high water that just repeats the usual one.
+- Outside a species' season, a cell that's lost at low or high water names the water, but stays gray.
+- If a fish passes the water on show and both others stop it, the sentence gives the month's obstacle. Opening another design goes back to Usual.
+- **Suggest a ladder** picks its design month by the usual water, since that sets the bed. It also tries pools that are deeper by as much as the river sinks below its lowest usual level while fish migrate.
 
 ## The code
 
