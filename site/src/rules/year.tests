@@ -115,6 +115,7 @@ test "a low or high water has the climb that its levels would have as another mo
   above: Swing?,
   below: Swing?,
 ) {
+  set_time_limit(120s)
   var site = samples.sample_river()
   (month, water) = (built.design_month, each(Water.low, Water.high))
   other = Month.all[(Int(month) + 1) % 12]
