@@ -30,7 +30,15 @@ Each month has three *waters*: usual, low and high. The table's columns run in t
 - Only the design month's usual water sets the beds and sills, and the design month's warnings go by it. Every wall clears all three waters, in every month, by 0.30 m.
 - A low level above the usual one on its side, or a high one below it, is judged as it was entered. The levels screen, the concept sheet and the CSV file warn of it.
 - The climb and the schedule show one water, which starts at Usual and stays when the month changes.
-- A design with no low or high levels, such as one that was saved before there were any, has the same figures, verdicts, suggestions and CSV file as it had then.
+- A design with no low or high levels, such as one that was saved before there were any, has the same figures, verdicts, suggestions and CSV file as it had then, apart from the schedule's drops and water levels.
+
+## The schedule's centimeters
+
+On the concept sheet and in the CSV file, the schedule gives drops and water levels in meters, with two decimals. Sills, beds and wall tops have three.
+
+- A water level is the pool's, to the nearest centimeter, with a half going up, so -0.155 m is -0.15. A negative figure keeps its minus sign, and zero is always 0.00.
+- A drop is the step between the levels on its two sides, as they're listed, with the river at each end. It isn't rounded by itself, because the drops have to add up to the fall: Alder Mill Weir's eleven drops of about 164 mm would each be 0.16, and make 1.76 m of a 1.80 m fall. So equal drops may be listed a centimeter apart, and there four of them are 0.17.
+- Fish are judged on drops in millimeters, as the section's readings, the sentence under it and the species' limits give them. So a listed drop may look just over a limit that it meets, or just within one that it breaks.
 
 ## The rules
 
@@ -71,7 +79,7 @@ The ranges of levels, sizes and limits, and the counts of months and pools, are 
 - Steps are numbered from downstream, in the order that a fish meets them: Slot 1, Pool 1, Slot 2 and so on.
 - An opening is judged by whether it runs backward, whether it leaves a wall, the water over its sill on the upstream side, its width, whether it reaches the bed, the water over its sill on the downstream side, its drop, its speed, and the openings since the last rest. A notch stops only a fish that keeps to the bed, and so does a slot that's *perched*, with less than that fish's least water on its downstream side. Any other fish is taken to leap, within its limits. A pool is judged by its depth at its middle, its length and its churn. If a place breaks several limits, the first in that order is given.
 - A slot that's more than half as wide as a straight pool leaves *no wall* to make a drop. Such a ladder can be drawn, saved and opened, but the controls, the concept sheet and the CSV file warn that its figures can't be trusted. A notch may be as wide as its pool, since its sill is the wall.
-- Figures are judged as they're shown, after rounding, and one that's exactly at its limit passes.
+- Figures are judged as they're shown, after rounding, with drops as the section shows them, and one that's exactly at its limit passes.
 - A resting bend is one of the pools. It's as long as the others and twice as wide, counts twice in the unfolded length, and always gives a full rest. Moving the slider for pools or bends spaces the bends evenly again.
 - A ladder has 1 to 40 pools, and its openings are all alike.
 - A water whose downstream level is the higher one is accepted, and no fish passes in its month. Its fall is just shared equally, and its flow and churn are shown as 0. If the levels are equal, the water is still, and a fish passes if its limits are met.
