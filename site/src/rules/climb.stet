@@ -9,7 +9,8 @@ import ./units {
   nearest_centimeter, nearest_millimeter, rounds_to,
 }
 
-// Each figure is rounded as the page shows it, so a verdict never disagrees with the schedule.
+// Each figure is rounded as the page shows it, so a verdict never disagrees with what's shown. The
+// drop is the section's, which the schedule gives only to the centimeter.
 pub data Opening {
   kind: OpeningKind,
   width: Meters,

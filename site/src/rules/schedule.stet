@@ -1,11 +1,12 @@
 // The tables of the concept sheet, as text. The page and the CSV file both show these.
 import csv
+import ./climb { Climb }
 import ./design { Design }
 import ./ladder { Ladder }
 import ./limit_text { Limit }
 import ./river { Month, River, Water }
 import ./species { Species }
-import ./units { Millimeters, in_meters, nearest_centimeter }
+import ./units { Meters, Millimeters, in_meters, nearest_centimeter }
 import ./wording { at_water, place_name }
 import ./year { Year }
 
@@ -13,23 +14,37 @@ pub data Listing { title: Text, headings: List<Text>, rows: List<List<Text>> = [
 
 fn level(height: Millimeters) -> Text { in_meters(height).to_fixed(3) }
 
+// The river below, each pool, and the river above. The river is only known to the centimeter.
+fn listed_levels(route: Climb) -> List<Meters> { route.surface.map(nearest_centimeter) }
+
+// Drops that were rounded one by one wouldn't add up to the fall, so these are the steps between
+// the listed levels.
+fn listed_drops(route: Climb) -> List<Meters> {
+  levels = listed_levels(route)
+  var drops = List<Meters>()
+  for i in 1..levels.size { drops.push(levels[i] - levels[i - 1]) }
+  drops
+}
+
 pub fn openings(built: Ladder, flows: Year, month: Month, water: Water) -> Listing {
   var listing = Listing {
     title: "Openings in {month.label}{at_water(water)}",
     headings: [
-      "Opening", "Width (m)", "Sill level (m)", "Wall top (m)", "Over sill (m)", "Drop (mm)",
+      "Opening", "Width (m)", "Sill level (m)", "Wall top (m)", "Over sill (m)", "Drop (m)",
       "Speed (m/s)",
     ],
   }
 
-  for i, opening in flows.at(month, water).openings {
+  route = flows.at(month, water)
+  drops = listed_drops(route)
+  for i, opening in route.openings {
     listing.rows.push([
       place_name(:opening(i), built),
       "{opening.width}",
       level(opening.sill),
       level(flows.wall_top(i)),
       "{opening.water_over_sill}",
-      "{opening.drop}",
+      "{drops[i]}",
       "{opening.speed}",
     ])
   }
@@ -47,6 +62,7 @@ pub fn pools(built: Ladder, flows: Year, month: Month, water: Water) -> Listing 
   }
 
   route = flows.at(month, water)
+  levels = listed_levels(route)
   for i, pool in route.pools {
     note = if pool.kind == :bend { " (bend)" } else { "" }
     listing.rows.push([
@@ -54,7 +70,7 @@ pub fn pools(built: Ladder, flows: Year, month: Month, water: Water) -> Listing 
       "{pool.length}",
       "{pool.width}",
       level(pool.bed),
-      level(route.surface[i + 1]),
+      "{levels[i + 1]}",
       "{pool.depth}",
       "{pool.churn}",
     ])

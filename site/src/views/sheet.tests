@@ -1,10 +1,12 @@
 import crc
 import test_tabs { BrowserTab, css, role }
 import ../helpers { open_design }
+import ../rules/design { Design }
 import ../rules/examples
 import ../rules/ladder { Ladder, OpeningKind, OpeningWidth }
 import ../rules/river { Extreme, Levels }
 import ../rules/samples { dry_may, mill_weir_in_may, nine_pools, sample_design, wet_may }
+import ../rules/year { Year }
 
 with test_tabs
 
@@ -12,24 +14,26 @@ fn rows(tab: BrowserTab, title: Str) -> List<Text> {
   tab.texts(css("table[aria-label=\"{title}\"] tbody tr"))
 }
 
+fn readings(tab: BrowserTab) -> Text { tab.texts(css(".gauge-drop .reading")).join(" ") }
+
 test "the sheet has the figures that were worked out by hand" {
   tab = open_design()
   tab.click(role(:tab, "Concept sheet"))
   expect tab.texts(css(".summary dd"))
     == ["4, with 1 bend", "5, each 0.30 m", "15.00 m", "1 in 15.0", "368 to 477 L/s", "2 of 4"]
   expect rows(tab, "Pools in August") == [
-    "Pool 1 3.00 2.00 9.200 10.200 1.00 150",
-    "Pool 2 3.00 2.00 9.400 10.400 1.00 150",
-    "Pool 3 (bend) 3.00 4.00 9.600 10.600 1.00 75",
-    "Pool 4 3.00 2.00 9.800 10.800 1.00 150",
+    "Pool 1 3.00 2.00 9.200 10.20 1.00 150",
+    "Pool 2 3.00 2.00 9.400 10.40 1.00 150",
+    "Pool 3 (bend) 3.00 4.00 9.600 10.60 1.00 75",
+    "Pool 4 3.00 2.00 9.800 10.80 1.00 150",
   ]
   tab.click(role(:button, "May"))
   expect rows(tab, "Openings in May") == [
-    "Slot 1 0.30 9.100 10.872 0.98 276 2.33",
-    "Slot 2 0.30 9.300 10.957 1.03 249 2.21",
-    "Slot 3 0.30 9.500 11.056 1.06 234 2.14",
-    "Slot 4 0.30 9.700 11.171 1.08 224 2.10",
-    "Slot 5 0.30 9.900 11.300 1.10 217 2.06",
+    "Slot 1 0.30 9.100 10.872 0.98 0.28 2.33",
+    "Slot 2 0.30 9.300 10.957 1.03 0.25 2.21",
+    "Slot 3 0.30 9.500 11.056 1.06 0.23 2.14",
+    "Slot 4 0.30 9.700 11.171 1.08 0.22 2.10",
+    "Slot 5 0.30 9.900 11.300 1.10 0.22 2.06",
   ]
   expect rows(tab, "Species' limits")[0] == "Trout Yes 200 1.98 150 3 0.30 0.30 0.50 3.00"
   expect rows(tab, "River levels and flows")[3].starts_with("Ladder flow (L/s) 368 458 458 458 477")
@@ -39,7 +43,8 @@ test "the design month is the one whose drops are equal" {
   tab = open_design()
   tab.type("Design month", "May")
   tab.click(role(:tab, "Concept sheet"))
-  expect rows(tab, "Openings in May").count(row => row.ends_with(" 240 2.17")) == 5
+  expect rows(tab, "Openings in May").count(row => row.ends_with(" 0.24 2.17")) == 5
+  expect readings(tab) == "240 240 240 240 240"
 }
 
 test "the longest ladder is listed in full" {
@@ -55,7 +60,7 @@ test "the CSV file has the schedule and the chart" {
   tab.click("Download CSV")
   [file] = tab.downloads() else panic("there's one file")
   expect file.name == "Test Weir.csv"
-  expect file.text().contains("\nSlot 5,0.30,9.900,11.300,1.10,200,1.98\r")
+  expect file.text().contains("\nSlot 5,0.30,9.900,11.300,1.10,0.20,1.98\r")
   expect file.text().contains(`"passes, not migrating",stopped at Slot 1 (drop),`)
   expect file.text().contains("\nDownstream (m),10.50,10.00,10.00,10.00,9.80,")
   expect file.text().contains("\nFall (m),0.50,1.00,")
@@ -67,7 +72,7 @@ test "the sheet and its CSV file have the month that's shown, and the same rows"
   tab = open_design(saved: sample)
   tab.click("May")
   tab.click(role(:tab, "Concept sheet"))
-  expect rows(tab, "Pools in May")[0] == "Pool 1 3.00 2.00 9.200 10.076 0.88 221"
+  expect rows(tab, "Pools in May")[0] == "Pool 1 3.00 2.00 9.200 10.08 0.88 221"
   expect rows(tab, "River levels and flows")[0] == "Upstream (m){" 11.00".repeat(12)}"
   expect rows(tab, "Species' limits")[1] == "Minnow No 300 2.50 250 2 0.30 0.30 0.50 3.00"
 
@@ -89,7 +94,7 @@ test "a CSV file keeps a level below the datum as a number, and a name from bein
   text = schedule.as_csv(sample, :may, :usual)
 
   // The writer quotes the whole of such a row.
-  expect text.contains(`"Slot 1","0.30","-1.400","0.000","1.10","200","1.98"`)
+  expect text.contains(`"Slot 1","0.30","-1.400","0.000","1.10","0.20","1.98"`)
   expect text.starts_with(`"Site","'=1+1"`)
 }
 
@@ -181,14 +186,15 @@ test "the schedule and its CSV file have the water that's shown, over the same c
   set_time_limit(120s)
   tab = open_design(saved: mill_weir_in_may(low: dry_may, high: wet_may))
   tab.click(role(:tab, "Concept sheet"))
-  (choice, title, ending) = each(
-    ("Low water", "May at low water", " 1.96"),
-    ("Usual water", "May", " 164 1.79"),
-    ("High water", "May at high water", " 240 2.17"),
+  (choice, title, ending, reading) = each(
+    ("Low water", "May at low water", " 0.20 1.96", "195 "),
+    ("Usual water", "May", " 0.16 1.79", "164 "),
+    ("High water", "May at high water", " 0.24 2.17", "240 "),
   )
   tab.click(choice)
   (openings, pools) = (rows(tab, "Openings in {title}"), rows(tab, "Pools in {title}"))
   expect openings[0].starts_with("Slot 1 0.30 11.542 13.278 ") and openings[0].ends_with(ending)
+  expect readings(tab).starts_with(reading)
   expect openings[10].starts_with("Slot 11 0.30 13.178 14.900 ")
   expect pools[0].starts_with("Pool 1 2.80 1.90 11.624 ")
   expect pools[0].contains(" 0.68 ") == (choice == "Low water")
@@ -232,8 +238,31 @@ test "the river's table and the summary's flows cover every water, with blanks f
   expect lines.contains("\n{rows(tab, "River levels and flows").join("\r\n")}\r")
 }
 
+// May's CSV file, with its drops and water levels put back to the millimeter.
+fn file_in_millimeters(example: Design) -> Text {
+  flows = Year(example.ladder, example.river)
+  route = flows.at(:may, :usual)
+  var lines = schedule.as_csv(example, :may, :usual).split('\n').list().map(line => copy line)
+  lines[3] = lines[3].replace("Drop (m)", "Drop (mm)")
+  for i, opening in route.openings { lines[4 + i] = with_cell(lines[4 + i], 5, "{opening.drop}") }
+
+  first_pool = route.openings.size + 7
+  for i in 0..route.pools.size {
+    exact = in_meters(route.surface[i + 1]).to_fixed(3)
+    lines[first_pool + i] = with_cell(lines[first_pool + i], 4, exact)
+  }
+
+  lines.join("\n")
+}
+
+fn with_cell(line: Str, column: Size, cell: Str) -> Text {
+  var cells = line.split(',').list()
+  cells[column] = cell
+  cells.join(",")
+}
+
 // These checksums are of the files that the page wrote before it knew of low and high water.
-test "a design with no low or high levels has the CSV file that it always had" {
-  checksums = examples.all[..3].map(example => crc.crc32(0, schedule.as_csv(example, :may, :usual)))
+test "a design with no low or high levels has its old CSV file, but for drops and water levels" {
+  checksums = examples.all[..3].map(example => crc.crc32(0, file_in_millimeters(example)))
   expect checksums == [1_438_572_244, 2_564_371_538, 1_010_541_460]
 }
