@@ -1,4 +1,5 @@
 import crc
+import csv
 import test_tabs { BrowserTab, css, role }
 import ../helpers { open_design }
 import ../rules/design { Design }
@@ -6,6 +7,7 @@ import ../rules/examples
 import ../rules/ladder { Ladder, OpeningKind, OpeningWidth }
 import ../rules/river { Extreme, Levels }
 import ../rules/samples { dry_may, mill_weir_in_may, nine_pools, sample_design, wet_may }
+import ../rules/units { Meters }
 import ../rules/year { Year }
 
 with test_tabs
@@ -265,4 +267,96 @@ fn with_cell(line: Str, column: Size, cell: Str) -> Text {
 test "a design with no low or high levels has its old CSV file, but for drops and water levels" {
   checksums = examples.all[..3].map(example => crc.crc32(0, file_in_millimeters(example)))
   expect checksums == [1_438_572_244, 2_564_371_538, 1_010_541_460]
+}
+
+// Checks a column of the schedule from its heading down, on the sheet and in the CSV file.
+fn expect_column(tab: BrowserTab, heading: Str, figures: Str) {
+  tab.click("Download CSV")
+  file = csv.rows(tab.downloads().last()?.text() else panic("there's a file"), ',')
+  top = file.find_where(row => row.has(heading)) else panic("the file has that heading")
+  column = file[top].find(heading) else panic("that row has it")
+  count = file[top..].find_where(row => row[0].is_empty()) else panic("a blank row ends a table")
+  expect file[top + 1..top + count].map(row => row[column]).join(" ") == figures
+
+  on_sheet = "table[aria-label=\"{file[top - 1][0]}\"]"
+  expect tab.texts(css("{on_sheet} thead th")) == file[top]
+  expect tab.texts(css("{on_sheet} td:nth-child({column + 1})")).join(" ") == figures
+}
+
+fn open_sheet(example: Design, pool_count: Int, month: Str) -> BrowserTab {
+  tab = open_design(saved: example)
+  tab.type("Pool count", "{pool_count}")
+  tab.click(role(:tab, "Concept sheet"))
+  tab.click(role(:button, month))
+  tab
+}
+
+test "drops and water levels are listed in centimeters, and the concrete in millimeters" {
+  tab = open_sheet(examples.mill_weir, 9, "May")
+  expect_column(tab, "Drop (m)", List.filled(10, "0.18").join(" "))
+  expect_column(tab, "Water level (m)", "12.49 12.67 12.85 13.03 13.21 13.39 13.57 13.75 13.93")
+  (slot, pool) = (rows(tab, "Openings in May")[0], rows(tab, "Pools in May")[0])
+  expect slot == "Slot 1 0.30 11.550 13.290 0.94 0.18 1.88"
+  expect pool == "Pool 1 2.80 1.90 11.640 12.49 0.85 145"
+  lines = tab.downloads()[0].text().replace(",", " ")
+  expect lines.contains("\n{slot}\r") and lines.contains("\n{pool}\r")
+  expect readings(tab) == List.filled(10, "180").join(" ")
+}
+
+test "unequal drops are listed in centimeters, and keep the speeds of their millimeters" {
+  tab = open_sheet(examples.mill_weir, 5, "December")
+  expect readings(tab) == "230 248 262 272 281 287"
+  expect_column(tab, "Drop (m)", "0.23 0.25 0.26 0.27 0.28 0.29")
+  expect_column(tab, "Water level (m)", "13.05 13.30 13.56 13.83 14.11")
+  expect_column(tab, "Speed (m/s)", "2.12 2.21 2.27 2.31 2.35 2.37")
+}
+
+test "a drop that's listed as just at a limit still stops a fish by its millimeters" {
+  var sluice = examples.all[2]
+  sluice.species[1].limits.max_drop = 160
+  tab = open_sheet(sluice, 4, "April")
+  expect_column(tab, "Drop (m)", "0.14 0.15 0.16 0.17 0.18")
+  expect_column(tab, "Water level (m)", "2.56 2.71 2.87 3.04")
+  tab.click("Follow {sluice.species[1].name}")
+  expect tab.texts(css(".flag")) == ["Slot 3: drop"]
+  expect tab.has_text(css(".outcome"), "The drop is 162 mm, and its limit is 160 mm.")
+}
+
+test "a water level below the datum keeps its sign, and one that rounds to zero has none" {
+  var sluice = examples.all[2]
+  for edit levels in sluice.river.months {
+    levels.upstream -= 2.71
+    levels.downstream -= 2.71
+  }
+
+  tab = open_sheet(sluice, 4, "April")
+  expect_column(tab, "Drop (m)", "0.14 0.15 0.16 0.17 0.18")
+  expect_column(tab, "Water level (m)", "-0.15 0.00 0.16 0.33")
+  expect rows(tab, "Pools in April")[1].contains(" -1.290 0.00 ")
+  expect tab.downloads()[0].text().contains(`"-1.290","0.00"`)
+}
+
+test "a river that runs backward has negative drops, and a still one has drops of 0.00" {
+  (downstream, drop, levels) = each(
+    (358, "-0.01", "3.57 3.56 3.55 3.54 3.53 3.52 3.51"),
+    (350, "0.00", "3.50 3.50 3.50 3.50 3.50 3.50 3.50"),
+  )
+  var sluice = examples.all[2]
+  sluice.river.high[4] = Extreme { upstream: 3.50, downstream: Meters.units(downstream) }
+  tab = open_sheet(sluice, 7, "May")
+  tab.click("High water")
+  expect_column(tab, "Drop (m)", List.filled(8, drop).join(" "))
+  expect_column(tab, "Water level (m)", levels)
+}
+
+test "the listed drops add up to the fall, even if that sets equal ones a centimeter apart" {
+  // Each would round to 0.16, and eleven of those are 4 cm short.
+  tab = open_sheet(examples.mill_weir, 10, "May")
+  expect tab.has_text(css(".totals"), "11 drops add up to 1.80 m")
+  expect_column(tab, "Drop (m)", "0.16 0.17 0.16 0.17 0.16 0.16 0.17 0.16 0.16 0.17 0.16")
+  expect_column(
+    tab,
+    "Water level (m)",
+    "12.47 12.64 12.80 12.97 13.13 13.29 13.46 13.62 13.78 13.95",
+  )
 }

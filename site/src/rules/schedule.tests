@@ -1,0 +1,61 @@
+import ./ladder { PoolCount }
+import ./river { Extreme, Levels }
+import ./samples { sample_design }
+
+fn figures(listing: Listing, heading: Str) -> List<Text> {
+  column = listing.headings.find(heading) else panic("there's such a heading")
+  listing.rows.map(row => row[column])
+}
+
+// Reads a figure that has to have two decimals, and no sign if it's zero.
+fn in_millimeters(figure: Str) -> Millimeters {
+  expect figure[figure.size - 3] == '.' and figure != "-0.00"
+  (figure.replace(".", "").to_int() else panic("that isn't a number")) * 10
+}
+
+// In centimeters, so that rivers run both ways and cross the datum.
+type Height = Int where -300 <= it <= 300
+
+test "the figures as they're written are near the exact ones, and the drops add up to the fall" (
+  sketch: Ladder,
+  count: PoolCount,
+  month: Month,
+  water: Water,
+  upstream: Height,
+  downstream: Height,
+  rise: Height,
+) {
+  set_time_limit(120s)
+  var built = sketch, site = sample_design().river
+  built.set_pool_count(count)
+  usual = Levels { upstream: Meters.units(upstream), downstream: Meters.units(downstream) }
+  site.set(built.design_month, usual)
+  site.set(month, Levels { ..usual, downstream: Meters.units(downstream + rise) })
+  site.low[Int(month)] = Extreme { downstream: Meters.units(downstream - rise.abs()) }
+  site.high[Int(month)] = Extreme { upstream: Meters.units(upstream + rise.abs()) }
+  flows = Year(built, site)
+  route = flows.at(month, water)
+
+  drops = figures(openings(built, flows, month, water), "Drop (m)").map(it => in_millimeters(it))
+  levels = figures(pools(built, flows, month, water), "Water level (m)")
+  expect drops.size == count + 1 and levels.size == count
+  expect drops.sum() == site.at(month, water).fall()
+  for i, drop in drops { expect (drop - route.openings[i].drop).abs() < 10 }
+  for i, figure in levels {
+    listed = in_millimeters(figure)
+    expect -5 < listed - route.surface[i + 1] <= 5
+    expect listed == route.surface[0] + drops[..i + 1].sum()
+  }
+}
+
+test "half a centimeter goes up, below the datum too" {
+  var sample = sample_design()
+  sample.ladder.set_pool_count(3)
+  sample.river.set(:may, Levels { upstream: -0.02, downstream: 0 })
+  flows = Year(sample.ladder, sample.river)
+  expect flows.at(:may, :usual).surface == [0, -5, -10, -15, -20]
+  expect figures(pools(sample.ladder, flows, :may, :usual), "Water level (m)")
+    == ["0.00", "-0.01", "-0.01"]
+  expect figures(openings(sample.ladder, flows, :may, :usual), "Drop (m)")
+    == ["0.00", "-0.01", "0.00", "-0.01"]
+}
