@@ -9,6 +9,10 @@ pub view Method() {
         "The bed is set so that the drops are equal at the design month's usual water. It slopes, and a pool's bed and depth are given at its middle. At each water, the pools settle where the same flow passes every opening. Walls clear every water of every month by 0.30 m."
       </p>
       <p>
+        <b>"The schedule. "</b>
+        "Water levels are given to the nearest centimeter, and each drop is the step between two of them, so the drops add up to the fall, and equal ones may be listed a centimeter apart. Fish are judged on drops in millimeters, so compare a limit with the section's readings, and not with the schedule."
+      </p>
+      <p>
         <b>"Low and high water. "</b>
         "A species passes a month only if it passes at its usual, low and high water, and the obstacle that's named is at the first of those to stop it. A low or high level that's left blank follows the usual one. Levels between the three aren't tried."
       </p>
@@ -25,7 +29,7 @@ pub view Method() {
       </p>
       <p>
         <b>"What's left out. "</b>
-        "Whether fish find the entrance, floods and droughts beyond a month's low and high water, debris, water temperature, and the thickness of the walls. If the river runs backward, its fall is just shared equally, and the flow and churn are shown as 0. Figures are judged as they're shown, after rounding."
+        "Whether fish find the entrance, floods and droughts beyond a month's low and high water, debris, water temperature, and the thickness of the walls. If the river runs backward, its fall is just shared equally, and the flow and churn are shown as 0. Apart from the schedule's drops, figures are judged as they're shown, after rounding."
       </p>
     </div>
   </section>

@@ -320,6 +320,7 @@ test "a drop that's listed as just at a limit still stops a fish by its millimet
   tab.click("Follow {sluice.species[1].name}")
   expect tab.texts(css(".flag")) == ["Slot 3: drop"]
   expect tab.has_text(css(".outcome"), "The drop is 162 mm, and its limit is 160 mm.")
+  expect tab.has_text(css(".method"), "Fish are judged on drops in millimeters")
 }
 
 test "a water level below the datum keeps its sign, and one that rounds to zero has none" {
@@ -353,6 +354,7 @@ test "the listed drops add up to the fall, even if that sets equal ones a centim
   // Each would round to 0.16, and eleven of those are 4 cm short.
   tab = open_sheet(examples.mill_weir, 10, "May")
   expect tab.has_text(css(".totals"), "11 drops add up to 1.80 m")
+  expect tab.has_text(css(".method"), "equal ones may be listed a centimeter apart")
   expect_column(tab, "Drop (m)", "0.16 0.17 0.16 0.17 0.16 0.16 0.17 0.16 0.16 0.17 0.16")
   expect_column(
     tab,
