@@ -36,7 +36,7 @@ Each month has three *waters*: usual, low and high. The table's columns run in t
 
 On the concept sheet and in the CSV file, the schedule gives drops and water levels in meters, with two decimals. Sills, beds and wall tops have three.
 
-- A water level is the pool's, to the nearest centimeter, with a half going up, so -0.155 m is -0.15. A negative figure keeps its minus sign, and zero is always 0.00.
+- A water level is the pool's, which is worked out to the millimeter, and then rounded to the nearest centimeter, with a half going up, so -0.155 m is -0.15. A negative figure keeps its minus sign, and zero is always 0.00.
 - A drop is the step between the levels on its two sides, as they're listed, with the river at each end. It isn't rounded by itself, because the drops have to add up to the fall: Alder Mill Weir's eleven drops of about 164 mm would each be 0.16, and make 1.76 m of a 1.80 m fall. So equal drops may be listed a centimeter apart, and there four of them are 0.17.
 - Fish are judged on drops in millimeters, as the section's readings, the sentence under it and the species' limits give them. So a listed drop may look just over a limit that it meets, or just within one that it breaks.
 
@@ -45,6 +45,7 @@ On the concept sheet and in the CSV file, the schedule gives drops and water lev
 These are proved, for every design and every pair of river levels:
 
 - **The drops add up to the difference between the river levels,** to the millimeter. Unless the river is higher below the barrier, none of them is negative.
+- **So do the schedule's drops, in whole centimeters.** Each is the step between two listed levels, and is less than a centimeter from the drop that was worked out. Each listed level is the one that was worked out, to the nearest centimeter, with a half going up. Writing those figures into the sheet's and the file's rows is only tested.
 - **There's always one more drop than pools.**
 - **What's judged is what was designed.** Each water of each month has its own river levels, as entered or with a blank following the usual one. It has the pools' number, kinds, lengths and widths, and the openings' kind, width and count since the last rest. The beds and sills are the same all year, and are where the design month's usual water puts them, to the nearest millimeter.
 - **No low or high level ever moves a bed or a sill.**
@@ -67,7 +68,7 @@ The proofs stop in three places. They take the pools' water levels, the flow and
 - The number and spacing of the bends, which is tried for every count of pools and bends.
 - How a typed or pasted level is read and rounded, which is tried on generated levels.
 - That a wall is no higher than it needs to be.
-- Which levels are warned of, and that a design with no low or high levels has the CSV file and the suggestion that it used to, which is tried on the first three examples.
+- Which levels are warned of, and that a design with no low or high levels has the suggestion that it used to, and the CSV file apart from its drops and water levels, which is tried on the first three examples.
 - Which species the search aims for, how it counts a ladder's months and breaks a tie, and how good a suggestion is. It may not be the best.
 - All that the page shows and does, including its wording, drawings, schedule, files and Undo.
 

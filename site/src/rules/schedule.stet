@@ -6,7 +6,7 @@ import ./ladder { Ladder }
 import ./limit_text { Limit }
 import ./river { Month, River, Water }
 import ./species { Species }
-import ./units { Meters, Millimeters, in_meters, nearest_centimeter }
+import ./units { Meters, Millimeters, in_meters, nearest_centimeter, rounds_to }
 import ./wording { at_water, place_name }
 import ./year { Year }
 
@@ -15,11 +15,30 @@ pub data Listing { title: Text, headings: List<Text>, rows: List<List<Text>> = [
 fn level(height: Millimeters) -> Text { in_meters(height).to_fixed(3) }
 
 // The river below, each pool, and the river above. The river is only known to the centimeter.
-fn listed_levels(route: Climb) -> List<Meters> { route.surface.map(nearest_centimeter) }
+fn listed_levels(route: Climb) -> List<Meters> {
+  claim result.size == route.surface.size
+  claim every i, listed in result { rounds_to(route.surface[i], listed) }
+
+  route.surface.map(nearest_centimeter)
+}
 
 // Drops that were rounded one by one wouldn't add up to the fall, so these are the steps between
 // the listed levels.
 fn listed_drops(route: Climb) -> List<Meters> {
+  claim result.size == route.openings.size
+  claim every i, drop in result {
+    drop == listed_levels(route)[i + 1] - listed_levels(route)[i]
+  }
+
+  // No part of the fall is lost, and no drop is out by as much as a centimeter.
+  claim result.sum(drop => drop.units) * 10 == route.levels.fall()
+  claim every i, drop in result { (drop.units * 10 - route.openings[i].drop).abs() < 10 }
+
+  // Rounding never makes water seem to run uphill.
+  claim if route.levels.fall() >= 0 {
+    every drop in result { drop >= 0 }
+  }
+
   levels = listed_levels(route)
   var drops = List<Meters>()
   for i in 1..levels.size { drops.push(levels[i] - levels[i - 1]) }
