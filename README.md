@@ -16,7 +16,7 @@ It's for concepts, and not for construction. The example sites are made up, and 
 3. Under **Ladder**, pick the pools, the slots or notches, and the resting bends. The section shows the drop, speed and churn of every step, and a fish swims up as far as it can. Choose low, usual or high water beside the months. Click a cell of the chart to see that species in that month, at the water that stops it, or a pool in the plan to make it a bend. **Suggest a ladder** looks for a small one that opens more months, and isn't sized for a species that it can't pass at all.
 4. Print the **Concept sheet**, or download its schedule and chart as CSV.
 
-A typed or pasted level may have any number of decimals. It's rounded to the nearest centimeter, with halves away from zero, and then has to be from -500 to 9000 m. A comma counts as the point, so 14,425 is 14.43, except where it could mark thousands: one digit from 1 to 9, a comma and exactly three digits, such as 1,810 or -1,810, is refused. So is anything with two marks, such as 1,808.50. A paste with a refused cell changes nothing.
+A typed or pasted level may have any number of decimals. It's rounded to the nearest centimeter, with halves away from zero, and then has to be from -500 to 9000 m. A comma counts as the point, so 14,425 is 14.43, except where it could mark thousands: one digit from 1 to 9, a comma and exactly three digits, such as 1,810 or -1,810, is refused. So is anything with two marks, such as 1,808.50. A paste with a refused level changes nothing. Whatever is pasted over the month or the fall is ignored, and the rest is kept.
 
 The fish that you follow stays followed when others are removed. If it's removed itself, the first is followed, until Undo brings it back. An entry reaches only the species that it was made for, and changes nothing if another tab has since removed that one or opened another design.
 
@@ -42,34 +42,42 @@ On the concept sheet and in the CSV file, the schedule gives drops and water lev
 
 ## The rules
 
-These are proved, for every design and every pair of river levels:
+The proofs hold for every design and every pair of river levels, but they stop in three places:
+
+- **The hydraulics are only tested.** They give each pool's water level, the flow and the churn. Every drop, depth, speed, wall and verdict is proved to follow from those figures, and is only as right as they are.
+- **The page is only tested.** That covers passing an entry to the rules, and putting their answers on the screen, on the sheet and in the files.
+- **That no calculation panics is only tested.**
+
+These are proved:
 
 - **The drops add up to the difference between the river levels,** to the millimeter. Unless the river is higher below the barrier, none of them is negative.
-- **So do the schedule's drops, in whole centimeters.** Each is the step between two listed levels, and is less than a centimeter from the drop that was worked out. Each listed level is the one that was worked out, to the nearest centimeter, with a half going up. Writing those figures into the sheet's and the file's rows is only tested.
+- **The schedule's drops add up to it too,** in whole centimeters. Each is the step between two listed levels, and is less than a centimeter from the drop that fish are judged on. Each listed level is the level in millimeters, rounded to the nearest centimeter, with a half going up.
 - **There's always one more drop than pools.**
-- **What's judged is what was designed.** Each water of each month has its own river levels, as entered or with a blank following the usual one. It has the pools' number, kinds, lengths and widths, and the openings' kind, width and count since the last rest. The beds and sills are the same all year, and are where the design month's usual water puts them, to the nearest millimeter.
-- **No low or high level ever moves a bed or a sill.**
-- **A depth is the water's height above the bed or the sill,** to the nearest centimeter, and is zero where that's dry. Unless the river runs backward, a jet's speed is √(2gΔh) for its own drop, to the nearest centimeter a second, and is zero over a dry sill.
-- **A species passes at a water if, and only if, every pool and opening meets its limits,** going by the figures that were worked out for them.
+- **What's judged is what was designed.** Each water of each month is judged at the river levels that were entered for it, with a blank following the usual level. The pools, bends and openings are the ones that were chosen, at their chosen sizes, and the count of openings starts again after each bend.
+- **The beds and sills stay put all year,** where the design month's usual water sets them, to the nearest millimeter. No low or high level ever moves one.
+- **A depth is the water's height above the bed or the sill,** to the nearest centimeter, and is zero where that's dry.
+- **A jet's speed is √(2gΔh) for its own drop,** to the nearest centimeter a second, and is zero over a dry sill. This isn't proved for a river that runs backward.
+- **A species passes at a water if, and only if, every pool and opening meets its limits.**
 - **It passes a month if, and only if, it passes at usual, low and high water.** Otherwise the obstacle is at the first of those that stops it.
 - **The first obstacle is named.** That place does break a limit, and no place downstream of it does. The reason is the first that's true there, in the order given below, and carries the right figure and limit.
-- No fish passes a dry pool or sill, a sill that's no lower than the river above, a river that runs backward, or a fall that's more than all its highest drops put together. No month is passable if one of its waters runs backward or has such a fall.
+- **No fish passes a dry pool, or a sill that the water on its upstream side doesn't top.** None passes if a sill is as high as the river above. And none passes a month if, at any of its three waters, the river runs backward, or the fall is more than the fish's highest drop times the number of openings.
 - **A fish that keeps to the bed passes only slots, and only with its least water on both sides of every sill,** to the nearest centimeter.
 - **No fish passes a slot that's more than half as wide as a straight pool.** Each is stopped at Slot 1.
-- The score counts just the months in which a species both migrates and passes, out of those in which it migrates.
+- **The score** counts the months in which a species both migrates and passes, out of those in which it migrates.
 - **Each wall is at least 0.30 m above the water on both its sides,** at all three waters of every month.
-- Toggling a bend or a migration month changes nothing else. Setting the number of pools or bends changes only the row of pools, and leaves as many pools as were asked for.
-- **An entry for one species changes no other, and changes nothing if that one has gone.** Species are known by ids, which are distinct when a design is opened or read back. It's only tested that an entry does reach its own species, that an added one gets a new id, which is random, and that a removal takes just one.
-- Of two ladders, the search keeps the one that it counts more passable months for. It never takes a new one whose slots leave no wall.
+- **Toggling a bend or a migration month changes no other entry.** Setting the number of pools or bends changes no entry but the row of pools and bends. There are always as many pools as were asked for.
+- **An entry for one species changes no other, and changes nothing if that one has gone.** Species are told apart by ids, and no two share one when a design is opened or reloaded.
+- **Of two ladders, Suggest a ladder keeps the one with more passable months,** by its own count, and never takes a new one whose slots are more than half as wide as a straight pool. That its count is the page's score is only tested.
 
-The proofs stop in three places. They take the pools' water levels, the flow and the churn as the hydraulics give them. They cover the rules, and not the views that call them. And they're about calculations that finish. That none of them panics is only tested, and so are these:
+These are only tested:
 
 - **The hydraulics:** how the fall is shared among the openings, and so each pool's level, and the flow and churn. They're compared with answers worked out by hand, with two from a separate simulation, and with a slow, plain model on generated ladders at weirs of up to 20 m. On generated ladders, every opening also has to pass the same flow, and the design month's usual water has to have equal drops and the chosen depth. Nothing has been compared with a real fish pass.
 - The number and spacing of the bends, which is tried for every count of pools and bends.
 - How a typed or pasted level is read and rounded, which is tried on generated levels.
+- That an entry does reach its own species, that an added species gets a new id, which is random, and that a removal takes just one.
 - That a wall is no higher than it needs to be.
 - Which levels are warned of, and that a design with no low or high levels has the suggestion that it used to, and the CSV file apart from its drops and water levels, which is tried on the first three examples.
-- Which species the search aims for, how it counts a ladder's months and breaks a tie, and how good a suggestion is. It may not be the best.
+- Which species **Suggest a ladder** aims for, how it breaks a tie, and how good its suggestion is. It may not be the best.
 - All that the page shows and does, including its wording, drawings, schedule, files and Undo.
 
 The ranges of levels, sizes and limits, and the counts of months and pools, are checked at run time, as they're entered or read from a file.
