@@ -17,3 +17,9 @@ pub fn score(tab: BrowserTab) -> Text { tab.texts(css(".score strong")).join("")
 pub fn number_in(tab: BrowserTab, selector: Str, attribute: Str) -> F64 {
   tab.attribute(css(selector), attribute)?.to_float() else panic("that isn't a number")
 }
+
+// The design as the browser has it saved.
+pub fn saved_design(tab: BrowserTab) -> Design {
+  text = tab.stored(:local, "design") else panic("a design is saved")
+  json.try_decode<Design>(text) else panic("the saved design can be read")
+}

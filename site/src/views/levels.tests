@@ -1,5 +1,5 @@
 import test_tabs { BrowserTab, css, open_tab, role }
-import ../helpers { number_in, open_design, score }
+import ../helpers { number_in, open_design, saved_design, score }
 import ../rules/examples
 import ../rules/river { Extreme }
 import ../rules/samples { mill_weir_in_may, sample_design, wet_may }
@@ -326,4 +326,65 @@ test "the graph shades each side's range, and dragging moves only the usual leve
   tab.pointer_up()
   expect levels_in(tab, :march) == "10.50 | 10.00 | Blank, so 10.50 | 8.50 | 12.50 | 9.50"
   expect shaded_in_march(tab, "upstream") == ["12.50", "10.50"]
+}
+
+fn news(tab: BrowserTab) -> Text { tab.texts(css(".news")).join("") }
+
+fn usual_levels(tab: BrowserTab, month: Month) -> Text {
+  usual_cells(tab).chunks(4).list()[Int(month)][1..3].join(" ")
+}
+
+fn paste_refusal(month: Month) -> Text {
+  "Nothing was pasted, since what falls on {month.label} in the Month column doesn't name that month. Paste levels under their own headings, in the table's order of months."
+}
+
+test "levels that are pasted over the months, or under the wrong months, are refused" {
+  tab = open_january()
+  only_levels = "15.00\t13.00\n".repeat(12)
+  from_october = (Month.all[9..] + Month.all[..9]).map(it => "{it.label}\t15.00\t13.00\n").join("")
+  tab.click(css("td", text: "January"))
+  for text in [only_levels, from_october] {
+    tab.paste(css(":focus"), text)
+    expect usual_levels(tab, :january) == "14.42 12.86" and tab.is_disabled("Undo")
+    expect news(tab) == paste_refusal(:january)
+  }
+
+  click_cell(tab, :january, 0)
+  tab.paste(css(":focus"), only_levels)
+  expect Month.all.all(month => usual_levels(tab, month) == "15.00 13.00")
+  expect news(tab) == "Changed 24 cells"
+}
+
+test "levels are pasted with their months' names, unless one of those is wrong" {
+  tab = open_january()
+  before = tab.texts(css("td"))
+  two_rows = "sept\t14.05\t12.25\nOCT\t14.20\t12.45\n"
+  tab.click(css("td", text: "September"))
+  for wrong in ["Dec", "No", "11", ""] {
+    tab.paste(css(":focus"), "{two_rows}{wrong}\t14.35\t12.70\n")
+    expect tab.texts(css("td")) == before and tab.is_disabled("Undo")
+    expect news(tab) == paste_refusal(:november)
+  }
+
+  tab.paste(css(":focus"), "{two_rows}November\t14.35\t12.70\n")
+  expect Month.all[8..11].map(month => usual_levels(tab, month))
+    == ["14.05 12.25", "14.20 12.45", "14.35 12.70"]
+  tab.click("Undo")
+  expect tab.texts(css("td")) == before and tab.is_disabled("Undo")
+}
+
+test "the table's own rows can be pasted back where they came from" {
+  tab = open_design(saved: mill_weir_in_may(high: wet_may))
+  tab.click(role(:tab, "River levels"))
+  before = saved_design(tab)
+  tab.click(css("td", text: "April"))
+  for key in ["shift+end", "shift+down", "ctrl+c"] { tab.press(key) }
+  rows = tab.copied() else panic("they were copied")
+  expect rows.starts_with("April\t14.20\t12.46\t\t\t\t\t1.74")
+  click_cell(tab, :april, 0)
+  tab.paste(css(":focus"), "9\t8\t7\t6\t5\t4\n".repeat(2))
+  expect usual_levels(tab, :may) == "9.00 8.00"
+  tab.click(css("td", text: "April"))
+  tab.paste(css(":focus"), rows)
+  expect saved_design(tab).river == before.river
 }
