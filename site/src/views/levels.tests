@@ -1,7 +1,8 @@
+import random
 import test_tabs { BrowserTab, css, open_tab, role }
 import ../helpers { number_in, open_design, saved_design, score }
 import ../rules/examples
-import ../rules/river { Extreme }
+import ../rules/river { Extreme, Level }
 import ../rules/samples { mill_weir_in_may, sample_design, wet_may }
 
 with test_tabs
@@ -387,4 +388,85 @@ test "the table's own rows can be pasted back where they came from" {
   tab.click(css("td", text: "April"))
   tab.paste(css(":focus"), rows)
   expect saved_design(tab).river == before.river
+}
+
+// Columns count as they do for `click_cell`, and the month and the fall have no level to set.
+fn set_level(edit site: River, month: Month, column: Int, level: Level) {
+  row = Int(month)
+  match column {
+    0 => site.months[row].upstream = level
+    1 => site.months[row].downstream = level
+    2 => site.low[row].upstream = level
+    3 => site.low[row].downstream = level
+    4 => site.high[row].upstream = level
+    5 => site.high[row].downstream = level
+    else => {}
+  }
+}
+
+fn spellings(month: Month) -> List<Text> {
+  [month.label, month.label.upper_ascii(), " {month.short} ", "\u{a0}{month.name.first_bytes(4)}"]
+}
+
+fn misspellings(month: Month) -> List<Text> {
+  next = Month.all[(Int(month) + 1) % 12]
+  [next.label, month.label.first_bytes(2), "{month.label}s", "{Int(month) + 1}", "15.00", " "]
+}
+
+test "any paste changes just the levels that it's aimed at, or else is refused whole" {
+  set_time_limit(120s)
+  tab = open_january()
+  var expected = examples.mill_weir.river, dice = random.new(26)
+  for _ in 0..60 {
+    (top, left) = (dice.below(12), [-1, -1, -1, 0, 3][dice.below(5)])
+    var aimed = copy expected, text = "", first_wrong: Month? = none
+    for month in Month.all[top..min(top + 1 + dice.below(4), 12)] {
+      var row = List<Text>()
+      for column in left..=left + dice.below(7 - left) {
+        level = Meters.units(1000 + dice.below(900))
+        set_level(edit aimed, month, column, level)
+        if column >= 0 {
+          row.push("{level}")
+        } else if dice.below(4) > 0 {
+          row.push(spellings(month)[dice.below(4)])
+        } else {
+          row.push(misspellings(month)[dice.below(6)])
+          first_wrong = first_wrong else month
+        }
+      }
+
+      text.add("{row.join("\t")}\r\n")
+    }
+
+    click_cell(tab, Month.all[top], left)
+    tab.paste(css(":focus"), text)
+    if first_wrong is none { expected = aimed }
+    expect saved_design(tab).river == expected
+    if first_wrong is some(month) {
+      expect news(tab) == paste_refusal(month)
+    } else {
+      expect not news(tab).contains("Month column")
+    }
+  }
+}
+
+test "a paste lies over the Month column wherever the cursor is in its block, and if it's too long" {
+  tab = open_january()
+  for (text, month) in [
+    ("15", Month.march),
+    ("March", Month.april),
+    ("Mar\t15\nMay\t15", Month.april),
+    ("Mar\t15\n\nMay\t15", Month.april),
+    ("15\t13\n".repeat(12), Month.march),
+  ] {
+    for (corner, column, keys) in [
+      (Month.march, -1, ["shift+right", "shift+down"]),
+      (Month.april, 0, ["shift+left", "shift+up"]),
+    ] {
+      click_cell(tab, corner, column)
+      for key in keys { tab.press(key) }
+      tab.paste(css(":focus"), text)
+      expect tab.is_disabled("Undo") and news(tab) == paste_refusal(month)
+    }
+  }
 }
