@@ -16,7 +16,9 @@ It's for concepts, and not for construction. The example sites are made up, and 
 3. Under **Ladder**, pick the pools, the slots or notches, and the resting bends. The section shows the drop, speed and churn of every step, and a fish swims up as far as it can. Choose low, usual or high water beside the months. Click a cell of the chart to see that species in that month, at the water that stops it, or a pool in the plan to make it a bend. **Suggest a ladder** looks for a small one that opens more months, and isn't sized for a species that it can't pass at all.
 4. Print the **Concept sheet**, or download its schedule and chart as CSV.
 
-A typed or pasted level may have any number of decimals. It's rounded to the nearest centimeter, with halves away from zero, and then has to be from -500 to 9000 m. A comma counts as the point, so 14,425 is 14.43, except where it could mark thousands: one digit from 1 to 9, a comma and exactly three digits, such as 1,810 or -1,810, is refused. So is anything with two marks, such as 1,808.50. A paste with a refused level changes nothing. Whatever is pasted over the month or the fall is ignored, and the rest is kept.
+A typed or pasted level may have any number of decimals. It's rounded to the nearest centimeter, with halves away from zero, and then has to be from -500 to 9000 m. A comma counts as the point, so 14,425 is 14.43, except where it could mark thousands: one digit from 1 to 9, a comma and exactly three digits, such as 1,810 or -1,810, is refused. So is anything with two marks, such as 1,808.50. A paste with a refused level changes nothing.
+
+A paste is kept only if each cell that falls on the Month column names that row's month, in full or by its first three or more letters, in any case, and ignoring spaces around it. Otherwise all of it is refused, and the message names the first such row. Whatever is pasted over the fall is ignored.
 
 The fish that you follow stays followed when others are removed. If it's removed itself, the first is followed, until Undo brings it back. An entry reaches only the species that it was made for, and changes nothing if another tab has since removed that one or opened another design.
 

@@ -1,8 +1,12 @@
 // The screen on which the river's levels are entered.
+import browser
 import fields
 import extra/data_table
+import extra/data_table/cells { Block }
+import extra/data_table/clipboard_text
 import extra/data_table/grid
 import widgets/toasts
+import ../rules/month_names { first_misnamed }
 import ../rules/reading { Reading, what_fits }
 import ../rules/river { Levels, Month, River }
 import ../rules/units { Meters }
@@ -67,6 +71,20 @@ fn refusal(entry: grid.Editing<Line>) -> Text? {
   "{entry.record.label}'s {level_name} level wasn't changed. Enter {what_fits}"
 }
 
+// Says why `text` can't be pasted at `block`, if it would lie over a month that it doesn't name.
+fn paste_refusal(text: Str, block: Block) -> Text? {
+  if block.left > 0 or text.is_empty() { return none }
+  rows = clipboard_text.read(text)
+  labels: List<Text> = match rows {
+    // A single value fills the block.
+    [[only]] => List.filled(block.bottom - block.top + 1, only)
+    else => rows.map(row => row.first() else "")
+  }
+
+  month = try first_misnamed(labels, block.top)
+  "Nothing was pasted, since what falls on {month.label} in the Month column doesn't name that month. Paste levels under their own headings, in the table's order of months."
+}
+
 pub view RiverLevels() {
   <div class="levels">
     <section class="panel">
@@ -126,6 +144,34 @@ view LevelGrid() {
   live cursor =
     grid.cursor(@table, can_edit: (_, field) => field is not "label" | "fall", on.edit: save(value))
   live refused = @cursor.editing.map(entry => refusal(entry)) else none
+  var refused_paste: Text? = none
+
+  // The grid would skip the Month column, and keep the rest.
+  fn check_paste(event: ClipboardEvent) {
+    if @cursor.editing is not none { return }
+    text = event.clipboard_data?.get_data("text/plain") else return
+    @refused_paste = paste_refusal(text, @cursor.block else return)
+    if @refused_paste is none { return }
+    event.prevent_default()
+    event.stop_propagation()
+  }
+
+  fn note_key(key: Str) {
+    // Clearing cells may bring the same news as before, which the task below wouldn't notice.
+    if key is "Delete" | "Backspace" { @refused_paste = none }
+  }
+
+  // A handler in the markup would come after the grid's, which keeps the keys that it uses.
+  fn listen_first(box: HTMLElement) {
+    box.on_paste(event => check_paste(event), capture: true)
+    box.on_keydown(event => note_key(event.key), capture: true)
+  }
+
+  task give_way_to_news {
+    restart on @cursor.news, @cursor.editing
+
+    @refused_paste = none
+  }
 
   // The message goes with the screen, so an entry that's left behind gets a toast too.
   <grid.Grid
@@ -134,6 +180,7 @@ view LevelGrid() {
     label="Levels by month"
     class="pin-first"
     style.max-height="48rem"
+    on.mount={listen_first(element)}
     on.focusout={if @refused is some(message) { toasts.show(message, kind: :warning) }}
   >
     view cell(line, field) {
@@ -151,6 +198,10 @@ view LevelGrid() {
 
   // The grid's own line doesn't name a typed level's month, or say what would fit a blank cell.
   <p class="news" role="status">
-    {@refused else @cursor.news.replace("This can't be blank.", "must be {what_fits}")}
+    {
+      @refused
+        else @refused_paste
+        else @cursor.news.replace("This can't be blank.", "must be {what_fits}")
+    }
   </p>
 }

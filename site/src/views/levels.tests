@@ -335,7 +335,7 @@ fn usual_levels(tab: BrowserTab, month: Month) -> Text {
   usual_cells(tab).chunks(4).list()[Int(month)][1..3].join(" ")
 }
 
-fn paste_refusal(month: Month) -> Text {
+fn misplaced_at(month: Month) -> Text {
   "Nothing was pasted, since what falls on {month.label} in the Month column doesn't name that month. Paste levels under their own headings, in the table's order of months."
 }
 
@@ -347,7 +347,7 @@ test "levels that are pasted over the months, or under the wrong months, are ref
   for text in [only_levels, from_october] {
     tab.paste(css(":focus"), text)
     expect usual_levels(tab, :january) == "14.42 12.86" and tab.is_disabled("Undo")
-    expect news(tab) == paste_refusal(:january)
+    expect news(tab) == misplaced_at(:january)
   }
 
   click_cell(tab, :january, 0)
@@ -364,7 +364,7 @@ test "levels are pasted with their months' names, unless one of those is wrong" 
   for wrong in ["Dec", "No", "11", ""] {
     tab.paste(css(":focus"), "{two_rows}{wrong}\t14.35\t12.70\n")
     expect tab.texts(css("td")) == before and tab.is_disabled("Undo")
-    expect news(tab) == paste_refusal(:november)
+    expect news(tab) == misplaced_at(:november)
   }
 
   tab.paste(css(":focus"), "{two_rows}November\t14.35\t12.70\n")
@@ -443,7 +443,7 @@ test "any paste changes just the levels that it's aimed at, or else is refused w
     if first_wrong is none { expected = aimed }
     expect saved_design(tab).river == expected
     if first_wrong is some(month) {
-      expect news(tab) == paste_refusal(month)
+      expect news(tab) == misplaced_at(month)
     } else {
       expect not news(tab).contains("Month column")
     }
@@ -466,7 +466,31 @@ test "a paste lies over the Month column wherever the cursor is in its block, an
       click_cell(tab, corner, column)
       for key in keys { tab.press(key) }
       tab.paste(css(":focus"), text)
-      expect tab.is_disabled("Undo") and news(tab) == paste_refusal(month)
+      expect tab.is_disabled("Undo") and news(tab) == misplaced_at(month)
     }
   }
+}
+
+test "a refused paste's message stays until there's newer news, even if that's the same as before" {
+  tab = open_january()
+  for keys in [["delete"], ["delete"], ["ctrl+c"], ["1", "enter"], ["2", "enter"]] {
+    tab.click(css("td", text: "January"))
+    tab.paste(css(":focus"), "15\t13")
+    tab.press("right")
+    expect news(tab) == misplaced_at(:january)
+    for key in keys { tab.press(key) }
+    expect not news(tab).contains("pasted")
+  }
+}
+
+test "the Month column has no say in an empty paste, or in one into an open entry" {
+  tab = open_january()
+  tab.click(css("td", text: "January"))
+  tab.paste(css(":focus"), "")
+  expect news(tab) == ""
+
+  for key in ["shift+right", "1"] { tab.press(key) }
+  tab.paste(css(":focus"), "4.5")
+  tab.press("enter")
+  expect usual_levels(tab, :january) == "14.50 12.86"
 }
