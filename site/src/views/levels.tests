@@ -494,3 +494,41 @@ test "the Month column has no say in an empty paste, or in one into an open entr
   tab.press("enter")
   expect usual_levels(tab, :january) == "14.50 12.86"
 }
+
+// Presses each of some keys, such as "down", and types each number among them a key at a time.
+fn press_keys(tab: BrowserTab, keys: Str) {
+  for word in keys.words() {
+    if word[0].is_digit() {
+      for character in word.chars { tab.press("{character}") }
+    } else {
+      tab.press(word)
+    }
+  }
+}
+
+fn has_cursor(tab: BrowserTab, month: Month, column: Int) -> Bool {
+  tab.count(css("tr[aria-rowindex=\"{Int(month) + 2}\"] td.is-current:nth-child({column + 2})"))
+    == 1
+}
+
+test "an arrow keeps a typed level and moves on, or stays at the table's edge" {
+  tab = open_january()
+  click_cell(tab, :july, 0)
+  press_keys(tab, "14 down 13.95 right 12.05 up 12.15 left 14.02 enter")
+  expect usual_levels(tab, :july) == "14.02 12.15" and usual_levels(tab, :august) == "13.95 12.05"
+
+  click_cell(tab, :december, 0)
+  press_keys(tab, "14.5 down")
+  expect usual_levels(tab, :december) == "14.50 12.82" and has_cursor(tab, :december, 0)
+}
+
+test "an arrow leaves a refused level open, and moves within a cell that F2 opened" {
+  tab = open_january()
+  click_cell(tab, :july, 0)
+  press_keys(tab, "1,810 down")
+  expect tab.value(css("td input:focus")) == "1,810" and tab.is_disabled("Undo")
+  expect news(tab).starts_with("July's upstream level wasn't changed.")
+
+  press_keys(tab, "escape f2 end left backspace 5 down")
+  expect usual_levels(tab, :july) == "14.50 12.13" and has_cursor(tab, :august, 0)
+}
