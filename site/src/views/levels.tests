@@ -532,3 +532,69 @@ test "an arrow leaves a refused level open, and moves within a cell that F2 open
   press_keys(tab, "escape f2 end left backspace 5 down")
   expect usual_levels(tab, :july) == "14.50 12.13" and has_cursor(tab, :august, 0)
 }
+
+table Arrow | rows: Int | columns: Int {
+  up        | -1        | 0
+  down      | 1         | 0
+  left      | 0         | -1
+  right     | 0         | 1
+}
+
+// Each entry follows the one before it, so whatever that left behind would show.
+test "however an entry is opened, each arrow saves it in its own cell, or moves within its text" {
+  set_time_limit(120s)
+  tab = open_january()
+  var expected = examples.mill_weir.river, entered = 20
+  for (month, column) in [(Month.january, 0), (Month.june, 3), (Month.december, 5)] {
+    for arrow in Arrow.all {
+      for opening in ["typing", "enter", "double click", "f2"] {
+        entered += 1
+        click_cell(tab, month, column)
+        match opening {
+          "typing" => {}
+          "double click" => tab.double_click(css("td.is-current"))
+          else => tab.press(opening)
+        }
+
+        if opening == "typing" {
+          press_keys(tab, "{entered}")
+        } else {
+          tab.type(css("td input"), "{entered}")
+        }
+
+        tab.press(arrow.name)
+        if opening != "typing" and arrow.rows == 0 {
+          expect saved_design(tab).river == expected and has_cursor(tab, month, column)
+          tab.press("0")
+          expect tab.value(css("td input"))
+            == (if arrow == :left { "{entered / 10}0{entered % 10}" } else { "{entered}0" })
+          tab.press("escape")
+        } else {
+          set_level(edit expected, month, column, Meters.units(entered * 100))
+          expect saved_design(tab).river == expected
+          next = Month.all[(Int(month) + arrow.rows).clamp(0, 11)]
+          expect has_cursor(tab, next, column + arrow.columns) and tab.is_focused(css("table"))
+        }
+      }
+    }
+  }
+}
+
+test "with any arrow, and any key held, a typed level is either one step or refused" {
+  set_time_limit(120s)
+  tab = open_january()
+  for arrow in Arrow.all {
+    for held in ["", "shift+", "ctrl+"] {
+      click_cell(tab, :june, 1)
+      press_keys(tab, "9999 {held}{arrow.name}")
+      expect tab.value(css("td input:focus")) == "9999" and tab.is_disabled("Undo")
+      expect news(tab).starts_with("June's downstream level wasn't changed.")
+
+      press_keys(tab, "backspace {held}{arrow.name}")
+      expect usual_levels(tab, :june) == "14.04 999.00"
+      expect has_cursor(tab, Month.all[5 + arrow.rows], 1 + arrow.columns)
+      tab.click("Undo")
+      expect saved_design(tab).river == examples.mill_weir.river and tab.is_disabled("Undo")
+    }
+  }
+}
