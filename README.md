@@ -18,6 +18,8 @@ It's for concepts, and not for construction. The example sites are made up, and 
 
 A typed or pasted level may have any number of decimals. It's rounded to the nearest centimeter, with halves away from zero, and then has to be from -500 to 9000 m. A comma counts as the point, so 14,425 is 14.43, except where it could mark thousands: one digit from 1 to 9, a comma and exactly three digits, such as 1,810 or -1,810, is refused. So is anything with two marks, such as 1,808.50. A paste with a refused level changes nothing.
 
+In the table, an arrow keeps an entry and moves one cell that way, or stays at the table's edge, even if Shift or Control is held. A refused entry stays open with its message, as it does on Enter. In a cell that was opened by Enter, F2 or a double click, Left and Right move within the text.
+
 A paste is kept only if each cell that falls on the Month column names that row's month, in full or by its first three or more letters, in any case, and ignoring spaces around it. Otherwise all of it is refused, and the message names the first such row. Whatever is pasted over the fall is ignored.
 
 The fish that you follow stays followed when others are removed. If it's removed itself, the first is followed, until Undo brings it back. An entry reaches only the species that it was made for, and changes nothing if another tab has since removed that one or opened another design.

@@ -2,7 +2,7 @@
 import browser
 import fields
 import extra/data_table
-import extra/data_table/cells { Block }
+import extra/data_table/cells { Block, Cell }
 import extra/data_table/clipboard_text
 import extra/data_table/grid
 import widgets/toasts
@@ -145,6 +145,7 @@ view LevelGrid() {
     grid.cursor(@table, can_edit: (_, field) => field is not "label" | "fall", on.edit: save(value))
   live refused = @cursor.editing.map(entry => refusal(entry)) else none
   var refused_paste: Text? = none
+  var was_opened_by_typing = false
 
   // The grid would skip the Month column, and keep the rest.
   fn check_paste(event: ClipboardEvent) {
@@ -157,14 +158,34 @@ view LevelGrid() {
   }
 
   fn note_key(key: Str) {
+    if @cursor.editing is none { @was_opened_by_typing = key is not "Enter" | "F2" }
+
     // Clearing cells may bring the same news as before, which the task below wouldn't notice.
     if key is "Delete" | "Backspace" { @refused_paste = none }
+  }
+
+  fn note_press() {
+    if @cursor.editing is none { @was_opened_by_typing = false }
+  }
+
+  // The grid leaves the arrows to the entry's field, where the next level would join this one.
+  fn leave_by_arrow(event: KeyEvent) {
+    move = cells.move_for(event.key, is_jump: false, is_right_to_left: false) else return
+    is_way_out = move is :up | :down or (move is :back | :forward and @was_opened_by_typing)
+    if @cursor.editing is none or not is_way_out { return }
+    event.prevent_default()
+    cell = @cursor.cell else return
+    last = Cell { line: @lines.size - 1, column: @columns.size - 1 }
+    if not @cursor.keep() { return }
+    Window.focus(@cursor.id)
+    @cursor.go_to(cell.after(move, last, page: 1))
   }
 
   // A handler in the markup would come after the grid's, which keeps the keys that it uses.
   fn listen_first(box: HTMLElement) {
     box.on_paste(event => check_paste(event), capture: true)
     box.on_keydown(event => note_key(event.key), capture: true)
+    box.on_pointerdown(_ => note_press(), capture: true)
   }
 
   task give_way_to_news {
@@ -181,6 +202,7 @@ view LevelGrid() {
     class="pin-first"
     style.max-height="48rem"
     on.mount={listen_first(element)}
+    on.keydown={leave_by_arrow(event)}
     on.focusout={if @refused is some(message) { toasts.show(message, kind: :warning) }}
   >
     view cell(line, field) {

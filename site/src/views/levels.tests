@@ -598,3 +598,12 @@ test "with any arrow, and any key held, a typed level is either one step or refu
     }
   }
 }
+
+test "on a phone, an arrow brings the next cell into view" {
+  tab = open_january()
+  tab.resize(390, 500)
+  press_keys(tab, "15 right 13 right 14 right 12 right 16 right {"14 down ".repeat(11)}")
+  cell = tab.bounding_box(css("td.is-current"))
+  expect has_cursor(tab, :december, 5)
+  expect cell.x + cell.width <= 390.0 and cell.y + cell.height <= 501.0
+}
