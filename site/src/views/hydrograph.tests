@@ -56,3 +56,50 @@ test "where a month's levels are equal, the upstream one is dragged" {
   raised = saved_design(tab).river.months[0]
   expect is_about(raised.upstream, 3.54) and raised.downstream == 3.42
 }
+
+// Drags from a place, and expects that just this side's level moves, and as far as the pointer.
+fn expect_catch(tab: BrowserTab, from: (F64, F64), by_finger: Bool, month: Month, side: Side) {
+  before = saved_design(tab).river
+  rise = 0.2 * (Axis(before).y(0) - Axis(before).y(1))
+  if by_finger {
+    tab.finger_down(css(graph), from.0, from.1)
+    tab.finger_move(css(graph), from.0, from.1 - rise)
+    tab.finger_up()
+  } else {
+    drag_down(tab, from, -rise)
+  }
+
+  var expected = copy before
+  edit levels = expected.months[Int(month)]
+  if side == :upstream { levels.upstream += 0.2 } else { levels.downstream += 0.2 }
+  expect saved_design(tab).river == expected
+  tab.click("Undo")
+}
+
+test "a press anywhere in reach takes the nearer point, and moves nothing else" {
+  set_time_limit(120s)
+  var sluice = examples.all[2]
+  falls: List<Meters> = [0, 0.01, -0.01, 0.04, 0.09, -0.09, 0.16]
+  for i, fall in falls {
+    sluice.river.months[i].downstream = sluice.river.months[i].upstream - fall
+  }
+
+  (window, by_finger) = each(((1400, 900), false), ((1024, 768), true))
+  tab = open_graph(sluice, window)
+  for month in Month.all[..falls.size] {
+    (x, upstream_y) = middle_of(tab, month, :upstream)
+    (_, downstream_y) = middle_of(tab, month, :downstream)
+    between = (upstream_y + downstream_y) / 2.0
+
+    // A point can be caught from 18 units away.
+    for from in [
+      (x, min(upstream_y, downstream_y) - 17.0),
+      (x - 9.0, between - 1.0),
+      (x + 9.0, between + 1.0),
+      (x, max(upstream_y, downstream_y) + 17.0),
+    ] {
+      is_upstream = (from.1 - upstream_y).abs() <= (from.1 - downstream_y).abs()
+      expect_catch(tab, from, by_finger, month, if is_upstream { :upstream } else { :downstream })
+    }
+  }
+}
