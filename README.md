@@ -22,6 +22,8 @@ In the table, an arrow keeps an entry and moves one cell that way, or stays at t
 
 A paste is kept only if each cell that falls on the Month column names that row's month, in full or by its first three or more letters, in any case, and ignoring spaces around it. Otherwise all of it is refused, and the message names the first such row. Whatever is pasted over the fall is ignored.
 
+In the graph, a press that could catch two points takes the one whose middle is nearer, and the upstream one on a tie.
+
 The fish that you follow stays followed when others are removed. If it's removed itself, the first is followed, until Undo brings it back. An entry reaches only the species that it was made for, and changes nothing if another tab has since removed that one or opened another design.
 
 The browser keeps one design, and saves it as you go. A level, a limit or a species' name is saved when you press Enter or leave its field, so a reload before that loses it. A browser that crashes may lose its last minute. **Save file** and **Open** are for keeping more. Undo lasts until the page is reloaded, or another tab changes the design.

@@ -12,7 +12,7 @@ polyline { fill: none; stroke: currentColor; stroke-width: 2.5 }
 
 /* The clear stroke makes a point easier to catch. */
 circle { fill: currentColor; stroke: transparent; stroke-width: 22; cursor: ns-resize }
-circle:hover { stroke: color-mix(in srgb, currentColor 20%, transparent) }
+circle.lit { stroke: color-mix(in srgb, currentColor 20%, transparent) }
 
 /* Beside the table, or on a phone, the graph is drawn smaller, so its words are set larger. */
 @container (max-width: 44rem) {

@@ -1,4 +1,5 @@
 // A graph of the river's levels, whose usual points can be dragged.
+import page
 import ../rules/river { Level, Month, River, Side, Water }
 import ../rules/units { Meters, nearest }
 import ../state/project
@@ -33,8 +34,12 @@ fn Axis.level_at(self, y: F64) -> Level? {
 
 fn month_x(month: Month) -> F64 { left + (width - left) * (F64(Int(month)) + 0.5) / 12.0 }
 
+fn point_y(month: Month, side: Side, axis: Axis) -> F64 {
+  axis.y(side.level(project.river.at(month, :usual)))
+}
+
 fn points(side: Side, axis: Axis) -> List<Text> {
-  Month.all.map(month => "{month_x(month)},{axis.y(side.level(project.river.at(month, :usual)))}")
+  Month.all.map(month => "{month_x(month)},{point_y(month, side, axis)}")
 }
 
 // Goes along the top of a side's range, and back along its bottom.
@@ -44,12 +49,24 @@ fn range_outline(side: Side, axis: Axis) -> Text {
   (highest + lowest.reversed()).join(" ")
 }
 
+// How far down the graph a pointer is, in the graph's own units.
+fn pointer_y(event: PointerEvent) -> F64 {
+  frame = page.rect(".hydrograph") else panic("the graph is drawn")
+  (event.client_y - frame.y) * height / frame.height
+}
+
+// A month's points may overlap, and the browser then picks the one that's drawn last.
+fn nearer_side(month: Month, axis: Axis, y: F64) -> Side {
+  (upstream, downstream) = (point_y(month, :upstream, axis), point_y(month, :downstream, axis))
+  if (y - upstream).abs() <= (y - downstream).abs() { :upstream } else { :downstream }
+}
+
 // The axis stays as it was when the point was picked up, or the point would slip from the pointer.
-// `grip` is how many pixels below its middle the point was caught.
+// `grip` is how far below its middle the point was caught.
 data Drag { month: Month, side: Side, axis: Axis, grip: F64 }
 
 fn Drag.move_to(self, y: F64) {
-  level = @axis.level_at(y) else return
+  level = @axis.level_at(y - @grip) else return
   project.adjust(it => {
     edit levels = it.river.months[Int(@month)]
     if @side == :upstream { levels.upstream = level } else { levels.downstream = level }
@@ -58,7 +75,16 @@ fn Drag.move_to(self, y: F64) {
 
 pub view Hydrograph() {
   var drag: Drag? = none
+  var hovered: (Month, Side)? = none
   live axis = @drag?.axis else Axis(project.river)
+  live lit = if @drag is some(drag) { some((drag.month, drag.side)) } else { @hovered }
+
+  fn pick_up(month: Month, event: PointerEvent) {
+    if event.button != 0 { return }
+    y = pointer_y(event)
+    side = nearer_side(month, @axis, y)
+    @drag = Drag { month, side, axis: @axis, grip: y - point_y(month, side, @axis) }
+  }
 
   fn let_go() {
     @drag = none
@@ -70,9 +96,7 @@ pub view Hydrograph() {
     viewBox="0 0 {width} {height}"
     role="img"
     aria-label="A graph of the levels in the table"
-    on.pointermove={
-      if @drag is some(drag) { drag.move_to((event.y - drag.grip) * height / event.height) }
-    }
+    on.pointermove={if @drag is some(drag) { drag.move_to(pointer_y(event)) }}
     on.pointerup={let_go()}
     on.pointercancel={let_go()}
   >
@@ -89,15 +113,13 @@ pub view Hydrograph() {
       for month in Month.all {
         <circle
           class="{side.name} {month.name}"
+          class.lit={@lit == (month, side)}
           cx={month_x(month)}
-          cy={@axis.y(side.level(project.river.at(month, :usual)))}
+          cy={point_y(month, side, @axis)}
           r="7"
-          on.pointerdown={
-            if event.button == 0 {
-              @drag = Drag { month, side, axis: @axis, grip: event.y - event.height / 2.0 }
-            }
-          }
-          on.pointermove={}
+          on.pointerdown={pick_up(month, event)}
+          on.pointermove={@hovered = (month, nearer_side(month, @axis, pointer_y(event)))}
+          on.pointerout={@hovered = none}
         />
       }
     }

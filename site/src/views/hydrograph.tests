@@ -79,7 +79,7 @@ fn expect_catch(tab: BrowserTab, from: (F64, F64), by_finger: Bool, month: Month
 test "a press anywhere in reach takes the nearer point, and moves nothing else" {
   set_time_limit(120s)
   var sluice = examples.all[2]
-  falls: List<Meters> = [0, 0.01, -0.01, 0.04, 0.09, -0.09, 0.16]
+  falls: List<Meters> = [0, 0.01, -0.01, 0.04, 0.09, -0.09, 0.13]
   for i, fall in falls {
     sluice.river.months[i].downstream = sluice.river.months[i].upstream - fall
   }
@@ -101,5 +101,22 @@ test "a press anywhere in reach takes the nearer point, and moves nothing else" 
       is_upstream = (from.1 - upstream_y).abs() <= (from.1 - downstream_y).abs()
       expect_catch(tab, from, by_finger, month, if is_upstream { :upstream } else { :downstream })
     }
+  }
+}
+
+test "the point that's lit is the one that a press would take, or has taken" {
+  var sluice = examples.all[2]
+  sluice.river.months[0].downstream = 3.36
+  tab = open_graph(sluice)
+  for side in Side.all {
+    (x, y) = middle_of(tab, :january, side)
+    tab.point_at(css(graph), x, y)
+    expect tab.count(css(".lit")) == 1 and tab.count(css(".lit.january.{side.name}")) == 1
+    tab.pointer_down()
+    tab.point_at(css(graph), x + 100.0, y)
+    expect tab.count(css(".lit")) == 1 and tab.count(css(".lit.january.{side.name}")) == 1
+    tab.pointer_up()
+    tab.point_at(css(graph), 400.0, 470.0)
+    expect tab.count(css(".lit")) == 0
   }
 }
