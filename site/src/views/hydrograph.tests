@@ -120,3 +120,24 @@ test "the point that's lit is the one that a press would take, or has taken" {
     expect tab.count(css(".lit")) == 0
   }
 }
+
+test "a second finger neither moves a held point nor lets it go" {
+  tab = open_graph(examples.mill_weir, (1024, 768))
+  (x, y) = middle_of(tab, :may, :upstream)
+  (january_x, january_y) = middle_of(tab, :january, :downstream)
+  tab.finger_down(css(graph), x, y)
+  for second_y in [january_y + 90.0, january_y] {
+    tab.finger_down(css(graph), january_x, second_y, finger: 2)
+    tab.finger_move(css(graph), january_x, second_y + in_units(tab, 20.0), finger: 2)
+    tab.finger_up(finger: 2)
+    expect saved_design(tab).river == examples.mill_weir.river
+  }
+
+  tab.finger_move(css(graph), x, y - 20.0)
+  tab.finger_up()
+  var expected = examples.mill_weir.river
+  expected.months[4].upstream = 14.26
+  expect saved_design(tab).river == expected
+  tab.click("Undo")
+  expect saved_design(tab).river == examples.mill_weir.river and tab.is_disabled("Undo")
+}
