@@ -1,3 +1,4 @@
+import random
 import test_tabs { BrowserTab, css, role }
 import ../helpers { number_in, open_design, saved_design }
 import ../rules/design { Design }
@@ -140,4 +141,64 @@ test "a second finger neither moves a held point nor lets it go" {
   expect saved_design(tab).river == expected
   tab.click("Undo")
   expect saved_design(tab).river == examples.mill_weir.river and tab.is_disabled("Undo")
+}
+
+test "whatever three fingers do, a point follows just the one that took it, as one step" {
+  set_time_limit(120s)
+  tab = open_graph(examples.mill_weir, (1024, 768))
+  scale = Axis(examples.mill_weir.river)
+  var is_down = [false; 3], holder: Int? = none, dice = random.new(4)
+  var expected = examples.mill_weir.river, steps: List<River> = [examples.mill_weir.river]
+  for _ in 0..90 {
+    i = dice.below(3)
+    month = [Month.february, Month.june, Month.november][i]
+    if not is_down[i] {
+      is_on_point = dice.below(3) > 0
+      level: Meters = if is_on_point { expected.months[Int(month)].upstream } else { 13.3 }
+      tab.finger_down(css(graph), month_x(month), scale.y(level), finger: i + 1)
+      is_down[i] = true
+      if is_on_point and holder is none { holder = i }
+    } else if dice.below(5) < 3 {
+      // This stays within the year's range, so that the axis does too.
+      level = Meters.units(1380 + dice.below(60))
+      tab.finger_move(css(graph), month_x(month), scale.y(level), finger: i + 1)
+      if holder == i { expected.months[Int(month)].upstream = level }
+    } else {
+      tab.finger_up(finger: i + 1)
+      is_down[i] = false
+      if holder == i {
+        holder = none
+        if steps.last() != expected { steps.push(expected) }
+      }
+    }
+
+    expect saved_design(tab).river == expected
+  }
+
+  tab.cancel_touch()
+  if steps.last() != expected { steps.push(expected) }
+  expect steps.size > 5
+  for earlier in reverse steps[..steps.size - 1] {
+    tab.click("Undo")
+    expect saved_design(tab).river == earlier
+  }
+
+  expect tab.is_disabled("Undo")
+}
+
+test "a finger and the mouse don't take a point from each other" {
+  tab = open_graph(examples.mill_weir)
+  (may, march) = (middle_of(tab, :may, :upstream), middle_of(tab, :march, :upstream))
+  tab.finger_down(css(graph), may.0, may.1)
+  drag_down(tab, march, 20.0)
+  tab.finger_up()
+
+  tab.point_at(css(graph), may.0, may.1)
+  tab.pointer_down()
+  tab.finger_down(css(graph), march.0, march.1)
+  tab.finger_move(css(graph), march.0, march.1 + 20.0)
+  tab.cancel_touch()
+  expect tab.is_disabled("Undo")
+  tab.point_at(css(graph), may.0, may.1 - 20.0)
+  expect saved_design(tab).river.months[4].upstream == 14.26
 }
