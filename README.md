@@ -22,7 +22,7 @@ In the table, an arrow keeps an entry and moves one cell that way, or stays at t
 
 A paste is kept only if each cell that falls on the Month column names that row's month, in full or by its first three or more letters, in any case, and ignoring spaces around it. Otherwise all of it is refused, and the message names the first such row. Whatever is pasted over the fall is ignored.
 
-In the graph, a press that could catch two points takes the one whose middle is nearer, and the upstream one on a tie.
+In the graph, a press that could catch two points takes the one whose middle is nearer, and the upstream one on a tie. A point follows only the finger or the mouse that took it, until that one lifts, and meanwhile no other changes anything on the graph.
 
 The fish that you follow stays followed when others are removed. If it's removed itself, the first is followed, until Undo brings it back. An entry reaches only the species that it was made for, and changes nothing if another tab has since removed that one or opened another design.
 

@@ -63,7 +63,7 @@ fn nearer_side(month: Month, axis: Axis, y: F64) -> Side {
 
 // The axis stays as it was when the point was picked up, or the point would slip from the pointer.
 // `grip` is how far below its middle the point was caught.
-data Drag { month: Month, side: Side, axis: Axis, grip: F64 }
+data Drag { pointer_id: Int, month: Month, side: Side, axis: Axis, grip: F64 }
 
 fn Drag.move_to(self, y: F64) {
   level = @axis.level_at(y - @grip) else return
@@ -80,13 +80,19 @@ pub view Hydrograph() {
   live lit = if @drag is some(drag) { some((drag.month, drag.side)) } else { @hovered }
 
   fn pick_up(month: Month, event: PointerEvent) {
-    if event.button != 0 { return }
+    if event.button != 0 or @drag is not none { return }
     y = pointer_y(event)
     side = nearer_side(month, @axis, y)
-    @drag = Drag { month, side, axis: @axis, grip: y - point_y(month, side, @axis) }
+    grip = y - point_y(month, side, @axis)
+    @drag = Drag { pointer_id: event.id, month, side, axis: @axis, grip }
   }
 
-  fn let_go() {
+  fn follow(event: PointerEvent) {
+    if @drag is some(drag) and drag.pointer_id == event.id { drag.move_to(pointer_y(event)) }
+  }
+
+  fn let_go(event: PointerEvent) {
+    if @drag?.pointer_id != event.id { return }
     @drag = none
     project.finish_adjusting()
   }
@@ -96,9 +102,9 @@ pub view Hydrograph() {
     viewBox="0 0 {width} {height}"
     role="img"
     aria-label="A graph of the levels in the table"
-    on.pointermove={if @drag is some(drag) { drag.move_to(pointer_y(event)) }}
-    on.pointerup={let_go()}
-    on.pointercancel={let_go()}
+    on.pointermove={follow(event)}
+    on.pointerup={let_go(event)}
+    on.pointercancel={let_go(event)}
   >
     <Rulings axis={@axis}/>
     <polygon
