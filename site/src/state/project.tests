@@ -1,10 +1,11 @@
-import test_tabs { BrowserTab }
-import ../helpers { open_design }
+import random
+import test_tabs { BrowserTab, css, role }
+import ../helpers { number_in, open_design, saved_design }
 
 with test_tabs
 
 fn open_weir() -> BrowserTab {
-  tab = open_design(saved: examples.mill_weir)
+  tab = open_design(saved: examples.mill_weir.numbered_from(1))
   tab.resize(1400, 900)
   tab
 }
@@ -23,4 +24,150 @@ test "a new name, and then a press on a slider's track, are two steps" {
   expect name_and_pools(tab) == "Alder Mill Weir, 10" and tab.is_disabled("Undo")
   tab.click("Redo")
   expect name_and_pools(tab) == "Otter Weir, 10"
+}
+
+// Expects that Undo goes back through just these designs, and that Redo comes forward through them.
+fn expect_steps(tab: BrowserTab, designs: [Design]) {
+  for earlier in reverse designs[..designs.size - 1] {
+    tab.click("Undo")
+    expect saved_design(tab) == earlier
+  }
+
+  expect tab.is_disabled("Undo")
+  for later in designs[1..] {
+    tab.click("Redo")
+    expect saved_design(tab) == later
+  }
+
+  expect tab.is_disabled("Redo")
+}
+
+// Presses at the first of some places, goes through the rest, and lets go.
+fn stroke(tab: BrowserTab, target: Str, places: [(F64, F64)], by_finger: Bool) {
+  (x, y) = places[0]
+  if by_finger {
+    tab.finger_down(target, x, y)
+    for (next_x, next_y) in places[1..] { tab.finger_move(target, next_x, next_y) }
+    tab.finger_up()
+  } else {
+    tab.point_at(target, x, y)
+    tab.pointer_down()
+    for (next_x, next_y) in places[1..] { tab.point_at(target, next_x, next_y) }
+    tab.pointer_up()
+  }
+}
+
+type Gesture = click | tap | mouse_drag | finger_drag | key
+
+// Moves a slider toward whichever end is further off.
+fn slide(tab: BrowserTab, label: Str, gesture: Gesture) {
+  slider = "[aria-label=\"{label}\"]"
+  middle = (number_in(tab, slider, "min") + number_in(tab, slider, "max")) / 2.0
+  is_low = (tab.value(label).to_float() else panic("a slider has a number")) < middle
+  width = tab.bounding_box(label).width
+  end = (width * (if is_low { 0.8 } else { 0.2 }), 10.0)
+  match gesture {
+    :click | :tap => stroke(tab, label, [end], gesture == :tap)
+    :mouse_drag | :finger_drag =>
+      stroke(tab, label, [(width / 2.0, 10.0), end], gesture == :finger_drag)
+    :key => tab.press_in(label, if is_low { "right" } else { "left" })
+  }
+}
+
+fn drag_point(tab: BrowserTab, by_finger: Bool, distances: [F64]) {
+  (x, y) = (number_in(tab, ".upstream.may", "cx"), number_in(tab, ".upstream.may", "cy"))
+  stroke(tab, css(".hydrograph"), distances.map(down => (x, y + down)), by_finger)
+}
+
+test "each gesture on each slider is a step of its own, whatever comes before and after it" {
+  set_time_limit(120s)
+  tab = open_design(saved: examples.all[1].numbered_from(1))
+  tab.resize(1400, 1200)
+  gesture = each(Gesture.all)
+  var designs: List<Design> = [saved_design(tab)], dice = random.new(5)
+  labels = tab.texts(css(".slider span"))
+  for label in labels {
+    tab.type("Site name", label)
+    designs.push(saved_design(tab))
+    slide(tab, label, gesture)
+    designs.push(saved_design(tab))
+    if dice.below(2) == 0 { continue }
+    slide(tab, labels[dice.below(labels.size)], Gesture.all[dice.below(Gesture.all.size)])
+    designs.push(saved_design(tab))
+  }
+
+  expect_steps(tab, designs)
+}
+
+test "a name, a drag in the graph and a typed level are each a step of their own" {
+  set_time_limit(120s)
+  tab = open_weir()
+  tab.click(role(:tab, "River levels"))
+  var designs: List<Design> = [saved_design(tab)]
+  for by_finger in [false, true] {
+    tab.type("Site name", "Weir {designs.size}")
+    designs.push(saved_design(tab))
+    for _ in 0..2 {
+      drag_point(tab, by_finger, [0.0, 5.0, 10.0])
+      designs.push(saved_design(tab))
+    }
+
+    tab.type("Site name", "Weir {designs.size}")
+    designs.push(saved_design(tab))
+    tab.tap(css("td", text: "January"))
+    for key in ["right", "1", "{designs.size % 10}", "down"] { tab.press(key) }
+    designs.push(saved_design(tab))
+  }
+
+  expect_steps(tab, designs)
+}
+
+test "Enter ends a name's step" {
+  tab = open_weir()
+  for name in ["Otter Weir", "Heron Weir"] {
+    tab.type("Site name", name)
+    tab.press("enter")
+  }
+
+  tab.click("Undo")
+  expect tab.value("Site name") == "Otter Weir"
+}
+
+test "a drag that the browser cuts short is over" {
+  tab = open_weir()
+  at_first = saved_design(tab)
+  tab.finger_down("Pool count", 100.0, 10.0)
+  tab.finger_move("Pool count", 160.0, 10.0)
+  tab.cancel_touch()
+  cut_short = saved_design(tab)
+  slide(tab, "Pool count", :click)
+  expect_steps(tab, [at_first, cut_short, saved_design(tab)])
+}
+
+test "a slider that's held doesn't share a step with another, or take back what that did" {
+  tab = open_weir()
+  at_first = saved_design(tab)
+  tab.point_at("Resting bends", 100.0, 10.0)
+  tab.pointer_down()
+  bent = saved_design(tab)
+  slide(tab, "Pool count", :finger_drag)
+  tab.pointer_up()
+  expect saved_design(tab).ladder.bend_count() == bent.ladder.bend_count()
+  expect_steps(tab, [at_first, bent, saved_design(tab)])
+}
+
+test "a drag or a name that ends as it began leaves no step, and keeps what there is to redo" {
+  tab = open_weir()
+  tab.type("Pool count", "40")
+  tab.type("Pool width", "300")
+  tab.click("Undo")
+  width = tab.bounding_box("Pool count").width
+  stroke(tab, "Pool count", [(width - 2.0, 10.0), (width / 2.0, 10.0), (width, 10.0)], false)
+  tab.click(role(:tab, "River levels"))
+  drag_point(tab, false, [0.0, 30.0, 0.0])
+  tab.focus("Site name")
+  for key in ["end", "x", "backspace"] { tab.press(key) }
+  expect tab.is_enabled("Redo")
+  tab.click("Undo")
+  expect saved_design(tab).ladder == examples.mill_weir.ladder and tab.is_disabled("Undo")
 }
