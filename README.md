@@ -24,6 +24,8 @@ A paste is kept only if each cell that falls on the Month column names that row'
 
 In the graph, a press that could catch two points takes the one whose middle is nearer, and the upstream one on a tie. A point follows only the finger or the mouse that took it, until that one lifts, and meanwhile no other changes anything on the graph.
 
+One Undo takes back one change, and changes to two different controls are always separate steps. A whole drag is one step, and so is a name that's typed in one go, up to Enter or leaving its field. One that ends as it began is no step at all. If another control changes the design in the middle of a drag, as a second hand can, the drag is a step on each side of that.
+
 The fish that you follow stays followed when others are removed. If it's removed itself, the first is followed, until Undo brings it back. An entry reaches only the species that it was made for, and changes nothing if another tab has since removed that one or opened another design.
 
 The browser keeps one design, and saves it as you go. A level, a limit or a species' name is saved when you press Enter or leave its field, so a reload before that loses it. A browser that crashes may lose its last minute. **Save file** and **Open** are for keeping more. Undo lasts until the page is reloaded, or another tab changes the design.

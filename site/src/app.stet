@@ -68,8 +68,9 @@ view Masthead() {
       aria-label="Site name"
       placeholder="Name this site"
       value={project.current.site}
-      on.input={project.adjust(it => it.site = copy value)}
-      on.blur={project.finish_adjusting()}
+      on.input={project.adjust(:site_name, it => it.site = copy value)}
+      on.keydown.enter={project.finish_adjusting(:site_name)}
+      on.blur={project.finish_adjusting(:site_name)}
     />
     <tabs.Tabs
       id="screens"

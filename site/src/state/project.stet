@@ -17,18 +17,32 @@ live store = storage.slot(
 
 var history = History<Design>.new()
 
-// While a drag or a burst of typing is under way, this is the step that it has in the history.
-var adjusted_from: Design? = none
+// The controls that change the design bit by bit, in a drag or a burst of typing.
+pub type Control =
+  | site_name
+  | graph
+  | pool_count
+  | bend_count
+  | pool_length
+  | pool_width
+  | pool_depth
+  | opening_width
+  | notch_sill
+
+// A step that's under way. It joins the history when it ends, if it has changed anything by then.
+data Adjustment { control: Control, from: Design }
+
+var adjustment: Adjustment? = none
 
 pub live current = @store.value
-pub live before_adjusting = @adjusted_from else @current
 pub live ladder = @current.ladder
 pub live river = @current.river
 pub live species = @current.species
 pub live flows = Year(@ladder, @river)
 pub live tally = @flows.tally(@species)
-pub live can_undo = @history.can_undo()
-pub live can_redo = @history.can_redo()
+live has_adjusted = @adjustment is some(open) and open.from != @current
+pub live can_undo = @has_adjusted or @history.can_undo()
+pub live can_redo = not @has_adjusted and @history.can_redo()
 pub live is_unreadable = @store.is_unreadable
 
 // An id is random, since a counter in the design would go back with Undo and give one out again.
@@ -36,35 +50,47 @@ pub fn new_species_id() -> SpeciesId { 1 + clock.random_id(1 << 52) }
 
 // Makes a change that's one step for Undo.
 pub fn change(make_change: pure fn(edit Design)) {
-  finish_adjusting()
-  adjust(make_change)
-  finish_adjusting()
-}
-
-// Makes a change that shares its step with the others before the next `finish_adjusting`.
-pub fn adjust(make_change: pure fn(edit Design)) {
-  before = copy @store.value
+  before = copy @current
+  end_step(before)
   @store.change(make_change)
-  if @adjusted_from is not none or @store.value == before { return }
-  @history.record(before)
-  @adjusted_from = before
+  if @current != before { @history.record(before) }
 }
 
-pub fn finish_adjusting() { @adjusted_from = none }
+// Makes a change that shares its step with the control's next ones, until its `finish_adjusting` or
+// any other change. The focus can't say when that is, since it moves late, or for a finger never.
+pub fn adjust(control: Control, make_change: pure fn(edit Design)) {
+  before = copy @current
+  @store.change(make_change)
+  if @adjustment?.control == control or @current == before { return }
+  end_step(before)
+  @adjustment = Adjustment { control, from: before }
+}
+
+pub fn before_adjusting(control: Control) -> Design {
+  if @adjustment is some(open) and open.control == control { open.from } else { @current }
+}
+
+pub fn finish_adjusting(control: Control) {
+  if @adjustment?.control == control { end_step(@current) }
+}
+
+fn end_step(reached: Design) {
+  if @adjustment.take() is some(ended) and ended.from != reached { @history.record(ended.from) }
+}
 
 pub fn undo_change() {
   var restored = copy @current
+  end_step(restored)
   if @history.undo(edit restored) { @store.set(restored) }
-  finish_adjusting()
 }
 
 pub fn redo_change() {
   var restored = copy @current
+  end_step(restored)
   if @history.redo(edit restored) { @store.set(restored) }
-  finish_adjusting()
 }
 
 fn forget_history() {
   @history.clear()
-  finish_adjusting()
+  @adjustment = none
 }

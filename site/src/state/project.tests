@@ -89,8 +89,11 @@ test "each gesture on each slider is a step of its own, whatever comes before an
   for label in labels {
     tab.type("Site name", label)
     designs.push(saved_design(tab))
-    slide(tab, label, gesture)
-    designs.push(saved_design(tab))
+    for _ in 0..2 {
+      slide(tab, label, gesture)
+      designs.push(saved_design(tab))
+    }
+
     if dice.below(2) == 0 { continue }
     slide(tab, labels[dice.below(labels.size)], Gesture.all[dice.below(Gesture.all.size)])
     designs.push(saved_design(tab))

@@ -3,7 +3,7 @@ import ../rules/ladder { OpeningKind, PoolCount, max_pools }
 import ../rules/river { Month }
 import ../rules/units { Meters }
 import ../rules/wording
-import ../state/project
+import ../state/project { Control }
 
 pub view Controls() {
   <PoolControls/>
@@ -32,8 +32,8 @@ pub view Warnings() {
 
 // A drag may pass a count that's too small for the bends, so each move starts from where it began.
 fn slide_pool_count(count: PoolCount) {
-  pools = copy project.before_adjusting.ladder.pools
-  project.adjust(it => {
+  pools = copy project.before_adjusting(:pool_count).ladder.pools
+  project.adjust(:pool_count, it => {
     it.ladder.pools = copy pools
     it.ladder.set_pool_count(count)
   })
@@ -45,6 +45,7 @@ view PoolControls() {
   <fieldset>
     <legend>"Pools"</legend>
     <Slider
+      control={:pool_count}
       label="Pool count"
       shown="{built.pools.size}"
       amount={built.pools.size}
@@ -53,33 +54,37 @@ view PoolControls() {
       on.slide={slide_pool_count(value)}
     />
     <Slider
+      control={:bend_count}
       label="Resting bends"
       shown="{built.bend_count()}"
       amount={built.bend_count()}
       least={0}
       most={built.pools.size}
-      on.slide={project.adjust(it => it.ladder.set_bend_count(value))}
+      on.slide={project.adjust(:bend_count, it => it.ladder.set_bend_count(value))}
     />
     <Length
+      control={:pool_length}
       label="Pool length"
       amount={built.pool_length}
       least={1}
       most={6}
-      on.slide={project.adjust(it => it.ladder.pool_length = value)}
+      on.slide={project.adjust(:pool_length, it => it.ladder.pool_length = value)}
     />
     <Length
+      control={:pool_width}
       label="Pool width"
       amount={built.pool_width}
       least={0.8}
       most={4}
-      on.slide={project.adjust(it => it.ladder.pool_width = value)}
+      on.slide={project.adjust(:pool_width, it => it.ladder.pool_width = value)}
     />
     <Length
+      control={:pool_depth}
       label="Pool depth"
       amount={built.pool_depth}
       least={0.4}
       most={2.5}
-      on.slide={project.adjust(it => it.ladder.pool_depth = value)}
+      on.slide={project.adjust(:pool_depth, it => it.ladder.pool_depth = value)}
     />
   </fieldset>
 }
@@ -108,27 +113,30 @@ view OpeningControls() {
       }
     </div>
     <Length
+      control={:opening_width}
       label="Opening width"
       amount={built.opening_width}
       least={0.1}
       most={0.8}
-      on.slide={project.adjust(it => it.ladder.opening_width = value)}
+      on.slide={project.adjust(:opening_width, it => it.ladder.opening_width = value)}
     />
     if built.opening == :notch {
       <Length
+        control={:notch_sill}
         label="Sill height"
         amount={built.notch_sill}
         least={0.1}
         most={1.5}
-        on.slide={project.adjust(it => it.ladder.notch_sill = value)}
+        on.slide={project.adjust(:notch_sill, it => it.ladder.notch_sill = value)}
       />
     }
   </fieldset>
 }
 
 // The slider counts in centimeters.
-view Length(label: Str, amount: Meters, least: Meters, most: Meters, on.slide: Meters) {
+view Length(control: Control, label: Str, amount: Meters, least: Meters, most: Meters, on.slide: Meters) {
   <Slider
+    control={control}
     label={label}
     shown="{amount} m"
     amount={amount.units}
@@ -140,6 +148,7 @@ view Length(label: Str, amount: Meters, least: Meters, most: Meters, on.slide: M
 }
 
 view Slider(
+  control: Control,
   label: Str,
   shown: Str,
   amount: Int,
@@ -160,8 +169,9 @@ view Slider(
       step={step}
       value={amount}
       on.input={on.slide(value)}
-      on.change={project.finish_adjusting()}
-      on.pointerup={project.finish_adjusting()}
+      on.change={project.finish_adjusting(control)}
+      on.pointerup={project.finish_adjusting(control)}
+      on.pointercancel={project.finish_adjusting(control)}
     />
   </label>
 }

@@ -67,7 +67,7 @@ data Drag { pointer_id: Int, month: Month, side: Side, axis: Axis, grip: F64 }
 
 fn Drag.move_to(self, y: F64) {
   level = @axis.level_at(y - @grip) else return
-  project.adjust(it => {
+  project.adjust(:graph, it => {
     edit levels = it.river.months[Int(@month)]
     if @side == :upstream { levels.upstream = level } else { levels.downstream = level }
   })
@@ -94,7 +94,7 @@ pub view Hydrograph() {
   fn let_go(event: PointerEvent) {
     if @drag?.pointer_id != event.id { return }
     @drag = none
-    project.finish_adjusting()
+    project.finish_adjusting(:graph)
   }
 
   <svg
