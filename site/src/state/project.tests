@@ -1,3 +1,4 @@
+import json
 import random
 import test_tabs { BrowserTab, css, role }
 import ../helpers { number_in, open_design, saved_design }
@@ -173,4 +174,19 @@ test "a drag or a name that ends as it began leaves no step, and keeps what ther
   expect tab.is_enabled("Redo")
   tab.click("Undo")
   expect saved_design(tab).ladder == examples.mill_weir.ladder and tab.is_disabled("Undo")
+}
+
+test "Undo leaves alone another tab's change, even if this tab hasn't heard of it yet" {
+  tab = open_weir()
+  tab.type("Pool count", "12")
+  for (control, name) in [
+    ("Notches", "Otter"), ("Pool width", "Heron"), ("Redo", "Tern"), ("Undo", "Coot"),
+  ] {
+    if control == "Undo" { tab.click("Notches") }
+    theirs = Design { ..saved_design(tab), site: name }
+    tab.store(:local, "design", json.encode(theirs), is_heard: false)
+    tab.click(control)
+    if tab.is_enabled("Undo") { tab.click("Undo") }
+    expect saved_design(tab) == theirs and tab.is_disabled("Undo")
+  }
 }
