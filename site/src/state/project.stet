@@ -48,9 +48,15 @@ pub live is_unreadable = @store.is_unreadable
 // An id is random, since a counter in the design would go back with Undo and give one out again.
 pub fn new_species_id() -> SpeciesId { 1 + clock.random_id(1 << 52) }
 
+// Another tab may have made a change that this one hasn't heard of, and no step may include that.
+fn newest() -> Design {
+  @store.read_again()
+  @current
+}
+
 // Makes a change that's one step for Undo.
 pub fn change(make_change: pure fn(edit Design)) {
-  before = copy @current
+  before = newest()
   end_step(before)
   @store.change(make_change)
   if @current != before { @history.record(before) }
@@ -59,7 +65,7 @@ pub fn change(make_change: pure fn(edit Design)) {
 // Makes a change that shares its step with the control's next ones, until its `finish_adjusting` or
 // any other change. The focus can't say when that is, since it moves late, or for a finger never.
 pub fn adjust(control: Control, make_change: pure fn(edit Design)) {
-  before = copy @current
+  before = newest()
   @store.change(make_change)
   if @adjustment?.control == control or @current == before { return }
   end_step(before)
@@ -79,13 +85,13 @@ fn end_step(reached: Design) {
 }
 
 pub fn undo_change() {
-  var restored = copy @current
+  var restored = newest()
   end_step(restored)
   if @history.undo(edit restored) { @store.set(restored) }
 }
 
 pub fn redo_change() {
-  var restored = copy @current
+  var restored = newest()
   end_step(restored)
   if @history.redo(edit restored) { @store.set(restored) }
 }

@@ -190,3 +190,14 @@ test "Undo leaves alone another tab's change, even if this tab hasn't heard of i
     expect saved_design(tab) == theirs and tab.is_disabled("Undo")
   }
 }
+
+test "changes that can't be saved still add up, and are undone one at a time" {
+  tab = open_weir()
+  tab.set_storage_full(true)
+  tab.type("Site name", "Otter Weir")
+  tab.click("Pool count")
+  tab.click("Notches")
+  expect name_and_pools(tab) == "Otter Weir, 21"
+  for _ in 0..2 { tab.click("Undo") }
+  expect name_and_pools(tab) == "Otter Weir, 10"
+}
