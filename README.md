@@ -48,6 +48,18 @@ On the concept sheet and in the CSV file, the schedule gives drops and water lev
 - A drop is the step between the levels on its two sides, as they're listed, with the river at each end. It isn't rounded by itself, because the drops have to add up to the fall: Alder Mill Weir's eleven drops of about 164 mm would each be 0.16, and make 1.76 m of a 1.80 m fall. So equal drops may be listed a centimeter apart, and there four of them are 0.17.
 - Fish are judged on drops in millimeters, as the section's readings, the sentence under it and the species' limits give them. So a listed drop may look just over a limit that it meets, or just within one that it breaks.
 
+## Limits
+
+The owner has settled each of these, and the page stays as it is.
+
+- **One side's high water isn't tried with the other's low.** Where the two sides move separately, as below a tidal weir, a month may pass though such a pair would stop the fish.
+- **Still water passes, with no warning.** If the levels are equal, a fish passes so long as its limits are met, though no flow would draw it to the entrance.
+- **A listed water level is rounded from its millimeter,** so 12.9645 m is listed as 12.97, by way of 12.965.
+- **The CSV file doesn't carry the method.** Only the concept sheet explains why a listed drop may seem to disagree with a verdict.
+- **A suggestion may not be the best.** A ladder that passes more months may exist, even when the page finds none.
+- **A dry pool's listed level may be under its bed,** since it only makes the drops add up.
+- **A swipe that starts on a slider may move it,** as well as scroll the page. Undo takes that back.
+
 ## The rules
 
 The proofs hold for every design and every pair of river levels, but they stop in three places:
@@ -75,6 +87,7 @@ These are proved:
 - **Each wall is at least 0.30 m above the water on both its sides,** at all three waters of every month.
 - **Toggling a bend or a migration month changes no other entry.** Setting the number of pools or bends changes no entry but the row of pools and bends. There are always as many pools as were asked for.
 - **An entry for one species changes no other, and changes nothing if that one has gone.** Species are told apart by ids, and no two share one when a design is opened or reloaded.
+- **The check of a paste's months finds the first row whose month isn't named,** and finds none if they all are. Which texts name a month, and which cells fall on the Month column, are only tested.
 - **Of two ladders, Suggest a ladder keeps the one with more passable months,** by its own count, and never takes a new one whose slots are more than half as wide as a straight pool. That its count is the page's score is only tested.
 
 These are only tested:
@@ -86,6 +99,7 @@ These are only tested:
 - That a wall is no higher than it needs to be.
 - Which levels are warned of, and that a design with no low or high levels has the suggestion that it used to, and the CSV file apart from its drops and water levels, which is tried on the first three examples.
 - Which species **Suggest a ladder** aims for, how it breaks a tie, and how good its suggestion is. It may not be the best.
+- That an entry, a paste or a drag changes only the levels that it was aimed at, that a refused one changes nothing, and that one Undo takes back one change. Those are tried on drawn runs of pastes, fingers and gestures, and with every arrow and way of opening an entry.
 - All that the page shows and does, including its wording, drawings, schedule, files and Undo.
 
 The ranges of levels, sizes and limits, and the counts of months and pools, are checked at run time, as they're entered or read from a file.
@@ -101,6 +115,7 @@ The ranges of levels, sizes and limits, and the counts of months and pools, are 
 - A ladder has 1 to 40 pools, and its openings are all alike.
 - A water whose downstream level is the higher one is accepted, and no fish passes in its month. Its fall is just shared equally, and its flow and churn are shown as 0. If the levels are equal, the water is still, and a fish passes if its limits are met.
 - Where the flow is shown as 0 L/s, neither drawing has a jet, and the plan rings an opening that stops the fish.
+- A single value that's pasted into a selected block fills it, so it has to name each month that the block covers in the Month column. A paste that's too long, and misnames a month too, gets the message about the month.
 - The score counts each month once for each species that migrates in it.
 - The table's fall, the graph's falls and the summary's slope are the usual water's. A blank cell shows the level that it follows, and is copied as a blank.
 - The warning of a river that's higher downstream names each water, unless the design has no low or high levels. It leaves out a low or high water that just repeats the usual one.
