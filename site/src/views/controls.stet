@@ -134,7 +134,14 @@ view OpeningControls() {
 }
 
 // The slider counts in centimeters.
-view Length(control: Control, label: Str, amount: Meters, least: Meters, most: Meters, on.slide: Meters) {
+view Length(
+  control: Control,
+  label: Str,
+  amount: Meters,
+  least: Meters,
+  most: Meters,
+  on.slide: Meters,
+) {
   <Slider
     control={control}
     label={label}
