@@ -149,7 +149,6 @@ view LevelGrid() {
 
   // The grid would skip the Month column, and keep the rest.
   fn check_paste(event: ClipboardEvent) {
-    if @cursor.editing is not none { return }
     text = event.clipboard_data?.get_data("text/plain") else return
     @refused_paste = paste_refusal(text, @cursor.block else return)
     if @refused_paste is none { return }
