@@ -1,5 +1,5 @@
-import test_tabs { css }
-import ../helpers { open_design }
+import test_tabs { css, open_tab, role }
+import ../helpers { open_design, score }
 import ../rules/samples { sample_design }
 
 with test_tabs
@@ -77,4 +77,18 @@ test "a design month whose river runs backward is pointed out" {
   expect tab.count(css(".alert")) == 0
   tab.type("Design month", "January")
   expect tab.has_text(css("aside"), "The river runs backward in the design month")
+}
+
+test "a ladder of one pool keeps its bend, and has two drops" {
+  tab = open_tab("/")
+  tab.type("Pool count", "1")
+  expect tab.attribute("Bend at pool 1", "aria-pressed") == "true"
+  expect tab.is_visible("The climb in May")
+  expect tab.texts(css(".totals")) == ["1 pool · 2 drops add up to 1.80 m · 796 L/s"]
+  expect tab.texts(css(".gauge .reading")) == ["900", "900", "4.20", "4.20", "777"]
+  expect tab.is_visible("Atlantic salmon is stopped at Slot 1.")
+  expect tab.texts(css(".flag")) == ["Slot 1: drop"] and score(tab) == "0 of 23"
+  tab.click(role(:tab, "Concept sheet"))
+  expect tab.texts(css(".summary div"))[2..4]
+    == ["Unfolded length 5.60 m", "Overall slope in May 1 in 3.1"]
 }

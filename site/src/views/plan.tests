@@ -1,5 +1,5 @@
 import test_tabs { css, open_tab, role }
-import ../helpers { open_design }
+import ../helpers { open_design, score }
 import ../rules/ladder { OpeningKind }
 import ../rules/river { Levels, Month }
 import ../rules/samples { sample_design }
@@ -73,5 +73,16 @@ test "whatever stops the flow, neither drawing has a jet, and the obstacle is st
     expect tab.is_visible(
       css(".plan .opening.obstacle {if is_flowing { "path" } else { "circle" }}")
     )
+  }
+}
+
+test "the space bar makes a pool a bend, and then straight again" {
+  tab = open_tab("/")
+  expect tab.texts(css(".footprint")) == ["The pools take up 16.80 × 3.80 m."]
+  tab.focus("Bend at pool 3")
+  for (bends, size) in [("2", "14.00 × 5.70"), ("1", "16.80 × 3.80")] {
+    tab.press("space")
+    expect tab.value("Resting bends") == bends and score(tab) == "11 of 23"
+    expect tab.texts(css(".footprint")) == ["The pools take up {size} m."]
   }
 }

@@ -230,3 +230,54 @@ test "species that are added in two tabs are told apart" {
   first.click(on_card(3, ".season button:first-child"))
   expect saved_species(first).map(it => it.season.size) == [3, 0, 1]
 }
+
+test "a fastest jet takes a comma and two decimals, and is judged to the last of them" {
+  tab = open_tab("/")
+  field = on_card(1, ".limits label:nth-child(2) input")
+  for (typed, shown, total, outcome) in [
+    (
+      "1,78",
+      "1.78",
+      "9 of 23",
+      "is stopped at Slot 1. The jet runs at 1.79 m/s, and its limit is 1.78 m/s.",
+    ),
+    ("1,79", "1.79", "11 of 23", "passes."),
+  ] {
+    tab.click(role(:tab, "Species"))
+    tab.type(field, typed)
+    tab.press("enter")
+    expect tab.value(field) == shown
+    tab.click(role(:tab, "Ladder"))
+    expect score(tab) == total and tab.is_visible("The climb in May")
+    expect tab.has_text(css(".outcome"), "Atlantic salmon {outcome}")
+  }
+
+  tab.click(role(:tab, "Species"))
+  tab.type(field, "1.785")
+  tab.press("enter")
+  expect tab.is_visible("Fastest jet wasn't changed. Enter 0.10 to 10.00, with up to two decimals.")
+  expect tab.value(field) == "1.79"
+}
+
+test "the menu offers the species that the design lacks, and one of your own has no season" {
+  tab = open_tab("/")
+  tab.click(role(:tab, "Species"))
+  tab.click("Add a species")
+  expect tab.texts(role(:menuitem))
+    == ["Grayling", "Twaite shad", "European eel", "Bullhead", "One of your own"]
+  tab.press("escape")
+
+  for fish in examples.mill_weir.species { tab.click("Remove {fish.name}") }
+  expect tab.is_visible("No fish yet. Add the species that the ladder is for.")
+  tab.click("Add a species")
+  expect tab.texts(role(:menuitem)) == [
+    "Atlantic salmon", "Brown trout", "Grayling", "Barbel", "Roach", "Twaite shad", "River lamprey",
+    "European eel", "Bullhead", "One of your own",
+  ]
+
+  tab.click("One of your own")
+  tab.click(role(:tab, "Ladder"))
+  expect tab.is_visible("No species has a migration month yet.")
+  expect tab.texts(css(".chart tbody td:nth-child(14)")) == ["0 of 0"]
+  expect tab.is_disabled("Suggest a ladder")
+}

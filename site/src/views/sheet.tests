@@ -1,7 +1,7 @@
 import crc
 import csv
-import test_tabs { BrowserTab, css, role }
-import ../helpers { open_design }
+import test_tabs { BrowserTab, css, open_tab, role }
+import ../helpers { open_design, score }
 import ../rules/design { Design }
 import ../rules/examples
 import ../rules/ladder { Ladder, OpeningKind, OpeningWidth }
@@ -361,4 +361,29 @@ test "the listed drops add up to the fall, even if that sets equal ones a centim
     "Water level (m)",
     "12.47 12.64 12.80 12.97 13.13 13.29 13.46 13.62 13.78 13.95",
   )
+}
+
+test "a design month with no fall has a level bed and no flow, and isn't warned of" {
+  tab = open_tab("/")
+  tab.click(role(:tab, "River levels"))
+  tab.double_click(css("td", text: "12.31"))
+  tab.type(css("td input"), "14.11")
+  tab.press("enter")
+  expect tab.count(css(".alert")) == 0
+  tab.click(role(:tab, "Concept sheet"))
+  expect tab.texts(css(".summary div"))[3] == "Overall slope in May Level"
+  expect_column(tab, "Bed level (m)", List.filled(10, "13.260").join(" "))
+  expect tab.texts(css(".totals")) == ["10 pools · 11 drops add up to 0.00 m · 0 L/s"]
+  expect tab.is_visible("Atlantic salmon passes.") and tab.count(css(".alert")) == 0
+  tab.click(role(:tab, "Ladder"))
+  expect score(tab) == "3 of 23" and tab.count(css(".alert")) == 0
+}
+
+test "a site whose name is blank is called Unnamed site, on the sheet and in both files" {
+  tab = open_tab("/")
+  tab.type("Site name", "   ")
+  tab.click(role(:tab, "Concept sheet"))
+  expect tab.is_visible("A fish pass for Unnamed site")
+  for button in ["Download CSV", "Save file"] { tab.click(button) }
+  expect tab.downloads().map(file => file.name) == ["Unnamed site.csv", "Unnamed site.json"]
 }

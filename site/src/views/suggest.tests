@@ -1,4 +1,4 @@
-import test_tabs { css, role, wait }
+import test_tabs { css, open_tab, role, wait }
 import ../helpers { open_design, score }
 import ../rules/examples
 import ../rules/library
@@ -107,4 +107,22 @@ test "a year of pasted low and high water is scored, suggested for, and kept" {
   expect score(tab) == "23 of 23" and tab.value("Pool count") == "16"
   tab.click(role(:tab, "River levels"))
   expect tab.texts(css("td")) == levels and tab.count(css(".follows")) == 0
+}
+
+test "Raven Force Weir is opened to all its fish, and the keys undo and redo that" {
+  set_time_limit(120s)
+  tab = open_tab("/")
+  for target in ["Examples", "Raven Force Weir"] { tab.click(target) }
+  expect score(tab) == "9 of 17"
+  tab.click("Suggest a ladder")
+  wait(1s)
+  expect tab.texts(css(".slider b")) == ["10", "1", "2.70 m", "1.80 m", "0.95 m", "0.30 m"]
+  expect tab.attribute("Slots", "aria-pressed") == "true" and tab.value("Design month") == "july"
+  expect tab.is_visible(
+    "With 10 pools, 17 of 17 months are passable. Undo brings your ladder back."
+  )
+  tab.press("ctrl+z")
+  expect score(tab) == "9 of 17"
+  tab.press("ctrl+shift+z")
+  expect score(tab) == "17 of 17"
 }
