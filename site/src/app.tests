@@ -75,7 +75,7 @@ test "every screen can draw a river that's dry, drowned, reversed or mistyped" {
 
 test "every screen fits a phone, and cuts nothing off, at the wildest low and high water" {
   set_time_limit(120s)
-  var odd = examples.all[3]
+  var odd = examples.raven_force_weir
   odd.ladder.set_pool_count(40)
   odd.river.low[4] = Extreme { upstream: -500, downstream: 9000 }
   odd.river.high[4] = Extreme { upstream: 9000, downstream: -500 }

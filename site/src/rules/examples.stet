@@ -35,7 +35,7 @@ pub const mill_weir = Design {
   },
 }
 
-const hill_dam = Design {
+pub const corrie_burn_dam = Design {
   site: "Corrie Burn Dam",
   river: river_of(
     [
@@ -60,7 +60,7 @@ const hill_dam = Design {
   },
 }
 
-const lowland_sluice = Design {
+pub const fenmouth_sluice = Design {
   site: "Fenmouth Sluice",
   river: river_of(
     [3.42, 3.38, 3.30, 3.22, 3.18, 3.15, 3.12, 3.10, 3.14, 3.22, 3.32, 3.40],
@@ -79,7 +79,7 @@ const lowland_sluice = Design {
   },
 }
 
-const spate_weir = Design {
+pub const raven_force_weir = Design {
   site: "Raven Force Weir",
   river: River {
     ..river_of(
@@ -108,7 +108,7 @@ const spate_weir = Design {
   },
 }
 
-pub const all: List<Design> = [mill_weir, hill_dam, lowland_sluice, spate_weir]
+pub const all: List<Design> = [mill_weir, corrie_burn_dam, fenmouth_sluice, raven_force_weir]
 
 test "each example passes some fish and stops others" {
   for example in all {
@@ -117,11 +117,12 @@ test "each example passes some fish and stops others" {
   }
 }
 
-test "the last example has every level, in order, and loses months at low and at high water" {
-  site = spate_weir.river
+test "Raven Force Weir has every level, in order, and loses months at low and at high water" {
+  site = raven_force_weir.river
   expect (site.low + site.high).all(it => it.upstream is not none and it.downstream is not none)
   expect wording.level_warnings(site).is_empty() and wording.backflow_warning(site) is none
-  flows = Year(spate_weir.ladder, site)
-  waters = spate_weir.species.flat_map(fish => fish.season.map(it => flows.verdict(fish, it).water))
+  flows = Year(raven_force_weir.ladder, site)
+  waters =
+    raven_force_weir.species.flat_map(fish => fish.season.map(it => flows.verdict(fish, it).water))
   expect waters.has(:low) and waters.has(:high)
 }

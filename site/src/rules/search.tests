@@ -11,7 +11,7 @@ fn suggestion(brief: Design) -> Ladder {
 
 test "every example can be opened to all its fish" {
   set_time_limit(120s)
-  brief = examples.all[each(0..4)]
+  brief = each(examples.all)
   best = suggestion(brief)
   expect passable(brief, best) == brief.species.sum(fish => fish.season.size)
   expect best.pools.size < 30 and best.pool_length < 4
@@ -81,12 +81,12 @@ test "where only the wall calls for wide pools, they're trimmed to twice the slo
 // These are what the page suggested before it knew of low and high water.
 test "a design with no low or high levels gets the suggestion that it always got" {
   set_time_limit(120s)
-  (index, expected) = each(
-    (0, "14 of 2.70 by 1.80 by 0.80, 2 bends, slot 0.30, sill 0.40, july"),
-    (1, "27 of 2.70 by 1.80 by 0.80, 3 bends, notch 0.30, sill 0.40, july"),
-    (2, "9 of 3.00 by 2.00 by 1.00, 1 bends, slot 0.45, sill 0.50, july"),
+  (example, expected) = each(
+    (examples.mill_weir, "14 of 2.70 by 1.80 by 0.80, 2 bends, slot 0.30, sill 0.40, july"),
+    (examples.corrie_burn_dam, "27 of 2.70 by 1.80 by 0.80, 3 bends, notch 0.30, sill 0.40, july"),
+    (examples.fenmouth_sluice, "9 of 3.00 by 2.00 by 1.00, 1 bends, slot 0.45, sill 0.50, july"),
   )
-  found = suggestion(examples.all[index])
+  found = suggestion(example)
   size = "{found.pools.size} of {found.pool_length} by {found.pool_width} by {found.pool_depth}"
   openings = "{found.opening.name} {found.opening_width}, sill {found.notch_sill}"
   expect "{size}, {found.bend_count()} bends, {openings}, {found.design_month.name}" == expected

@@ -92,7 +92,7 @@ test "a low water that's above the usual one is judged as it was entered, and wa
 }
 
 test "a high water that runs backward closes its month" {
-  var sluice = examples.all[2]
+  var sluice = examples.fenmouth_sluice
   expect passable_in(sluice) == 6 and year_of(sluice).wall_top(0) == 3427
   sluice.river.high[4] = Extreme { upstream: 3.50, downstream: 3.60 }
   expect passable_in(sluice) == 4 and year_of(sluice).wall_top(0) == 3900

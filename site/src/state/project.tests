@@ -82,7 +82,7 @@ fn drag_point(tab: BrowserTab, by_finger: Bool, distances: [F64]) {
 
 test "each gesture on each slider is a step of its own, whatever comes before and after it" {
   set_time_limit(120s)
-  tab = open_design(saved: examples.all[1].numbered_from(1))
+  tab = open_design(saved: examples.corrie_burn_dam.numbered_from(1))
   tab.resize(1400, 1200)
   gesture = each(Gesture.all)
   var designs: List<Design> = [saved_design(tab)], dice = random.new(5)

@@ -35,7 +35,7 @@ fn drag_down(tab: BrowserTab, from: (F64, F64), units: F64) {
 fn is_about(level: Meters, expected: Meters) -> Bool { (level - expected).units.abs() <= 1 }
 
 test "where a month's points overlap, each is dragged by its own middle" {
-  var sluice = examples.all[2]
+  var sluice = examples.fenmouth_sluice
   sluice.river.months[0].downstream = 3.36
   tab = open_graph(sluice)
   drag_down(tab, middle_of(tab, :january, :upstream), in_units(tab, -20.0))
@@ -50,7 +50,7 @@ test "where a month's points overlap, each is dragged by its own middle" {
 }
 
 test "where a month's levels are equal, the upstream one is dragged" {
-  var sluice = examples.all[2]
+  var sluice = examples.fenmouth_sluice
   sluice.river.months[0].downstream = 3.42
   tab = open_graph(sluice)
   drag_down(tab, middle_of(tab, :january, :upstream), in_units(tab, -20.0))
@@ -79,7 +79,7 @@ fn expect_catch(tab: BrowserTab, from: (F64, F64), by_finger: Bool, month: Month
 
 test "a press anywhere in reach takes the nearer point, and moves nothing else" {
   set_time_limit(120s)
-  var sluice = examples.all[2]
+  var sluice = examples.fenmouth_sluice
   falls: List<Meters> = [0, 0.01, -0.01, 0.04, 0.09, -0.09, 0.13]
   for i, fall in falls {
     sluice.river.months[i].downstream = sluice.river.months[i].upstream - fall
@@ -106,7 +106,7 @@ test "a press anywhere in reach takes the nearer point, and moves nothing else" 
 }
 
 test "the point that's lit is the one that a press would take, or has taken" {
-  var sluice = examples.all[2]
+  var sluice = examples.fenmouth_sluice
   sluice.river.months[0].downstream = 3.36
   tab = open_graph(sluice)
   for side in Side.all {

@@ -285,7 +285,7 @@ test "a low water that's above the usual one is accepted, and warned of in all t
 }
 
 test "a high water that runs backward is pointed out, but isn't the design month's concern" {
-  var sluice = examples.all[2]
+  var sluice = examples.fenmouth_sluice
   sluice.ladder.design_month = :may
   tab = open_design(saved: sluice)
   tab.click(role(:tab, "River levels"))

@@ -312,7 +312,7 @@ test "unequal drops are listed in centimeters, and keep the speeds of their mill
 }
 
 test "a drop that's listed as just at a limit still stops a fish by its millimeters" {
-  var sluice = examples.all[2]
+  var sluice = examples.fenmouth_sluice
   sluice.species[1].limits.max_drop = 160
   tab = open_sheet(sluice, 4, "April")
   expect_column(tab, "Drop (m)", "0.14 0.15 0.16 0.17 0.18")
@@ -324,7 +324,7 @@ test "a drop that's listed as just at a limit still stops a fish by its millimet
 }
 
 test "a water level below the datum keeps its sign, and one that rounds to zero has none" {
-  var sluice = examples.all[2]
+  var sluice = examples.fenmouth_sluice
   for edit levels in sluice.river.months {
     levels.upstream -= 2.71
     levels.downstream -= 2.71
@@ -342,7 +342,7 @@ test "a river that runs backward has negative drops, and a still one has drops o
     (358, "-0.01", "3.57 3.56 3.55 3.54 3.53 3.52 3.51"),
     (350, "0.00", "3.50 3.50 3.50 3.50 3.50 3.50 3.50"),
   )
-  var sluice = examples.all[2]
+  var sluice = examples.fenmouth_sluice
   sluice.river.high[4] = Extreme { upstream: 3.50, downstream: Meters.units(downstream) }
   tab = open_sheet(sluice, 7, "May")
   tab.click("High water")
