@@ -1,5 +1,5 @@
 import test_tabs { css, open_blank_tab, open_tab, role }
-import ./helpers { open_design }
+import ./helpers { drag, open_design }
 import ./rules/examples
 import ./rules/river { Extreme, Month }
 import ./rules/samples { sample_design }
@@ -19,11 +19,7 @@ test "the first visit has an example, and changes outlast a reload" {
 test "a whole drag of a slider is one step for Undo" {
   tab = open_design()
   tab.type("Pool width", "250")
-  tab.point_at("Pool count", 60.0, 10.0)
-  tab.pointer_down()
-  tab.point_at("Pool count", 100.0, 10.0)
-  tab.point_at("Pool count", 160.0, 10.0)
-  tab.pointer_up()
+  drag(tab, "Pool count", [(60.0, 10.0), (100.0, 10.0), (160.0, 10.0)])
   dragged_to = tab.value("Pool count")
   expect dragged_to != "4"
   tab.press("ctrl+z")

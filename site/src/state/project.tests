@@ -1,7 +1,7 @@
 import json
 import random
 import test_tabs { BrowserTab, css, role }
-import ../helpers { number_in, open_design, saved_design }
+import ../helpers { down_from, drag, graph, middle_of, number_in, open_design, saved_design }
 
 with test_tabs
 
@@ -43,21 +43,6 @@ fn expect_steps(tab: BrowserTab, designs: [Design]) {
   expect tab.is_disabled("Redo")
 }
 
-// Presses at the first of some places, goes through the rest, and lets go.
-fn stroke(tab: BrowserTab, target: Str, places: [(F64, F64)], by_finger: Bool) {
-  (x, y) = places[0]
-  if by_finger {
-    tab.finger_down(target, x, y)
-    for (next_x, next_y) in places[1..] { tab.finger_move(target, next_x, next_y) }
-    tab.finger_up()
-  } else {
-    tab.point_at(target, x, y)
-    tab.pointer_down()
-    for (next_x, next_y) in places[1..] { tab.point_at(target, next_x, next_y) }
-    tab.pointer_up()
-  }
-}
-
 type Gesture = click | tap | mouse_drag | finger_drag | key
 
 // Moves a slider toward whichever end is further off.
@@ -68,16 +53,11 @@ fn slide(tab: BrowserTab, label: Str, gesture: Gesture) {
   width = tab.bounding_box(label).width
   end = (width * (if is_low { 0.8 } else { 0.2 }), 10.0)
   match gesture {
-    :click | :tap => stroke(tab, label, [end], gesture == :tap)
+    :click | :tap => drag(tab, label, [end], by_finger: gesture == :tap)
     :mouse_drag | :finger_drag =>
-      stroke(tab, label, [(width / 2.0, 10.0), end], gesture == :finger_drag)
+      drag(tab, label, [(width / 2.0, 10.0), end], by_finger: gesture == :finger_drag)
     :key => tab.press_in(label, if is_low { "right" } else { "left" })
   }
-}
-
-fn drag_point(tab: BrowserTab, by_finger: Bool, distances: [F64]) {
-  (x, y) = (number_in(tab, ".upstream.may", "cx"), number_in(tab, ".upstream.may", "cy"))
-  stroke(tab, css(".hydrograph"), distances.map(down => (x, y + down)), by_finger)
 }
 
 test "each gesture on each slider is a step of its own, whatever comes before and after it" {
@@ -112,7 +92,8 @@ test "a name, a drag in the graph and a typed level are each a step of their own
     tab.type("Site name", "Weir {designs.size}")
     designs.push(saved_design(tab))
     for _ in 0..2 {
-      drag_point(tab, by_finger, [0.0, 5.0, 10.0])
+      may = middle_of(tab, :may, :upstream)
+      drag(tab, graph(), down_from(may, [0.0, 5.0, 10.0]), by_finger: by_finger)
       designs.push(saved_design(tab))
     }
 
@@ -166,9 +147,9 @@ test "a drag or a name that ends as it began leaves no step, and keeps what ther
   tab.type("Pool width", "300")
   tab.click("Undo")
   width = tab.bounding_box("Pool count").width
-  stroke(tab, "Pool count", [(width - 2.0, 10.0), (width / 2.0, 10.0), (width, 10.0)], false)
+  drag(tab, "Pool count", [(width - 2.0, 10.0), (width / 2.0, 10.0), (width, 10.0)])
   tab.click(role(:tab, "River levels"))
-  drag_point(tab, false, [0.0, 30.0, 0.0])
+  drag(tab, graph(), down_from(middle_of(tab, :may, :upstream), [0.0, 30.0, 0.0]))
   tab.focus("Site name")
   for key in ["end", "x", "backspace"] { tab.press(key) }
   expect tab.is_enabled("Redo")

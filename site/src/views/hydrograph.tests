@@ -1,12 +1,10 @@
 import random
 import test_tabs { BrowserTab, css, role }
-import ../helpers { number_in, open_design, saved_design }
+import ../helpers { Spot, down_from, drag, graph, middle_of, open_design, saved_design }
 import ../rules/design { Design }
 import ../rules/examples
 
 with test_tabs
-
-const graph = ".hydrograph"
 
 fn open_graph(saved: Design, window: (Int, Int) = (1400, 900)) -> BrowserTab {
   tab = open_design(saved: saved)
@@ -15,21 +13,8 @@ fn open_graph(saved: Design, window: (Int, Int) = (1400, 900)) -> BrowserTab {
   tab
 }
 
-// In the graph's own units.
-fn middle_of(tab: BrowserTab, month: Month, side: Side) -> (F64, F64) {
-  point = ".{side.name}.{month.name}"
-  (number_in(tab, point, "cx"), number_in(tab, point, "cy"))
-}
-
 fn in_units(tab: BrowserTab, pixels: F64) -> F64 {
-  pixels * height / tab.bounding_box(css(graph)).height
-}
-
-fn drag_down(tab: BrowserTab, from: (F64, F64), units: F64) {
-  tab.point_at(css(graph), from.0, from.1)
-  tab.pointer_down()
-  tab.point_at(css(graph), from.0, from.1 + units)
-  tab.pointer_up()
+  pixels * height / tab.bounding_box(graph()).height
 }
 
 fn is_about(level: Meters, expected: Meters) -> Bool { (level - expected).units.abs() <= 1 }
@@ -38,13 +23,13 @@ test "where a month's points overlap, each is dragged by its own middle" {
   var sluice = examples.fenmouth_sluice
   sluice.river.months[0].downstream = 3.36
   tab = open_graph(sluice)
-  drag_down(tab, middle_of(tab, :january, :upstream), in_units(tab, -20.0))
+  drag(tab, graph(), down_from(middle_of(tab, :january, :upstream), [0.0, in_units(tab, -20.0)]))
   raised = saved_design(tab).river.months[0]
   expect is_about(raised.upstream, 3.54) and raised.downstream == 3.36
   expect tab.count(css(".alert")) == 0
 
   tab.click("Undo")
-  drag_down(tab, middle_of(tab, :january, :downstream), in_units(tab, 20.0))
+  drag(tab, graph(), down_from(middle_of(tab, :january, :downstream), [0.0, in_units(tab, 20.0)]))
   lowered = saved_design(tab).river.months[0]
   expect lowered.upstream == 3.42 and is_about(lowered.downstream, 3.24)
 }
@@ -53,22 +38,16 @@ test "where a month's levels are equal, the upstream one is dragged" {
   var sluice = examples.fenmouth_sluice
   sluice.river.months[0].downstream = 3.42
   tab = open_graph(sluice)
-  drag_down(tab, middle_of(tab, :january, :upstream), in_units(tab, -20.0))
+  drag(tab, graph(), down_from(middle_of(tab, :january, :upstream), [0.0, in_units(tab, -20.0)]))
   raised = saved_design(tab).river.months[0]
   expect is_about(raised.upstream, 3.54) and raised.downstream == 3.42
 }
 
 // Drags from a place, and expects that just this side's level moves, and as far as the pointer.
-fn expect_catch(tab: BrowserTab, from: (F64, F64), by_finger: Bool, month: Month, side: Side) {
+fn expect_catch(tab: BrowserTab, from: Spot, by_finger: Bool, month: Month, side: Side) {
   before = saved_design(tab).river
   rise = 0.2 * (Axis(before).y(0) - Axis(before).y(1))
-  if by_finger {
-    tab.finger_down(css(graph), from.0, from.1)
-    tab.finger_move(css(graph), from.0, from.1 - rise)
-    tab.finger_up()
-  } else {
-    drag_down(tab, from, -rise)
-  }
+  drag(tab, graph(), down_from(from, [0.0, -rise]), by_finger: by_finger)
 
   var expected = copy before
   edit levels = expected.months[Int(month)]
@@ -111,13 +90,13 @@ test "the point that's lit is the one that a press would take, or has taken" {
   tab = open_graph(sluice)
   for side in Side.all {
     (x, y) = middle_of(tab, :january, side)
-    tab.point_at(css(graph), x, y)
+    tab.point_at(graph(), x, y)
     expect tab.count(css(".lit")) == 1 and tab.count(css(".lit.january.{side.name}")) == 1
     tab.pointer_down()
-    tab.point_at(css(graph), x + 100.0, y)
+    tab.point_at(graph(), x + 100.0, y)
     expect tab.count(css(".lit")) == 1 and tab.count(css(".lit.january.{side.name}")) == 1
     tab.pointer_up()
-    tab.point_at(css(graph), 400.0, 470.0)
+    tab.point_at(graph(), 400.0, 470.0)
     expect tab.count(css(".lit")) == 0
   }
 }
@@ -126,15 +105,15 @@ test "a second finger neither moves a held point nor lets it go" {
   tab = open_graph(examples.mill_weir, (1024, 768))
   (x, y) = middle_of(tab, :may, :upstream)
   (january_x, january_y) = middle_of(tab, :january, :downstream)
-  tab.finger_down(css(graph), x, y)
+  tab.finger_down(graph(), x, y)
   for second_y in [january_y + 90.0, january_y] {
-    tab.finger_down(css(graph), january_x, second_y, finger: 2)
-    tab.finger_move(css(graph), january_x, second_y + in_units(tab, 20.0), finger: 2)
+    tab.finger_down(graph(), january_x, second_y, finger: 2)
+    tab.finger_move(graph(), january_x, second_y + in_units(tab, 20.0), finger: 2)
     tab.finger_up(finger: 2)
     expect saved_design(tab).river == examples.mill_weir.river
   }
 
-  tab.finger_move(css(graph), x, y - 20.0)
+  tab.finger_move(graph(), x, y - 20.0)
   tab.finger_up()
   var expected = examples.mill_weir.river
   expected.months[4].upstream = 14.26
@@ -155,13 +134,13 @@ test "whatever three fingers do, a point follows just the one that took it, as o
     if not is_down[i] {
       is_on_point = dice.below(3) > 0
       level: Meters = if is_on_point { expected.months[Int(month)].upstream } else { 13.3 }
-      tab.finger_down(css(graph), month_x(month), scale.y(level), finger: i + 1)
+      tab.finger_down(graph(), month_x(month), scale.y(level), finger: i + 1)
       is_down[i] = true
       if is_on_point and holder is none { holder = i }
     } else if dice.below(5) < 3 {
       // This stays within the year's range, so that the axis does too.
       level = Meters.units(1380 + dice.below(60))
-      tab.finger_move(css(graph), month_x(month), scale.y(level), finger: i + 1)
+      tab.finger_move(graph(), month_x(month), scale.y(level), finger: i + 1)
       if holder == i { expected.months[Int(month)].upstream = level }
     } else {
       tab.finger_up(finger: i + 1)
@@ -189,16 +168,16 @@ test "whatever three fingers do, a point follows just the one that took it, as o
 test "a finger and the mouse don't take a point from each other" {
   tab = open_graph(examples.mill_weir)
   (may, march) = (middle_of(tab, :may, :upstream), middle_of(tab, :march, :upstream))
-  tab.finger_down(css(graph), may.0, may.1)
-  drag_down(tab, march, 20.0)
+  tab.finger_down(graph(), may.0, may.1)
+  drag(tab, graph(), down_from(march, [0.0, 20.0]))
   tab.finger_up()
 
-  tab.point_at(css(graph), may.0, may.1)
+  tab.point_at(graph(), may.0, may.1)
   tab.pointer_down()
-  tab.finger_down(css(graph), march.0, march.1)
-  tab.finger_move(css(graph), march.0, march.1 + 20.0)
+  tab.finger_down(graph(), march.0, march.1)
+  tab.finger_move(graph(), march.0, march.1 + 20.0)
   tab.cancel_touch()
   expect tab.is_disabled("Undo")
-  tab.point_at(css(graph), may.0, may.1 - 20.0)
+  tab.point_at(graph(), may.0, may.1 - 20.0)
   expect saved_design(tab).river.months[4].upstream == 14.26
 }

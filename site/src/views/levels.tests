@@ -1,6 +1,6 @@
 import random
 import test_tabs { BrowserTab, css, open_tab, role }
-import ../helpers { number_in, open_design, saved_design, score }
+import ../helpers { csv_file, drag, graph, middle_of, number_in, open_design, saved_design, score }
 import ../rules/examples
 import ../rules/river { Extreme, Level }
 import ../rules/samples { mill_weir_in_may, sample_design, wet_may }
@@ -42,14 +42,9 @@ test "levels can be pasted, and a river that runs backward is pointed out" {
 test "a point follows the pointer until it's let go" {
   tab = open_design()
   tab.click(role(:tab, "River levels"))
-  graph = css(".hydrograph")
-  january_y = number_in(tab, ".downstream.january", "cy")
-  tab.hover(css(".upstream.march"))
-  tab.pointer_down()
-  tab.point_at(graph, 200.0, 5.0)
-  tab.point_at(graph, 200.0, january_y)
-  tab.pointer_up()
-  tab.point_at(graph, 200.0, 5.0)
+  (_, january_y) = middle_of(tab, :january, :downstream)
+  drag(tab, graph(), [middle_of(tab, :march, :upstream), (200.0, 5.0), (200.0, january_y)])
+  tab.point_at(graph(), 200.0, 5.0)
   expect usual_cells(tab)[8..12] == ["March", "10.50", "10.00", "0.50"]
   tab.click("Undo")
   expect tab.is_disabled("Undo")
@@ -67,11 +62,8 @@ test "a level that's left half entered by changing screens is kept" {
 test "a shaky click on the edge of a point leaves its level alone" {
   tab = open_design()
   tab.click(role(:tab, "River levels"))
-  (x, y) = (number_in(tab, ".upstream.march", "cx"), number_in(tab, ".upstream.march", "cy"))
-  tab.point_at(css(".hydrograph"), x, y + 14.0)
-  tab.pointer_down()
-  tab.point_at(css(".hydrograph"), x + 1.0, y + 14.0)
-  tab.pointer_up()
+  (x, y) = middle_of(tab, :march, :upstream)
+  drag(tab, graph(), [(x, y + 14.0), (x + 1.0, y + 14.0)])
   expect usual_cells(tab)[8..12] == ["March", "11.00", "10.00", "1.00"]
   expect tab.is_disabled("Undo")
 }
@@ -79,13 +71,13 @@ test "a shaky click on the edge of a point leaves its level alone" {
 test "wherever a point is caught, it moves as far as the pointer does" {
   tab = open_design()
   tab.click(role(:tab, "River levels"))
-  per_meter = number_in(tab, ".downstream.march", "cy") - number_in(tab, ".upstream.march", "cy")
+  per_meter = middle_of(tab, :march, :downstream).1 - middle_of(tab, :march, :upstream).1
   (point, cell, level) = each((".upstream.march", 9, 11.0), (".downstream.may", 18, 9.8))
   (x, y) = (number_in(tab, point, "cx"), number_in(tab, point, "cy") + each(-15.0, 0.0, 6.0))
-  tab.point_at(css(".hydrograph"), x, y)
+  tab.point_at(graph(), x, y)
   tab.pointer_down()
   for rise in [0.2, -0.13, 0.0] {
-    tab.point_at(css(".hydrograph"), x, y - rise * per_meter)
+    tab.point_at(graph(), x, y - rise * per_meter)
     expect usual_cells(tab)[cell] == (level + rise).to_fixed(2)
   }
 }
@@ -179,17 +171,11 @@ fn score_now(tab: BrowserTab) -> Text {
   found
 }
 
-fn may_csv(tab: BrowserTab) -> Text {
-  tab.click(role(:tab, "Concept sheet"))
-  tab.click("Download CSV")
-  tab.click(role(:tab, "River levels"))
-  tab.downloads().last()?.text() else panic("there's a file")
-}
-
 test "a blank level follows the usual one, and clearing the last leaves no trace" {
   set_time_limit(120s)
   tab = open_january()
-  at_first = may_csv(tab)
+  at_first = csv_file(tab)
+  tab.click(role(:tab, "River levels"))
   click_cell(tab, :october, 3)
   type_level(tab, "12")
   expect levels_in(tab, :october)
@@ -209,7 +195,7 @@ test "a blank level follows the usual one, and clearing the last leaves no trace
   click_cell(tab, :october, 3)
   if each(true, false) { tab.press("delete") } else { type_level(tab, "") }
   expect tab.count(css(".follows")) == 48
-  expect score_now(tab) == "11 of 23" and may_csv(tab) == at_first
+  expect score_now(tab) == "11 of 23" and csv_file(tab) == at_first
 }
 
 test "six cells are pasted at once, and only the low and high ones may be empty" {
@@ -278,8 +264,7 @@ test "a low water that's above the usual one is accepted, and warned of in all t
   click_cell(tab, :may, 2)
   tab.paste(css(":focus"), "14.60\t12.50")
   expect tab.texts(css(".alert")) == [warning]
-  expect may_csv(tab).contains("\nWarning,\"{warning}\"\r")
-  tab.click(role(:tab, "Concept sheet"))
+  expect csv_file(tab).contains("\nWarning,\"{warning}\"\r")
   tab.set_printing(true)
   expect tab.texts(css(".alert")) == [warning]
 }
@@ -300,8 +285,8 @@ test "a high water that runs backward is pointed out, but isn't the design month
 
 // The levels at which a side's shading has its corners for March, top first.
 fn shaded_in_march(tab: BrowserTab, side: Str) -> List<Text> {
-  at_11 = number_in(tab, ".upstream.april", "cy")
-  per_meter = number_in(tab, ".downstream.april", "cy") - at_11
+  at_11 = middle_of(tab, :april, :upstream).1
+  per_meter = middle_of(tab, :april, :downstream).1 - at_11
   corners = (tab.attribute(css(".range.{side}"), "points") else panic("it's drawn")).words().list()
   [corners[2], corners[21]].map(corner => {
     y = corner.cut(',').1?.to_float() else panic("that isn't a point")
@@ -320,11 +305,8 @@ test "the graph shades each side's range, and dragging moves only the usual leve
   expect shaded_in_march(tab, "downstream") == ["10.00", "8.50"]
   expect tab.count(css(".hydrograph circle")) == 24
 
-  january_y = number_in(tab, ".downstream.january", "cy")
-  tab.hover(css(".upstream.march"))
-  tab.pointer_down()
-  tab.point_at(css(".hydrograph"), 200.0, january_y)
-  tab.pointer_up()
+  (_, january_y) = middle_of(tab, :january, :downstream)
+  drag(tab, graph(), [middle_of(tab, :march, :upstream), (200.0, january_y)])
   expect levels_in(tab, :march) == "10.50 | 10.00 | Blank, so 10.50 | 8.50 | 12.50 | 9.50"
   expect shaded_in_march(tab, "upstream") == ["12.50", "10.50"]
 }

@@ -1,6 +1,5 @@
-import json
 import test_tabs { BrowserTab, css, open_tab, role }
-import ../helpers { open_design, score }
+import ../helpers { open_design, saved_design, score }
 import ../rules/design { Design }
 import ../rules/examples
 import ../rules/samples { sample_design }
@@ -12,10 +11,6 @@ fn open_trout() -> BrowserTab {
   tab = open_design(saved: Design { ..sample_design(), species: sample_design().species[..1] })
   tab.click(role(:tab, "Species"))
   tab
-}
-
-fn saved_species(tab: BrowserTab) -> List<Species> {
-  json.decode<Design>(tab.stored(:local, "design") else panic("it's saved")).species
 }
 
 test "each field sets its own limit, even if it's left by changing screens" {
@@ -31,7 +26,7 @@ test "each field sets its own limit, even if it's left by changing screens" {
   tab.type("Most churn W/m³", "230")
   tab.click(role(:tab, "Ladder"))
   expect score(tab) == "3 of 3"
-  expect saved_species(tab)[0].limits == Limits {
+  expect saved_design(tab).species[0].limits == Limits {
     max_drop: 280,
     max_speed: 2.4,
     max_churn: 230,
@@ -53,7 +48,7 @@ test "an entry that doesn't fit is turned down, with the reason" {
   tab.type("Name", " ")
   tab.type("Fastest jet m/s", "")
   tab.press("tab")
-  expect saved_species(tab) == sample_design().species[..1]
+  expect saved_design(tab).species == sample_design().species[..1]
 }
 
 test "species can be added, and given a season" {
@@ -75,7 +70,7 @@ test "a double click removes one species, and the page does without any" {
   tab.click("Follow Minnow")
   tab.click(role(:tab, "Species"))
   tab.double_click("Remove Trout")
-  expect saved_species(tab).map(it => it.name) == ["Minnow"]
+  expect saved_design(tab).species.map(it => it.name) == ["Minnow"]
   tab.click("Remove Minnow")
   tab.click(role(:tab, "Ladder"))
   expect tab.is_visible("Add a species to see who can pass.")
@@ -113,7 +108,7 @@ test "a limit that's typed for a salmon that another tab removes doesn't go to t
   second.click("Remove Atlantic salmon")
   first.press("enter")
   expect first.value(css(first_drop)) == "250" and second.value(css(first_drop)) == "250"
-  expect saved_species(first).map(it => it.limits)
+  expect saved_design(first).species.map(it => it.limits)
     == examples.mill_weir.species[1..].map(it => it.limits)
 }
 
@@ -174,13 +169,13 @@ test "whatever another tab does meanwhile, a typed entry reaches only its own sp
   typist.type(on_card(2, if is_name { ".title input" } else { "label:first-child input" }), "444")
   upheaval = each(Upheaval.all)
   upheaval.happen_in(other)
-  var expected = saved_species(other)
+  var expected = saved_design(other).species
   if upheaval == :remove_first {
     if is_name { expected[0].name = "444" } else { expected[0].limits.max_drop = 444 }
   }
 
   typist.press("enter")
-  expect saved_species(typist) == expected
+  expect saved_design(typist).species == expected
 }
 
 test "in a tab that hasn't yet heard of a change, every control reaches only its own species" {
@@ -188,7 +183,7 @@ test "in a tab that hasn't yet heard of a change, every control reaches only its
   (tab, upheaval) = (open_triplets(), each(Upheaval.all))
   tab.click(role(:tab, "Species"))
   upheaval.happen_in(tab)
-  (unheard, before) = (tab.stored(:local, "design"), saved_species(tab))
+  (unheard, before) = (tab.stored(:local, "design"), saved_design(tab).species)
   while tab.is_enabled("Undo") { tab.click("Undo") }
   drawn = tab.stored(:local, "design")
   for (part, text) in [
@@ -203,7 +198,7 @@ test "in a tab that hasn't yet heard of a change, every control reaches only its
     tab.store(:local, "design", unheard, is_heard: false)
     if text == "" { tab.click(on_card(2, part)) } else { tab.type(on_card(2, part), text) }
     if part.ends_with("input") { tab.press("enter") }
-    after = saved_species(tab)
+    after = saved_design(tab).species
     if upheaval == :remove_first {
       expect after[0] != before[0] and after.last() == before.last()
     } else {
@@ -215,7 +210,7 @@ test "in a tab that hasn't yet heard of a change, every control reaches only its
 test "a removal can be undone from the keyboard" {
   tab = open_trout()
   tab.press_in("Remove Trout", "enter")
-  expect saved_species(tab).is_empty()
+  expect saved_design(tab).species.is_empty()
   tab.press("ctrl+z")
   expect tab.value("Name") == "Trout"
 }
@@ -228,7 +223,7 @@ test "species that are added in two tabs are told apart" {
   }
 
   first.click(on_card(3, ".season button:first-child"))
-  expect saved_species(first).map(it => it.season.size) == [3, 0, 1]
+  expect saved_design(first).species.map(it => it.season.size) == [3, 0, 1]
 }
 
 test "a fastest jet takes a comma and two decimals, and is judged to the last of them" {

@@ -1,7 +1,7 @@
 import crc
 import csv
 import test_tabs { BrowserTab, css, open_tab, role }
-import ../helpers { open_design, score }
+import ../helpers { csv_file, open_design, score }
 import ../rules/design { Design }
 import ../rules/examples
 import ../rules/ladder { Ladder, OpeningKind, OpeningWidth }
@@ -15,6 +15,9 @@ with test_tabs
 fn rows(tab: BrowserTab, title: Str) -> List<Text> {
   tab.texts(css("table[aria-label=\"{title}\"] tbody tr"))
 }
+
+// The CSV file with spaces between its cells, so that a line reads as one of `rows` does.
+fn spaced_csv(tab: BrowserTab) -> Text { csv_file(tab).replace(",", " ") }
 
 fn readings(tab: BrowserTab) -> Text { tab.texts(css(".gauge-drop .reading")).join(" ") }
 
@@ -58,14 +61,12 @@ test "the longest ladder is listed in full" {
 
 test "the CSV file has the schedule and the chart" {
   tab = open_design()
-  tab.click(role(:tab, "Concept sheet"))
-  tab.click("Download CSV")
-  [file] = tab.downloads() else panic("there's one file")
-  expect file.name == "Test Weir.csv"
-  expect file.text().contains("\nSlot 5,0.30,9.900,11.300,1.10,0.20,1.98\r")
-  expect file.text().contains(`"passes, not migrating",stopped at Slot 1 (drop),`)
-  expect file.text().contains("\nDownstream (m),10.50,10.00,10.00,10.00,9.80,")
-  expect file.text().contains("\nFall (m),0.50,1.00,")
+  file = csv_file(tab)
+  expect tab.downloads().map(it => it.name) == ["Test Weir.csv"]
+  expect file.contains("\nSlot 5,0.30,9.900,11.300,1.10,0.20,1.98\r")
+  expect file.contains(`"passes, not migrating",stopped at Slot 1 (drop),`)
+  expect file.contains("\nDownstream (m),10.50,10.00,10.00,10.00,9.80,")
+  expect file.contains("\nFall (m),0.50,1.00,")
 }
 
 test "the sheet and its CSV file have the month that's shown, and the same rows" {
@@ -81,8 +82,7 @@ test "the sheet and its CSV file have the month that's shown, and the same rows"
   // The slope is still the design month's.
   expect tab.texts(css(".summary dd"))[3] == "1 in 15.0"
 
-  tab.click("Download CSV")
-  lines = tab.downloads()[0].text().replace(",", " ")
+  lines = spaced_csv(tab)
   for title in ["Openings in May", "Pools in May", "River levels and flows", "Species' limits"] {
     expect lines.contains("\n{title}\r")
     expect lines.contains("\n{rows(tab, title).join("\r\n")}\r")
@@ -123,14 +123,12 @@ test "the controls, the printed sheet and the CSV file warn of a design month th
   sample.river.months[7].downstream = each(10, 11, 11.5)
   tab = open_design(saved: sample)
   warnings = tab.texts(css(".alert"))
-  tab.click(role(:tab, "Concept sheet"))
-  tab.click("Download CSV")
+  file = csv_file(tab)
   tab.set_printing(true)
   depths = tab.texts(css(`table[aria-label="Pools in August"] td:nth-child(6)`))
   over_sills = tab.texts(css(`table[aria-label="Openings in August"] td:nth-child(5)`))
   expect warnings.is_empty() == (depths == List.filled(4, "1.00") and not over_sills.has("0.00"))
   expect tab.texts(css(".alert")) == warnings
-  file = tab.downloads()[0].text()
   expect warnings.all(it => file.contains(it)) and file.contains("Warning") != warnings.is_empty()
 }
 
@@ -165,8 +163,7 @@ test "a slot that leaves no wall stops the fish, and is warned of in all three p
   expect warnings.all(it => it.contains("figures can't be trusted"))
   tab.click(role(:tab, "Concept sheet"))
   expect tab.texts(css(".alert")) == warnings
-  tab.click("Download CSV")
-  file = tab.downloads()[0].text()
+  file = csv_file(tab)
   expect warnings.all(it => file.contains(it)) and file.contains("Warning") != has_wall
 }
 
@@ -177,11 +174,10 @@ test "a ladder with no wall and a backward design month is warned of twice, in a
   tab = open_design(saved: sample)
   [wall, backward] = tab.texts(css("aside .alert")) else panic("there are two")
   expect wall.contains("no wall") and backward.contains("runs backward")
-  tab.click(role(:tab, "Concept sheet"))
-  tab.click("Download CSV")
+  file = csv_file(tab)
   tab.set_printing(true)
   expect tab.texts(css(".alert")) == [wall, backward]
-  expect tab.downloads()[0].text().contains("\nWarning,\"{wall}\"\r\nWarning,\"{backward}\"\r")
+  expect file.contains("\nWarning,\"{wall}\"\r\nWarning,\"{backward}\"\r")
 }
 
 test "the schedule and its CSV file have the water that's shown, over the same concrete" {
@@ -201,8 +197,7 @@ test "the schedule and its CSV file have the water that's shown, over the same c
   expect pools[0].starts_with("Pool 1 2.80 1.90 11.624 ")
   expect pools[0].contains(" 0.68 ") == (choice == "Low water")
 
-  tab.click("Download CSV")
-  lines = tab.downloads()[0].text().replace(",", " ")
+  lines = spaced_csv(tab)
   for heading in ["Openings in {title}", "Pools in {title}"] {
     expect lines.contains("\n{heading}\r") and lines.contains(rows(tab, heading).join("\r\n"))
   }
@@ -235,8 +230,7 @@ test "the river's table and the summary's flows cover every water, with blanks f
   june = cells.map(row => row[6])
   expect june[..3] == ["14.04", "12.20", "1.84"] and june[4..8] == june[..4] == june[8..]
 
-  tab.click("Download CSV")
-  lines = tab.downloads()[0].text().replace(",", " ")
+  lines = spaced_csv(tab)
   expect lines.contains("\n{rows(tab, "River levels and flows").join("\r\n")}\r")
 }
 
@@ -271,8 +265,7 @@ test "a design with no low or high levels has its old CSV file, but for drops an
 
 // Checks a column of the schedule from its heading down, on the sheet and in the CSV file.
 fn expect_column(tab: BrowserTab, heading: Str, figures: Str) {
-  tab.click("Download CSV")
-  file = csv.rows(tab.downloads().last()?.text() else panic("there's a file"), ',')
+  file = csv.rows(csv_file(tab), ',')
   top = file.find_where(row => row.has(heading)) else panic("the file has that heading")
   column = file[top].find(heading) else panic("that row has it")
   count = file[top..].find_where(row => row[0].is_empty()) else panic("a blank row ends a table")
@@ -298,7 +291,7 @@ test "drops and water levels are listed in centimeters, and the concrete in mill
   (slot, pool) = (rows(tab, "Openings in May")[0], rows(tab, "Pools in May")[0])
   expect slot == "Slot 1 0.30 11.550 13.290 0.94 0.18 1.88"
   expect pool == "Pool 1 2.80 1.90 11.640 12.49 0.85 145"
-  lines = tab.downloads()[0].text().replace(",", " ")
+  lines = spaced_csv(tab)
   expect lines.contains("\n{slot}\r") and lines.contains("\n{pool}\r")
   expect readings(tab) == List.filled(10, "180").join(" ")
 }
@@ -334,7 +327,7 @@ test "a water level below the datum keeps its sign, and one that rounds to zero 
   expect_column(tab, "Drop (m)", "0.14 0.15 0.16 0.17 0.18")
   expect_column(tab, "Water level (m)", "-0.15 0.00 0.16 0.33")
   expect rows(tab, "Pools in April")[1].contains(" -1.290 0.00 ")
-  expect tab.downloads()[0].text().contains(`"-1.290","0.00"`)
+  expect csv_file(tab).contains(`"-1.290","0.00"`)
 }
 
 test "a river that runs backward has negative drops, and a still one has drops of 0.00" {
