@@ -4,6 +4,7 @@ import ./rules/examples
 import ./rules/river { Extreme, Month }
 import ./rules/samples { sample_design }
 import ./rules/units { Meters }
+import ./views/level_helpers { cell }
 
 with test_tabs
 
@@ -99,17 +100,17 @@ test "however an entry is left, it's either saved or said to be unchanged" {
   set_time_limit(120s)
   tab = open_design()
   (screen_name, field) = each(
-    ("River levels", "tr:nth-child(5) td:nth-child(2)"),
-    ("River levels", "tr:nth-child(5) td:nth-child(3)"),
-    ("Species", "#species-0"),
-    ("Species", "li:first-child .limits label:last-child input"),
+    ("River levels", cell(:may, :usual_upstream)),
+    ("River levels", cell(:may, :usual_downstream)),
+    ("Species", css("#species-0")),
+    ("Species", css("li:first-child .limits label:last-child input")),
   )
   exits = [role(:tab, "Ladder"), "Save file"]
   for i, exit in exits {
     for text in ["9.{i}", "9,7{i}", "9.625", "9,625", "99999{i}", " "] {
       tab.click(role(:tab, screen_name))
       before = tab.stored(:local, "design")
-      tab.double_click(css(field))
+      tab.double_click(field)
       tab.type(css(":focus"), text)
       tab.click(exit)
       is_saved = tab.stored(:local, "design") != before

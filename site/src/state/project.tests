@@ -2,6 +2,7 @@ import json
 import random
 import test_tabs { BrowserTab, css, role }
 import ../helpers { down_from, drag, graph, middle_of, number_in, open_design, saved_design }
+import ../views/level_helpers { cell }
 
 with test_tabs
 
@@ -99,7 +100,7 @@ test "a name, a drag in the graph and a typed level are each a step of their own
 
     tab.type("Site name", "Weir {designs.size}")
     designs.push(saved_design(tab))
-    tab.tap(css("td", text: "January"))
+    tab.tap(cell(:january, :month))
     for key in ["right", "1", "{designs.size % 10}", "down"] { tab.press(key) }
     designs.push(saved_design(tab))
   }

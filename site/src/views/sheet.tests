@@ -9,6 +9,7 @@ import ../rules/river { Extreme, Levels }
 import ../rules/samples { dry_may, mill_weir_in_may, nine_pools, sample_design, wet_may }
 import ../rules/units { Meters }
 import ../rules/year { Year }
+import ./level_helpers { cell, open_levels, type_level }
 
 with test_tabs
 
@@ -251,9 +252,9 @@ fn file_in_millimeters(example: Design) -> Text {
   lines.join("\n")
 }
 
-fn with_cell(line: Str, column: Size, cell: Str) -> Text {
+fn with_cell(line: Str, column: Size, text: Str) -> Text {
   var cells = line.split(',').list()
-  cells[column] = cell
+  cells[column] = text
   cells.join(",")
 }
 
@@ -357,11 +358,9 @@ test "the listed drops add up to the fall, even if that sets equal ones a centim
 }
 
 test "a design month with no fall has a level bed and no flow, and isn't warned of" {
-  tab = open_tab("/")
-  tab.click(role(:tab, "River levels"))
-  tab.double_click(css("td", text: "12.31"))
-  tab.type(css("td input"), "14.11")
-  tab.press("enter")
+  tab = open_levels()
+  tab.click(cell(:may, :usual_downstream))
+  type_level(tab, "14.11")
   expect tab.count(css(".alert")) == 0
   tab.click(role(:tab, "Concept sheet"))
   expect tab.texts(css(".summary div"))[3] == "Overall slope in May Level"

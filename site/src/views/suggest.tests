@@ -1,10 +1,10 @@
 import test_tabs { css, open_tab, role, wait }
 import ../helpers { open_design, score }
-import ../rules/examples
 import ../rules/library
 import ../rules/river { Levels, Month }
 import ../rules/samples { nine_pools, ranging_mill_weir, sample_design }
 import ../rules/species { Limits, Species }
+import ./level_helpers { cell, open_levels }
 
 with test_tabs
 
@@ -81,9 +81,8 @@ test "a year of pasted low and high water is scored, suggested for, and kept" {
     "{low.upstream}\t{low.downstream}\t{high.upstream}\t{high.downstream}\n"
   })
 
-  tab = open_design(saved: examples.mill_weir)
-  tab.click(role(:tab, "River levels"))
-  tab.click(css(`tr[aria-rowindex="2"] td:nth-child(4)`))
+  tab = open_levels()
+  tab.click(cell(:january, :low_upstream))
   tab.paste(css(":focus"), lines.join(""))
   levels = tab.texts(css("td"))
   tab.click(role(:tab, "Concept sheet"))
