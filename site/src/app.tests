@@ -1,5 +1,5 @@
 import test_tabs { css, open_blank_tab, open_tab, role }
-import ./helpers { drag, open_design }
+import ./helpers { open_design }
 import ./rules/examples
 import ./rules/river { Extreme, Month }
 import ./rules/samples { sample_design }
@@ -15,30 +15,6 @@ test "the first visit has an example, and changes outlast a reload" {
   tab.type("Pool count", "14")
   tab.reload()
   expect tab.value("Site name") == "Tanner's Weir" and tab.value("Pool count") == "14"
-}
-
-test "a whole drag of a slider is one step for Undo" {
-  tab = open_design()
-  tab.type("Pool width", "250")
-  drag(tab, "Pool count", [(60.0, 10.0), (100.0, 10.0), (160.0, 10.0)])
-  dragged_to = tab.value("Pool count")
-  expect dragged_to != "4"
-  tab.press("ctrl+z")
-  expect tab.value("Pool count") == "4" and tab.value("Pool width") == "250"
-  tab.click("Undo")
-  expect tab.value("Pool width") == "200" and tab.is_disabled("Undo")
-  tab.click("Redo")
-  tab.click("Redo")
-  expect tab.value("Pool count") == dragged_to and tab.is_disabled("Redo")
-}
-
-test "two tabs share a design, and neither can undo the other's work" {
-  (first, second) = (open_design(), open_tab("/"))
-  first.type("Pool count", "7")
-  expect first.is_enabled("Undo")
-  second.type("Pool width", "300")
-  expect first.value("Pool width") == "300" and second.value("Pool count") == "7"
-  expect first.is_disabled("Undo")
 }
 
 test "a saved design that can't be read is reported" {

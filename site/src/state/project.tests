@@ -1,6 +1,6 @@
 import json
 import random
-import test_tabs { BrowserTab, css, role }
+import test_tabs { BrowserTab, css, open_tab, role }
 import ../helpers { down_from, drag, graph, middle_of, number_in, open_design, saved_design }
 import ../views/level_helpers { cell }
 
@@ -13,6 +13,21 @@ fn open_weir() -> BrowserTab {
 }
 
 fn name_and_pools(tab: BrowserTab) -> Text { "{tab.value("Site name")}, {tab.value("Pool count")}" }
+
+test "a whole drag of a slider is one step for Undo" {
+  tab = open_design()
+  tab.type("Pool width", "250")
+  drag(tab, "Pool count", [(60.0, 10.0), (100.0, 10.0), (160.0, 10.0)])
+  dragged_to = tab.value("Pool count")
+  expect dragged_to != "4"
+  tab.press("ctrl+z")
+  expect tab.value("Pool count") == "4" and tab.value("Pool width") == "250"
+  tab.click("Undo")
+  expect tab.value("Pool width") == "200" and tab.is_disabled("Undo")
+  tab.click("Redo")
+  tab.click("Redo")
+  expect tab.value("Pool count") == dragged_to and tab.is_disabled("Redo")
+}
 
 test "a new name, and then a press on a slider's track, are two steps" {
   tab = open_weir()
@@ -156,6 +171,15 @@ test "a drag or a name that ends as it began leaves no step, and keeps what ther
   expect tab.is_enabled("Redo")
   tab.click("Undo")
   expect saved_design(tab).ladder == examples.mill_weir.ladder and tab.is_disabled("Undo")
+}
+
+test "two tabs share a design, and neither can undo the other's work" {
+  (first, second) = (open_design(), open_tab("/"))
+  first.type("Pool count", "7")
+  expect first.is_enabled("Undo")
+  second.type("Pool width", "300")
+  expect first.value("Pool width") == "300" and second.value("Pool count") == "7"
+  expect first.is_disabled("Undo")
 }
 
 test "Undo leaves alone another tab's change, even if this tab hasn't heard of it yet" {

@@ -3,6 +3,9 @@ import test_tabs { BrowserTab, css, role }
 import ../helpers { Spot, down_from, drag, graph, middle_of, open_design, saved_design }
 import ../rules/design { Design }
 import ../rules/examples
+import ../rules/river { Extreme }
+import ../rules/samples { sample_design }
+import ./level_helpers { Column, cells_in, fall_in, levels_in }
 
 with test_tabs
 
@@ -18,6 +21,68 @@ fn in_units(tab: BrowserTab, pixels: F64) -> F64 {
 }
 
 fn is_about(level: Meters, expected: Meters) -> Bool { (level - expected).units.abs() <= 1 }
+
+test "a point follows the pointer until it's let go" {
+  tab = open_graph(sample_design())
+  (_, january_y) = middle_of(tab, :january, :downstream)
+  drag(tab, graph(), [middle_of(tab, :march, :upstream), (200.0, 5.0), (200.0, january_y)])
+  tab.point_at(graph(), 200.0, 5.0)
+  expect fall_in(tab, :march) == "March | 10.50 | 10.00 | 0.50"
+  tab.click("Undo")
+  expect tab.is_disabled("Undo")
+}
+
+test "a shaky click on the edge of a point leaves its level alone" {
+  tab = open_graph(sample_design())
+  (x, y) = middle_of(tab, :march, :upstream)
+  drag(tab, graph(), [(x, y + 14.0), (x + 1.0, y + 14.0)])
+  expect fall_in(tab, :march) == "March | 11.00 | 10.00 | 1.00"
+  expect tab.is_disabled("Undo")
+}
+
+test "wherever a point is caught, it moves as far as the pointer does" {
+  tab = open_graph(sample_design())
+  per_meter = middle_of(tab, :march, :downstream).1 - middle_of(tab, :march, :upstream).1
+  (month, side, column, level) = each(
+    (Month.march, Side.upstream, Column.usual_upstream, 11.0),
+    (Month.may, Side.downstream, Column.usual_downstream, 9.8),
+  )
+  (x, middle_y) = middle_of(tab, month, side)
+  y = middle_y + each(-15.0, 0.0, 6.0)
+  tab.point_at(graph(), x, y)
+  tab.pointer_down()
+  for rise in [0.2, -0.13, 0.0] {
+    tab.point_at(graph(), x, y - rise * per_meter)
+    expect cells_in(tab, month, [column]) == (level + rise).to_fixed(2)
+  }
+}
+
+// The levels at which a side's shading has its corners for March, top first.
+fn shaded_in_march(tab: BrowserTab, side: Str) -> List<Text> {
+  at_11 = middle_of(tab, :april, :upstream).1
+  per_meter = middle_of(tab, :april, :downstream).1 - at_11
+  corners = (tab.attribute(css(".range.{side}"), "points") else panic("it's drawn")).words().list()
+  [corners[2], corners[21]].map(corner => {
+    y = corner.cut(',').1?.to_float() else panic("that isn't a point")
+    expect 0.0 < y < 500.0
+    (11.0 - (y - at_11) / per_meter).to_fixed(2)
+  })
+}
+
+test "the graph shades each side's range, and dragging moves only the usual level" {
+  var sample = sample_design()
+  sample.river.low[2] = Extreme { downstream: 8.5 }
+  sample.river.high[2] = Extreme { upstream: 12.5, downstream: 9.5 }
+  tab = open_graph(sample)
+  expect shaded_in_march(tab, "upstream") == ["12.50", "11.00"]
+  expect shaded_in_march(tab, "downstream") == ["10.00", "8.50"]
+  expect tab.count(css(".hydrograph circle")) == 24
+
+  (_, january_y) = middle_of(tab, :january, :downstream)
+  drag(tab, graph(), [middle_of(tab, :march, :upstream), (200.0, january_y)])
+  expect levels_in(tab, :march) == "10.50 | 10.00 | Blank, so 10.50 | 8.50 | 12.50 | 9.50"
+  expect shaded_in_march(tab, "upstream") == ["12.50", "10.50"]
+}
 
 test "where a month's points overlap, each is dragged by its own middle" {
   var sluice = examples.fenmouth_sluice
