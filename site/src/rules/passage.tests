@@ -117,7 +117,7 @@ test "a fish that needs hardly any water is still stopped where there's none" {
     == "Slot 1, sill: There's 0.00 m of water over the sill, and it needs 0.01 m."
 }
 
-test "still water is judged by the same limits as ever" {
+test "still water passes a fish whose limits are met, and stops one whose limits aren't" {
   route = sample_climb(downstream: 11)
   expect verdict(tight_limits(), route: route) == "passes"
   expect verdict(Limits { ..tight_limits(), max_run: 2 }, route: route)

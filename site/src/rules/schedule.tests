@@ -1,3 +1,4 @@
+import ./examples
 import ./ladder { PoolCount }
 import ./river { Extreme, Levels }
 import ./samples { sample_design }
@@ -58,4 +59,37 @@ test "half a centimeter goes up, below the datum too" {
     == ["0.00", "-0.01", "-0.01"]
   expect figures(openings(sample.ladder, flows, :may, :usual), "Drop (m)")
     == ["0.00", "-0.01", "0.00", "-0.01"]
+}
+
+const mill_weir_csv: [u8] = embed "golden/mill_weir.csv"
+const corrie_burn_dam_csv: [u8] = embed "golden/corrie_burn_dam.csv"
+const fenmouth_sluice_csv: [u8] = embed "golden/fenmouth_sluice.csv"
+
+test "each example with no low or high levels has just this CSV file for May" {
+  expect as_csv(examples.mill_weir, :may, :usual) == mill_weir_csv.utf8()
+  expect as_csv(examples.corrie_burn_dam, :may, :usual) == corrie_burn_dam_csv.utf8()
+  expect as_csv(examples.fenmouth_sluice, :may, :usual) == fenmouth_sluice_csv.utf8()
+}
+
+test "those files' drops and water levels come from these, in millimeters" {
+  (example, drops, levels) = each(
+    (
+      examples.mill_weir,
+      "164 163 164 164 163 164 163 164 164 163 164",
+      "12474 12637 12801 12965 13128 13292 13455 13619 13783 13946",
+    ),
+    (
+      examples.corrie_burn_dam,
+      "307 251 236 229 228 227 226 227 226 227 226 226 227 226 226 227 226 227 226 226 227 226",
+      "207347 207598 207834 208063 208291 208518 208744 208971 209197 209424 209650 209876 210103 210329 210555 210782 211008 211235 211461 211687 211914",
+    ),
+    (
+      examples.fenmouth_sluice,
+      "108 112 114 118 119 121 124 124",
+      "2348 2460 2574 2692 2811 2932 3056",
+    ),
+  )
+  route = Year(example.ladder, example.river).at(:may, :usual)
+  expect route.openings.map(it => "{it.drop}").join(" ") == drops
+  expect route.surface[1..route.pools.size + 1].map(level => "{level}").join(" ") == levels
 }

@@ -78,8 +78,7 @@ test "where only the wall calls for wide pools, they're trimmed to twice the slo
   expect best.opening_width == width and best.pool_width == width * 2
 }
 
-// These are what the page suggested before it knew of low and high water.
-test "a design with no low or high levels gets the suggestion that it always got" {
+test "each example with no low or high levels gets just this suggestion" {
   set_time_limit(120s)
   (example, expected) = each(
     (examples.mill_weir, "14 of 2.70 by 1.80 by 0.80, 2 bends, slot 0.30, sill 0.40, july"),

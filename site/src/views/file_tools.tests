@@ -51,7 +51,7 @@ test "a file needs twelve months, and 1 to 40 pools" {
   }
 }
 
-test "a file that was saved before species had ids opens, and they're told apart" {
+test "a file whose species have no ids opens, and they're told apart" {
   tab = open_tab("/")
   text = json.encode(sample_design()).replace(`"id":0,`, "")
   tab.add_file("old.json", "application/json", text.bytes)

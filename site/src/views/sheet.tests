@@ -1,4 +1,3 @@
-import crc
 import csv
 import test_tabs { BrowserTab, css, open_tab, role }
 import ../helpers { csv_file, open_design, score }
@@ -8,7 +7,6 @@ import ../rules/ladder { Ladder, OpeningKind, OpeningWidth }
 import ../rules/river { Extreme, Levels }
 import ../rules/samples { dry_may, mill_weir_in_may, nine_pools, sample_design, wet_may }
 import ../rules/units { Meters }
-import ../rules/year { Year }
 import ./level_helpers { cell, open_levels, type_level }
 
 with test_tabs
@@ -233,35 +231,6 @@ test "the river's table and the summary's flows cover every water, with blanks f
 
   lines = spaced_csv(tab)
   expect lines.contains("\n{rows(tab, "River levels and flows").join("\r\n")}\r")
-}
-
-// May's CSV file, with its drops and water levels put back to the millimeter.
-fn file_in_millimeters(example: Design) -> Text {
-  flows = Year(example.ladder, example.river)
-  route = flows.at(:may, :usual)
-  var lines = schedule.as_csv(example, :may, :usual).split('\n').list().map(line => copy line)
-  lines[3] = lines[3].replace("Drop (m)", "Drop (mm)")
-  for i, opening in route.openings { lines[4 + i] = with_cell(lines[4 + i], 5, "{opening.drop}") }
-
-  first_pool = route.openings.size + 7
-  for i in 0..route.pools.size {
-    exact = in_meters(route.surface[i + 1]).to_fixed(3)
-    lines[first_pool + i] = with_cell(lines[first_pool + i], 4, exact)
-  }
-
-  lines.join("\n")
-}
-
-fn with_cell(line: Str, column: Size, text: Str) -> Text {
-  var cells = line.split(',').list()
-  cells[column] = text
-  cells.join(",")
-}
-
-// These checksums are of the files that the page wrote before it knew of low and high water.
-test "a design with no low or high levels has its old CSV file, but for drops and water levels" {
-  checksums = examples.all[..3].map(example => crc.crc32(0, file_in_millimeters(example)))
-  expect checksums == [1_438_572_244, 2_564_371_538, 1_010_541_460]
 }
 
 // Checks a column of the schedule from its heading down, on the sheet and in the CSV file.
