@@ -172,3 +172,33 @@ test "on a phone, the last level can be reached and entered, with its month stil
     (tab.bounding_box(cell(:january, :month)), tab.bounding_box(cell(:january, :high_downstream)))
   expect 0.0 <= month.x and month.x + month.width <= level.x and level.x + level.width <= 390.0
 }
+
+const fitting =
+  "a number from -500 to 9000, with at most one point or comma. For 1,810, write 1810 or 1.810."
+
+test "each column has its heading, and its own name in every refusal" {
+  set_time_limit(120s)
+  tab = open_levels()
+  for (column, heading, name) in [
+    (Column.usual_upstream, "Usual upstream", "upstream"),
+    (Column.usual_downstream, "Usual downstream", "downstream"),
+    (Column.low_upstream, "Low upstream", "low upstream"),
+    (Column.low_downstream, "Low downstream", "low downstream"),
+    (Column.high_upstream, "High upstream", "high upstream"),
+    (Column.high_downstream, "High downstream", "high downstream"),
+  ] {
+    expect tab.texts(css("th"))[Int(column)] == heading
+    tab.click(cell(:may, column))
+    type_level(tab, "deep")
+    expect news(tab) == "May's {name} level wasn't changed. Enter {fitting}"
+    tab.press("escape")
+    tab.paste(css(":focus"), "deep")
+    expect news(tab) == "Nothing was changed. In May, {heading}: must be {fitting}"
+    if column is :usual_upstream | :usual_downstream {
+      tab.press("delete")
+      expect news(tab) == "Nothing was changed. In May, {heading}: must be {fitting}"
+    }
+  }
+
+  expect tab.is_disabled("Undo")
+}
