@@ -1,9 +1,8 @@
 import test_tabs { css, open_blank_tab, open_tab, role }
 import ./helpers { open_design }
 import ./rules/examples
-import ./rules/river { Extreme, Month }
-import ./rules/samples { sample_design }
-import ./rules/units { Meters }
+import ./rules/river { Level, Month }
+import ./rules/samples { raise_river, sample_design, set_water }
 import ./views/level_helpers { cell }
 
 with test_tabs
@@ -36,7 +35,9 @@ test "every screen fits a phone" {
 test "every screen can draw a river that's dry, drowned, reversed or mistyped" {
   set_time_limit(120s)
   var odd = sample_design()
-  odd.river.months[Int(each(Month.may, Month.august))].upstream = each(9.85, 10, -500, 9000)
+  month = each(Month.may, Month.august)
+  level: Level = each(9.85, 10, -500, 9000)
+  odd.river.set(month, :usual, :upstream, level)
   tab = open_design(saved: odd)
   tab.click("May")
   tab.click(role(:tab, "River levels"))
@@ -50,8 +51,8 @@ test "every screen fits a phone, and cuts nothing off, at the wildest low and hi
   set_time_limit(120s)
   var odd = examples.raven_force_weir
   odd.ladder.set_pool_count(40)
-  odd.river.low[4] = Extreme { upstream: -500, downstream: 9000 }
-  odd.river.high[4] = Extreme { upstream: 9000, downstream: -500 }
+  set_water(edit odd.river, :may, :low, -500, 9000)
+  set_water(edit odd.river, :may, :high, 9000, -500)
   tab = open_design(saved: odd)
   tab.resize(390, 800)
   (choice, fall) = each(("Low water", -9_500_000), ("High water", 9_500_000))
@@ -101,12 +102,7 @@ test "no table or drawing cuts off the longest names and levels" {
   var sample = sample_design()
   sample.species[0].name = "Atlantic salmon (multi-sea-winter adults)"
   sample.species[1].name = "Donaustromgründlingsjungfische"
-  datum = each(-509, 8989)
-  for edit levels in sample.river.months {
-    levels.upstream += Meters.units(datum * 100)
-    levels.downstream += Meters.units(datum * 100)
-  }
-
+  raise_river(edit sample.river, each(-509, 8989))
   tab = open_design(saved: sample)
   tab.resize(each(390, 1280), 800)
   for (shown, drawing) in [

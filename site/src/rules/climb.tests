@@ -1,7 +1,7 @@
 import ./ladder { PoolCount }
 import ./plain_water
 import ./river { River }
-import ./samples { sample_climb, sample_ladder, sample_river }
+import ./samples { sample_climb, sample_ladder, sample_river, set_water }
 
 test "the sample ladder has the figures that were worked out by hand" {
   found = sample_climb()
@@ -44,7 +44,7 @@ test "a pool or a sill that's above the water has none" {
 }
 
 test "any levels can be worked out, however odd" (built: Ladder, usual: Levels, levels: Levels) {
-  found = Climb(Channel(built, River { months: List.filled(12, usual) }), levels)
+  found = Climb(Channel(built, River { usual: List.filled(12, usual) }), levels)
   expect found.pools.all(it => it.depth >= 0 and it.churn >= 0)
 }
 
@@ -74,7 +74,7 @@ test "the flow, levels and churn are those of a plain model" (
   built = stretched(sketch, count)
   usual = levels_at(datum, fall)
   levels = levels_at(datum + below, max(fall + above - below, 0))
-  found = Climb(Channel(built, River { months: List.filled(12, usual) }), levels)
+  found = Climb(Channel(built, River { usual: List.filled(12, usual) }), levels)
   model = plain_water.settle(built, usual, levels)
 
   // Rounding moves a figure by up to half of its last digit.
@@ -98,7 +98,8 @@ test "at any weir, the design month has equal drops and pools of the chosen dept
 ) {
   built = stretched(sketch, count)
   var site = sample_river()
-  site.set(built.design_month, levels_at(datum, fall))
+  usual = levels_at(datum, fall)
+  set_water(edit site, built.design_month, :usual, usual.upstream, usual.downstream)
   found = Climb(Channel(built, site), site.at(built.design_month, :usual))
 
   // Above a wall, the water is half a drop deeper than the pool. It can't top a higher sill.

@@ -8,7 +8,7 @@ import ./year { Year }
 
 fn river_of(upstream: [Level], downstream: [Level]) -> River {
   River {
-    months: List.filled_by(12, i => Levels { upstream: upstream[i], downstream: downstream[i] }),
+    usual: List.filled_by(12, i => Levels { upstream: upstream[i], downstream: downstream[i] }),
   }
 }
 

@@ -4,8 +4,9 @@ import ./design { Design }
 import ./examples
 import ./hydraulics { Channel }
 import ./ladder { Ladder, evenly_spaced }
-import ./river { Extreme, Level, Levels, River }
+import ./river { Extreme, Level, Levels, Month, River, Water }
 import ./species { Limits, Species }
+import ./units { Meters }
 
 // Four pools of 3 m by 2 m by 1 m, of which the third is a bend.
 pub fn sample_ladder() -> Ladder {
@@ -23,7 +24,27 @@ pub fn sample_ladder() -> Ladder {
 
 // The fall is 1 m in every month, so the sample ladder has five drops of 200 mm.
 pub fn sample_river() -> River {
-  River { months: List.filled(12, Levels { upstream: 11, downstream: 10 }) }
+  River { usual: List.filled(12, Levels { upstream: 11, downstream: 10 }) }
+}
+
+// Sets both levels of one water.
+pub fn set_water(
+  edit site: River,
+  month: Month,
+  water: Water,
+  upstream: Level?,
+  downstream: Level?,
+) {
+  site.set(month, water, :upstream, upstream)
+  site.set(month, water, :downstream, downstream)
+}
+
+// Moves every usual level, as if the survey had another datum.
+pub fn raise_river(edit site: River, rise: Meters) {
+  for month in Month.all {
+    Levels { upstream, downstream } = site.at(month, :usual)
+    set_water(edit site, month, :usual, upstream + rise, downstream + rise)
+  }
 }
 
 pub fn sample_climb(
@@ -53,8 +74,8 @@ pub fn tight_limits() -> Limits {
 // August, but May's entrance is too high for them. Minnows tire before the bend in every month.
 pub fn sample_design() -> Design {
   var site = sample_river()
-  site.set(:january, Levels { upstream: 11, downstream: 10.5 })
-  site.set(:may, Levels { upstream: 11, downstream: 9.8 })
+  site.set(:january, :usual, :downstream, 10.5)
+  site.set(:may, :usual, :downstream, 9.8)
   limits = Limits { ..tight_limits(), min_water_over_sill: 0.3, min_pool_depth: 0.5 }
   trout = Species { name: "Trout", shape: :sleek, season: [:january, :may, :august], limits }
   minnow = Species {
@@ -83,7 +104,7 @@ pub fn nine_pools(levels: Levels, keeps_to_bed: Bool) -> Design {
 
   Design {
     site: "Test Weir",
-    river: River { months: List.filled(12, levels) },
+    river: River { usual: List.filled(12, levels) },
     species: [Species { name: "Test fish", shape: :sleek, season: [:july], limits }],
     ladder: Ladder { ..sample_ladder(), pools: evenly_spaced(9, 0), design_month: :may },
   }
@@ -95,17 +116,18 @@ pub const wet_may = Extreme { upstream: 14.60, downstream: 12.50 }
 // Alder Mill Weir, whose usual water in May is 14.11 and 12.31.
 pub fn mill_weir_in_may(low: Extreme = Extreme {}, high: Extreme = Extreme {}) -> Design {
   var mill = examples.mill_weir
-  (mill.river.low[4], mill.river.high[4]) = (low, high)
+  set_water(edit mill.river, :may, :low, low.upstream, low.downstream)
+  set_water(edit mill.river, :may, :high, high.upstream, high.downstream)
   mill
 }
 
 // Alder Mill Weir with low and high water in every month.
 pub fn ranging_mill_weir() -> Design {
   var mill = examples.mill_weir
-  for i, usual in examples.mill_weir.river.months {
-    Levels { upstream, downstream } = usual
-    mill.river.low[i] = Extreme { upstream: upstream - 0.1, downstream: downstream - 0.2 }
-    mill.river.high[i] = Extreme { upstream: upstream + 0.3, downstream: downstream + 0.5 }
+  for month in Month.all {
+    Levels { upstream, downstream } = examples.mill_weir.river.at(month, :usual)
+    set_water(edit mill.river, month, :low, upstream - 0.1, downstream - 0.2)
+    set_water(edit mill.river, month, :high, upstream + 0.3, downstream + 0.5)
   }
 
   mill

@@ -1,7 +1,7 @@
 import ./examples
 import ./ladder { PoolCount }
 import ./river { Extreme, Levels }
-import ./samples { sample_design }
+import ./samples { sample_design, set_water }
 
 fn figures(listing: Listing, heading: Str) -> List<Text> {
   column = listing.headings.find(heading) else panic("there's such a heading")
@@ -30,10 +30,10 @@ test "the figures as they're written are near the exact ones, and the drops add 
   var built = sketch, site = sample_design().river
   built.set_pool_count(count)
   usual = Levels { upstream: Meters.units(upstream), downstream: Meters.units(downstream) }
-  site.set(built.design_month, usual)
-  site.set(month, Levels { ..usual, downstream: Meters.units(downstream + rise) })
-  site.low[Int(month)] = Extreme { downstream: Meters.units(downstream - rise.abs()) }
-  site.high[Int(month)] = Extreme { upstream: Meters.units(upstream + rise.abs()) }
+  set_water(edit site, built.design_month, :usual, usual.upstream, usual.downstream)
+  set_water(edit site, month, :usual, usual.upstream, Meters.units(downstream + rise))
+  site.set(month, :low, :downstream, Meters.units(downstream - rise.abs()))
+  site.set(month, :high, :upstream, Meters.units(upstream + rise.abs()))
   flows = Year(built, site)
   route = flows.at(month, water)
 
@@ -52,7 +52,7 @@ test "the figures as they're written are near the exact ones, and the drops add 
 test "half a centimeter goes up, below the datum too" {
   var sample = sample_design()
   sample.ladder.set_pool_count(3)
-  sample.river.set(:may, Levels { upstream: -0.02, downstream: 0 })
+  set_water(edit sample.river, :may, :usual, -0.02, 0)
   flows = Year(sample.ladder, sample.river)
   expect flows.at(:may, :usual).surface == [0, -5, -10, -15, -20]
   expect figures(pools(sample.ladder, flows, :may, :usual), "Water level (m)")

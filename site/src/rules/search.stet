@@ -96,7 +96,7 @@ fn drawdown(brief: Design) -> Meters {
   wanted = migration_months(brief)
   var furthest = 0
   for side in Side.all {
-    usual = wanted.map(month => side.level(brief.river.at(month, :usual)).units).min() else return 0
+    usual = wanted.map(month => brief.river.level(month, :usual, side).units).min() else return 0
     for month in wanted {
       (lowest, _) = brief.river.range(month, side)
       furthest = max(furthest, usual - lowest.units)

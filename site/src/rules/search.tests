@@ -1,6 +1,6 @@
 import ./examples
-import ./river { Extreme }
-import ./samples { nine_pools, ranging_mill_weir, sample_design }
+import ./river { Water }
+import ./samples { nine_pools, ranging_mill_weir, sample_design, set_water }
 import ./species { Species }
 
 fn suggestion(brief: Design) -> Ladder {
@@ -42,8 +42,8 @@ test "of two ladders that pass as many, the one with less to dig is kept" {
 
 test "the search designs for the driest and the steepest of the migration months" {
   var brief = sample_design()
-  brief.river.set(:august, river.Levels { upstream: 10.9, downstream: 10 })
-  brief.river.set(:december, river.Levels { upstream: 10.5, downstream: 8 })
+  set_water(edit brief.river, :august, :usual, 10.9, 10)
+  set_water(edit brief.river, :december, :usual, 10.5, 8)
   expect hardest_months(brief) == [:may, :august]
 }
 
@@ -101,8 +101,9 @@ test "a suggestion is sized for all three waters" {
 test "a suggestion is deep enough for a river that sinks far, whichever water it's entered as" {
   set_time_limit(120s)
   var brief = nine_pools(river.Levels { upstream: 11, downstream: 10 }, true)
-  sunk = each(Extreme { upstream: 9.7, downstream: 8.7 }, Extreme { downstream: 8.7 })
-  if each(true, false) { brief.river.low[6] = sunk } else { brief.river.high[6] = sunk }
+  water = each(Water.low, Water.high)
+  brief.river.set(:july, water, :downstream, 8.7)
+  if each(true, false) { brief.river.set(:july, water, :upstream, 9.7) }
   expect passable(brief, brief.ladder) == 0 and passable(brief, suggestion(brief)) == 1
 }
 
@@ -111,8 +112,8 @@ test "a low water that no ladder could serve, or that no fish meets, doesn't dee
   var brief = nine_pools(river.Levels { upstream: 11, downstream: 10 }, true)
   brief.species[0].season = [:june, :july]
   depth = suggestion(brief).pool_depth
-  brief.river.low[0] = Extreme { downstream: 9.5 }
+  brief.river.set(:january, :low, :downstream, 9.5)
   expect drawdown(brief) == 0
-  brief.river.low[6] = Extreme { upstream: 1.1 }
+  brief.river.set(:july, :low, :upstream, 1.1)
   expect suggestion(brief).pool_depth == depth
 }

@@ -109,7 +109,7 @@ pub fn level_warnings(site: River) -> List<Text> {
   for month in Month.all {
     for (water, way) in [(Water.low, "above"), (Water.high, "below")] {
       sides = Side.all.filter(side => {
-        (level, usual) = (side.level(site.at(month, water)), side.level(site.at(month, :usual)))
+        (level, usual) = (site.level(month, water, side), site.level(month, :usual, side))
         if water == :low { level > usual } else { level < usual }
       })
 

@@ -1,5 +1,4 @@
-import ./river { Extreme, Levels }
-import ./samples { sample_river }
+import ./samples { sample_river, set_water }
 
 test remedy {
   :backflow, :slot, false                => "Check this month's river levels."
@@ -19,15 +18,15 @@ test remedy {
 
 test "a level on the wrong side of the usual one is warned of, by its month, water and side" {
   var site = sample_river()
-  site.low[0] = Extreme { upstream: 11, downstream: 10 }
-  site.high[0] = site.low[0]
-  site.low[1] = Extreme { upstream: 10.99, downstream: 9.99 }
-  site.high[1] = Extreme { upstream: 11.01, downstream: 10.01 }
+  set_water(edit site, :january, :low, 11, 10)
+  set_water(edit site, :january, :high, 11, 10)
+  set_water(edit site, :february, :low, 10.99, 9.99)
+  set_water(edit site, :february, :high, 11.01, 10.01)
   expect level_warnings(site).is_empty()
 
-  site.low[2] = Extreme { upstream: 11.01, downstream: 9 }
-  site.high[2] = Extreme { downstream: 9.99 }
-  site.high[11] = Extreme { upstream: 10.5, downstream: 9.5 }
+  set_water(edit site, :march, :low, 11.01, 9)
+  site.set(:march, :high, :downstream, 9.99)
+  set_water(edit site, :december, :high, 10.5, 9.5)
   expect level_warnings(site) == [
     "March's low water is above its usual water on the upstream side, and is judged as it was entered.",
     "March's high water is below its usual water on the downstream side, and is judged as it was entered.",
@@ -37,12 +36,12 @@ test "a level on the wrong side of the usual one is warned of, by its month, wat
 
 test "every water that runs backward is named, even if one of its levels is blank" {
   var site = sample_river()
-  site.high[0] = Extreme { downstream: 11 }
+  site.set(:january, :high, :downstream, 11)
   expect backflow_warning(site) is none
 
-  site.set(:february, Levels { upstream: 11, downstream: 11.5 })
-  site.low[2] = Extreme { upstream: 9.99 }
-  site.high[2] = Extreme { downstream: 11.01 }
+  set_water(edit site, :february, :usual, 11, 11.5)
+  site.set(:march, :low, :upstream, 9.99)
+  site.set(:march, :high, :downstream, 11.01)
   expect backflow_warning(site)
     == "The river is higher downstream in February at usual water, March at low water, March at high water, so no fish passes then."
 }

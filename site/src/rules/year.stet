@@ -54,7 +54,7 @@ pub fn Year.new(built: Ladder, site: River) -> Year {
     hydraulics.channel_follows_design(built, site, i)
   }
 
-  usual = site.months.map(levels => Climb(channel, levels))
+  usual = site.usual.map(levels => Climb(channel, levels))
   low = climbs_at(:low, channel, site, usual)
   high = climbs_at(:high, channel, site, usual)
   Year { climbs: usual + low + high }
@@ -89,7 +89,7 @@ pub fn Year.at(self, month: Month, water: Water) -> read Climb {
 
 // No low or high level ever moves a bed or a sill, by so much as a millimeter.
 pub proof fn extremes_move_no_concrete(built: Ladder, site: River, other: River) {
-  require site.months == other.months
+  require site.usual == other.usual
   claim if Year.new(built, site) returns flows and Year.new(built, other) returns moved {
     every route in flows.climbs {
       every other_route in moved.climbs { has_same_concrete(route, other_route) }

@@ -2,7 +2,7 @@ import ./design { Design }
 import ./examples
 import ./library
 import ./river { Extreme }
-import ./samples { dry_may, mill_weir_in_may, ranging_mill_weir, sample_design, wet_may }
+import ./samples { dry_may, mill_weir_in_may, ranging_mill_weir, sample_design, set_water, wet_may }
 import ./units { Meters }
 import ./wording
 
@@ -41,7 +41,7 @@ test "a wall clears a river that runs backward, and a sill that's never wet" {
   var sample = sample_design()
   high_sills = Ladder { ..sample.ladder, opening: :notch, notch_sill: 1.5 }
   expect Year(high_sills, sample.river).wall_top(4) == 11_400 + 300
-  sample.river.set(:december, river.Levels { upstream: 11, downstream: 12 })
+  set_water(edit sample.river, :december, :usual, 11, 12)
   expect Year(sample.ladder, sample.river).wall_top(0) == 12_300
 }
 
@@ -78,7 +78,7 @@ test "the usual water's obstacle comes before the low one's, and that before the
   expect outcome(mill_weir_in_may(low: dry_may, high: wet_may), library.barbel, :may)
     == "stopped at Slot 1 (speed) at low water"
   var mill = examples.mill_weir
-  mill.river.low[2] = Extreme { upstream: 14.10, downstream: 12.20 }
+  set_water(edit mill.river, :march, :low, 14.10, 12.20)
   expect outcome(mill, library.lamprey, :march) == "stopped at Slot 5 (speed)"
   expect outcome(mill, library.salmon, :march)
     == "stopped at Pool 1 (shallow) at low water, not migrating"
@@ -94,7 +94,7 @@ test "a low water that's above the usual one is judged as it was entered, and wa
 test "a high water that runs backward closes its month" {
   var sluice = examples.fenmouth_sluice
   expect passable_in(sluice) == 6 and year_of(sluice).wall_top(0) == 3427
-  sluice.river.high[4] = Extreme { upstream: 3.50, downstream: 3.60 }
+  set_water(edit sluice.river, :may, :high, 3.50, 3.60)
   expect passable_in(sluice) == 4 and year_of(sluice).wall_top(0) == 3900
   for fish in [library.shad, library.roach] {
     expect outcome(sluice, fish, :may) == "stopped at Slot 1 (backflow) at high water"
@@ -121,11 +121,10 @@ test "a low or high water has the climb that its levels would have as another mo
   other = Month.all[(Int(month) + 1) % 12]
   upstream = Meters.units(1100 + (above else 0))
   downstream = Meters.units(1000 + (below else 0))
-  site.set(other, river.Levels { upstream, downstream })
+  set_water(edit site, other, :usual, upstream, downstream)
   plain = Year(built, site)
 
-  edit entered = if water == :low { site.low[Int(month)] } else { site.high[Int(month)] }
-  if above is not none { entered.upstream = upstream }
-  if below is not none { entered.downstream = downstream }
+  if above is not none { site.set(month, water, :upstream, upstream) }
+  if below is not none { site.set(month, water, :downstream, downstream) }
   expect Year(built, site).at(month, water) == plain.at(other, :usual)
 }

@@ -72,7 +72,7 @@ test "what a drag of any slider saves depends only on where it ends" {
 
 test "a design month whose river runs backward is pointed out" {
   var sample = sample_design()
-  sample.river.months[0].downstream = 11.5
+  sample.river.set(:january, :usual, :downstream, 11.5)
   tab = open_design(saved: sample)
   expect tab.count(css(".alert")) == 0
   tab.type("Design month", "January")

@@ -35,7 +35,7 @@ fn Axis.level_at(self, y: F64) -> Level? {
 fn month_x(month: Month) -> F64 { left + (width - left) * (F64(Int(month)) + 0.5) / 12.0 }
 
 fn point_y(month: Month, side: Side, axis: Axis) -> F64 {
-  axis.y(side.level(project.river.at(month, :usual)))
+  axis.y(project.river.level(month, :usual, side))
 }
 
 fn points(side: Side, axis: Axis) -> List<Text> {
@@ -67,10 +67,7 @@ data Drag { pointer_id: Int, month: Month, side: Side, axis: Axis, grip: F64 }
 
 fn Drag.move_to(self, y: F64) {
   level = @axis.level_at(y - @grip) else return
-  project.adjust(:graph, it => {
-    edit levels = it.river.months[Int(@month)]
-    if @side == :upstream { levels.upstream = level } else { levels.downstream = level }
-  })
+  project.adjust(:graph, it => it.river.set(@month, :usual, @side, level))
 }
 
 pub view Hydrograph() {

@@ -4,8 +4,8 @@ import ../helpers { Spot, down_from, drag, graph, middle_of, open_design, saved_
 import ../rules/design { Design }
 import ../rules/examples
 import ../rules/river { Extreme }
-import ../rules/samples { sample_design }
-import ./level_helpers { Column, cells_in, fall_in, levels_in }
+import ../rules/samples { sample_design, set_water }
+import ./level_helpers { Column, cells_in, fall_in, levels_in, set_level }
 
 with test_tabs
 
@@ -71,8 +71,8 @@ fn shaded_in_march(tab: BrowserTab, side: Str) -> List<Text> {
 
 test "the graph shades each side's range, and dragging moves only the usual level" {
   var sample = sample_design()
-  sample.river.low[2] = Extreme { downstream: 8.5 }
-  sample.river.high[2] = Extreme { upstream: 12.5, downstream: 9.5 }
+  sample.river.set(:march, :low, :downstream, 8.5)
+  set_water(edit sample.river, :march, :high, 12.5, 9.5)
   tab = open_graph(sample)
   expect shaded_in_march(tab, "upstream") == ["12.50", "11.00"]
   expect shaded_in_march(tab, "downstream") == ["10.00", "8.50"]
@@ -86,25 +86,25 @@ test "the graph shades each side's range, and dragging moves only the usual leve
 
 test "where a month's points overlap, each is dragged by its own middle" {
   var sluice = examples.fenmouth_sluice
-  sluice.river.months[0].downstream = 3.36
+  sluice.river.set(:january, :usual, :downstream, 3.36)
   tab = open_graph(sluice)
   drag(tab, graph(), down_from(middle_of(tab, :january, :upstream), [0.0, in_units(tab, -20.0)]))
-  raised = saved_design(tab).river.months[0]
+  raised = saved_design(tab).river.at(:january, :usual)
   expect is_about(raised.upstream, 3.54) and raised.downstream == 3.36
   expect tab.count(css(".alert")) == 0
 
   tab.click("Undo")
   drag(tab, graph(), down_from(middle_of(tab, :january, :downstream), [0.0, in_units(tab, 20.0)]))
-  lowered = saved_design(tab).river.months[0]
+  lowered = saved_design(tab).river.at(:january, :usual)
   expect lowered.upstream == 3.42 and is_about(lowered.downstream, 3.24)
 }
 
 test "where a month's levels are equal, the upstream one is dragged" {
   var sluice = examples.fenmouth_sluice
-  sluice.river.months[0].downstream = 3.42
+  sluice.river.set(:january, :usual, :downstream, 3.42)
   tab = open_graph(sluice)
   drag(tab, graph(), down_from(middle_of(tab, :january, :upstream), [0.0, in_units(tab, -20.0)]))
-  raised = saved_design(tab).river.months[0]
+  raised = saved_design(tab).river.at(:january, :usual)
   expect is_about(raised.upstream, 3.54) and raised.downstream == 3.42
 }
 
@@ -115,8 +115,8 @@ fn expect_catch(tab: BrowserTab, from: Spot, by_finger: Bool, month: Month, side
   drag(tab, graph(), down_from(from, [0.0, -rise]), by_finger: by_finger)
 
   var expected = copy before
-  edit levels = expected.months[Int(month)]
-  if side == :upstream { levels.upstream += 0.2 } else { levels.downstream += 0.2 }
+  column: Column = if side == :upstream { :usual_upstream } else { :usual_downstream }
+  set_level(edit expected, month, column, before.level(month, :usual, side) + 0.2)
   expect saved_design(tab).river == expected
   tab.click("Undo")
 }
@@ -125,8 +125,9 @@ test "a press anywhere in reach takes the nearer point, and moves nothing else" 
   set_time_limit(120s)
   var sluice = examples.fenmouth_sluice
   falls: List<Meters> = [0, 0.01, -0.01, 0.04, 0.09, -0.09, 0.13]
-  for i, fall in falls {
-    sluice.river.months[i].downstream = sluice.river.months[i].upstream - fall
+  for i, month in Month.all[..falls.size] {
+    upstream = sluice.river.level(month, :usual, :upstream)
+    sluice.river.set(month, :usual, :downstream, upstream - falls[i])
   }
 
   (window, by_finger) = each(((1400, 900), false), ((1024, 768), true))
@@ -151,7 +152,7 @@ test "a press anywhere in reach takes the nearer point, and moves nothing else" 
 
 test "the point that's lit is the one that a press would take, or has taken" {
   var sluice = examples.fenmouth_sluice
-  sluice.river.months[0].downstream = 3.36
+  sluice.river.set(:january, :usual, :downstream, 3.36)
   tab = open_graph(sluice)
   for side in Side.all {
     (x, y) = middle_of(tab, :january, side)
@@ -181,7 +182,7 @@ test "a second finger neither moves a held point nor lets it go" {
   tab.finger_move(graph(), x, y - 20.0)
   tab.finger_up()
   var expected = examples.mill_weir.river
-  expected.months[4].upstream = 14.26
+  set_level(edit expected, :may, :usual_upstream, 14.26)
   expect saved_design(tab).river == expected
   tab.click("Undo")
   expect saved_design(tab).river == examples.mill_weir.river and tab.is_disabled("Undo")
@@ -198,7 +199,7 @@ test "whatever three fingers do, a point follows just the one that took it, as o
     month = [Month.february, Month.june, Month.november][i]
     if not is_down[i] {
       is_on_point = dice.below(3) > 0
-      level: Meters = if is_on_point { expected.months[Int(month)].upstream } else { 13.3 }
+      level: Meters = if is_on_point { expected.level(month, :usual, :upstream) } else { 13.3 }
       tab.finger_down(graph(), month_x(month), scale.y(level), finger: i + 1)
       is_down[i] = true
       if is_on_point and holder is none { holder = i }
@@ -206,7 +207,7 @@ test "whatever three fingers do, a point follows just the one that took it, as o
       // This stays within the year's range, so that the axis does too.
       level = Meters.units(1380 + dice.below(60))
       tab.finger_move(graph(), month_x(month), scale.y(level), finger: i + 1)
-      if holder == i { expected.months[Int(month)].upstream = level }
+      if holder == i { set_level(edit expected, month, :usual_upstream, level) }
     } else {
       tab.finger_up(finger: i + 1)
       is_down[i] = false
@@ -244,5 +245,5 @@ test "a finger and the mouse don't take a point from each other" {
   tab.cancel_touch()
   expect tab.is_disabled("Undo")
   tab.point_at(graph(), may.0, may.1 - 20.0)
-  expect saved_design(tab).river.months[4].upstream == 14.26
+  expect saved_design(tab).river.level(:may, :usual, :upstream) == 14.26
 }

@@ -63,8 +63,8 @@ pub fn type_level(tab: BrowserTab, text: Str) {
 pub fn set_level(edit site: River, month: Month, column: Column, level: Level) {
   row = Int(month)
   match column {
-    :usual_upstream => site.months[row].upstream = level
-    :usual_downstream => site.months[row].downstream = level
+    :usual_upstream => site.usual[row].upstream = level
+    :usual_downstream => site.usual[row].downstream = level
     :low_upstream => site.low[row].upstream = level
     :low_downstream => site.low[row].downstream = level
     :high_upstream => site.high[row].upstream = level

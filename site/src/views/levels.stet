@@ -49,15 +49,15 @@ fn line_for(month: Month, site: River) -> Line {
 fn save(edits: [grid.Edit<Line>]) {
   project.change(it => {
     for entry in edits {
-      (line, month) = (entry.after, Int(entry.after.month))
+      (line, month) = (entry.after, entry.after.month)
       for field in entry.fields {
         match field {
-          "upstream" => it.river.months[month].upstream = line.upstream.level
-          "downstream" => it.river.months[month].downstream = line.downstream.level
-          "low_upstream" => it.river.low[month].upstream = line.low_upstream?.level
-          "low_downstream" => it.river.low[month].downstream = line.low_downstream?.level
-          "high_upstream" => it.river.high[month].upstream = line.high_upstream?.level
-          "high_downstream" => it.river.high[month].downstream = line.high_downstream?.level
+          "upstream" => it.river.set(month, :usual, :upstream, line.upstream.level)
+          "downstream" => it.river.set(month, :usual, :downstream, line.downstream.level)
+          "low_upstream" => it.river.set(month, :low, :upstream, line.low_upstream?.level)
+          "low_downstream" => it.river.set(month, :low, :downstream, line.low_downstream?.level)
+          "high_upstream" => it.river.set(month, :high, :upstream, line.high_upstream?.level)
+          "high_downstream" => it.river.set(month, :high, :downstream, line.high_downstream?.level)
           else => panic("only levels can be edited")
         }
       }

@@ -2,7 +2,7 @@ import test_tabs { css, open_tab, role }
 import ../helpers { open_design, score }
 import ../rules/ladder { OpeningKind }
 import ../rules/river { Levels, Month }
-import ../rules/samples { sample_design }
+import ../rules/samples { sample_design, set_water }
 import ../rules/units { Meters }
 
 with test_tabs
@@ -59,10 +59,10 @@ test "whatever stops the flow, neither drawing has a jet, and the obstacle is st
   // The river is usual, still, backward, below every sill, and a centimeter over the last one.
   trickle: Meters = if sample.ladder.opening == :slot { 9.91 } else { 10.41 }
   sample.ladder.opening_width = 0.1
-  sample.river.months[1] = Levels { upstream: 11, downstream: 11 }
-  sample.river.months[2] = Levels { upstream: 11, downstream: 11.5 }
-  sample.river.months[3] = Levels { upstream: 9, downstream: 8 }
-  sample.river.months[4] = Levels { upstream: trickle, downstream: 9 }
+  set_water(edit sample.river, :february, :usual, 11, 11)
+  set_water(edit sample.river, :march, :usual, 11, 11.5)
+  set_water(edit sample.river, :april, :usual, 9, 8)
+  set_water(edit sample.river, :may, :usual, trickle, 9)
   tab = open_design(saved: sample)
   for month in Month.all[..5] {
     tab.click(role(:button, month.label))

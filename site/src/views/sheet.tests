@@ -4,8 +4,10 @@ import ../helpers { csv_file, open_design, score }
 import ../rules/design { Design }
 import ../rules/examples
 import ../rules/ladder { Ladder, OpeningKind, OpeningWidth }
-import ../rules/river { Extreme, Levels }
-import ../rules/samples { dry_may, mill_weir_in_may, nine_pools, sample_design, wet_may }
+import ../rules/river { Extreme, Level, Levels, Month }
+import ../rules/samples {
+  dry_may, mill_weir_in_may, nine_pools, raise_river, sample_design, set_water, wet_may,
+}
 import ../rules/units { Meters }
 import ./level_helpers { cell, open_levels, type_level }
 
@@ -91,7 +93,7 @@ test "the sheet and its CSV file have the month that's shown, and the same rows"
 test "a CSV file keeps a level below the datum as a number, and a name from being a formula" {
   var sample = sample_design()
   sample.site = "=1+1"
-  for edit levels in sample.river.months { (levels.upstream, levels.downstream) = (0.5, -0.5) }
+  for month in Month.all { set_water(edit sample.river, month, :usual, 0.5, -0.5) }
   text = schedule.as_csv(sample, :may, :usual)
 
   // The writer quotes the whole of such a row.
@@ -119,7 +121,8 @@ test "the controls, the printed sheet and the CSV file warn of a design month th
   set_time_limit(120s)
   var sample = sample_design()
   (sample.ladder.opening, sample.ladder.notch_sill) = (:notch, each(0.5, 1.05, 1.5))
-  sample.river.months[7].downstream = each(10, 11, 11.5)
+  downstream: Level = each(10, 11, 11.5)
+  sample.river.set(:august, :usual, :downstream, downstream)
   tab = open_design(saved: sample)
   warnings = tab.texts(css(".alert"))
   file = csv_file(tab)
@@ -169,7 +172,7 @@ test "a slot that leaves no wall stops the fish, and is warned of in all three p
 test "a ladder with no wall and a backward design month is warned of twice, in all three places" {
   var sample = sample_design()
   (sample.ladder.pool_width, sample.ladder.opening_width) = (0.8, 0.8)
-  sample.river.months[7].downstream = 11.5
+  sample.river.set(:august, :usual, :downstream, 11.5)
   tab = open_design(saved: sample)
   [wall, backward] = tab.texts(css("aside .alert")) else panic("there are two")
   expect wall.contains("no wall") and backward.contains("runs backward")
@@ -288,11 +291,7 @@ test "a drop that's listed as just at a limit still stops a fish by its millimet
 
 test "a water level below the datum keeps its sign, and one that rounds to zero has none" {
   var sluice = examples.fenmouth_sluice
-  for edit levels in sluice.river.months {
-    levels.upstream -= 2.71
-    levels.downstream -= 2.71
-  }
-
+  raise_river(edit sluice.river, -2.71)
   tab = open_sheet(sluice, 4, "April")
   expect_column(tab, "Drop (m)", "0.14 0.15 0.16 0.17 0.18")
   expect_column(tab, "Water level (m)", "-0.15 0.00 0.16 0.33")
@@ -306,7 +305,7 @@ test "a river that runs backward has negative drops, and a still one has drops o
     (350, "0.00", "3.50 3.50 3.50 3.50 3.50 3.50 3.50"),
   )
   var sluice = examples.fenmouth_sluice
-  sluice.river.high[4] = Extreme { upstream: 3.50, downstream: Meters.units(downstream) }
+  set_water(edit sluice.river, :may, :high, 3.50, Meters.units(downstream))
   tab = open_sheet(sluice, 7, "May")
   tab.click("High water")
   expect_column(tab, "Drop (m)", List.filled(8, drop).join(" "))

@@ -2,7 +2,7 @@ import test_tabs { css, role }
 import ../helpers { number_in, open_design }
 import ../rules/ladder { OpeningKind }
 import ../rules/river { Extreme, Level, Levels }
-import ../rules/samples { dry_may, mill_weir_in_may, nine_pools, sample_design, wet_may }
+import ../rules/samples { dry_may, mill_weir_in_may, nine_pools, sample_design, set_water, wet_may }
 
 with test_tabs
 
@@ -79,7 +79,7 @@ test "wherever there's no button to zoom out, the section fits its frame" {
 fn outcome_in_july(downstream: Level, keeps_to_bed: Bool) -> Text {
   var sample = nine_pools(Levels { upstream: 11, downstream: 10 }, keeps_to_bed)
   sample.ladder.pool_depth = 0.4
-  sample.river.set(:july, Levels { upstream: 10.8, downstream })
+  set_water(edit sample.river, :july, :usual, 10.8, downstream)
   tab = open_design(saved: sample)
   tab.click("July")
   outcome = tab.texts(css(".flag, .outcome")).join(" / ")
@@ -145,7 +145,7 @@ test "the heading, the drawings, the readings and the sentence show the chosen w
 
 test "the water stays when the month changes, and is the usual one again in another design" {
   var mill = mill_weir_in_may()
-  mill.river.low[2] = Extreme { upstream: 14.10, downstream: 12.20 }
+  set_water(edit mill.river, :march, :low, 14.10, 12.20)
   tab = open_design(saved: mill)
   tab.click("Low water")
   expect tab.is_visible("Atlantic salmon passes at low water.") and tab.count(css(".stopped")) == 0
@@ -163,7 +163,7 @@ test "the water stays when the month changes, and is the usual one again in anot
 
 test "a fish that passes only at low water is told that the usual water stops it" {
   var sample = sample_design()
-  sample.river.low[4] = Extreme { upstream: 10.7 }
+  sample.river.set(:may, :low, :upstream, 10.7)
   tab = open_design(saved: sample)
   tab.type("Pool count", "5")
   tab.click("May")
