@@ -1,65 +1,26 @@
 // The screen on which the river's levels are entered.
 import browser
-import fields
 import extra/data_table
 import extra/data_table/cells { Block, Cell }
 import extra/data_table/clipboard_text
 import extra/data_table/grid
 import widgets/toasts
 import ../rules/month_names { first_misnamed }
-import ../rules/reading { Reading, what_fits }
-import ../rules/river { Levels, Month, River }
-import ../rules/units { Meters }
+import ../rules/reading { what_fits }
+import ../rules/river { Month }
 import ../rules/wording
 import ../state/project
 import ./hydrograph { Hydrograph }
-
-data Line {
-  month: Month,
-  label: Text,
-  upstream: Reading,
-  downstream: Reading,
-  low_upstream: Reading?,
-  low_downstream: Reading?,
-  high_upstream: Reading?,
-  high_downstream: Reading?,
-  fall: Meters,
-}
-
-Line is fields.Fields
-
-fn line_for(month: Month, site: River) -> Line {
-  Levels { upstream, downstream } = site.at(month, :usual)
-  (low, high) = (site.low[Int(month)], site.high[Int(month)])
-  Line {
-    month,
-    label: month.label,
-    upstream: Reading { level: upstream },
-    downstream: Reading { level: downstream },
-    low_upstream: low.upstream.map(level => Reading { level }),
-    low_downstream: low.downstream.map(level => Reading { level }),
-    high_upstream: high.upstream.map(level => Reading { level }),
-    high_downstream: high.downstream.map(level => Reading { level }),
-    fall: upstream - downstream,
-  }
-}
+import ./level_table { Line, level_in }
 
 // Another tab may have changed a month's other levels, so this takes only the ones that were
 // entered.
 fn save(edits: [grid.Edit<Line>]) {
   project.change(it => {
     for entry in edits {
-      (line, month) = (entry.after, entry.after.month)
       for field in entry.fields {
-        match field {
-          "upstream" => it.river.set(month, :usual, :upstream, line.upstream.level)
-          "downstream" => it.river.set(month, :usual, :downstream, line.downstream.level)
-          "low_upstream" => it.river.set(month, :low, :upstream, line.low_upstream?.level)
-          "low_downstream" => it.river.set(month, :low, :downstream, line.low_downstream?.level)
-          "high_upstream" => it.river.set(month, :high, :upstream, line.high_upstream?.level)
-          "high_downstream" => it.river.set(month, :high, :downstream, line.high_downstream?.level)
-          else => panic("only levels can be edited")
-        }
+        (water, side) = level_in(field) else panic("only levels can be edited")
+        it.river.set(entry.after.month, water, side, entry.after.entered(water, side))
       }
     }
   })
@@ -67,7 +28,8 @@ fn save(edits: [grid.Edit<Line>]) {
 
 fn refusal(entry: grid.Editing<Line>) -> Text? {
   if entry.problem is none { return none }
-  level_name = entry.column.field.replace("_", " ")
+  (water, side) = level_in(entry.column.field) else panic("only levels can be edited")
+  level_name = if water == :usual { "{side.name}" } else { "{water.name} {side.name}" }
   "{entry.record.label}'s {level_name} level wasn't changed. Enter {what_fits}"
 }
 
@@ -124,25 +86,12 @@ pub view LevelWarnings() {
   }
 }
 
-fn level_column(field: Str, label: Str) -> data_table.Column {
-  data_table.column(field, label, sortable: false, width: 78, numeric: true)
-}
-
 view LevelGrid() {
-  live lines = Month.all.map(month => line_for(month, project.river))
-  live columns = [
-    data_table.column("label", "Month", sortable: false, width: 92),
-    level_column("upstream", "Usual upstream"),
-    level_column("downstream", "Usual downstream"),
-    level_column("low_upstream", "Low upstream"),
-    level_column("low_downstream", "Low downstream"),
-    level_column("high_upstream", "High upstream"),
-    level_column("high_downstream", "High downstream"),
-    level_column("fall", "Usual fall"),
-  ]
+  live lines = Month.all.map(month => Line(project.river, month))
+  live columns = level_table.columns()
   live table = data_table.table(@lines, line => line.label, @columns, is_paged: false)
   live cursor =
-    grid.cursor(@table, can_edit: (_, field) => field is not "label" | "fall", on.edit: save(value))
+    grid.cursor(@table, can_edit: (_, field) => level_in(field) is not none, on.edit: save(value))
   live refused = @cursor.editing.map(entry => refusal(entry)) else none
   var refused_paste: Text? = none
   var was_opened_by_typing = false
@@ -206,10 +155,10 @@ view LevelGrid() {
   >
     view cell(line, field) {
       entered = @table.cell_text(line, field)
-      if entered.is_empty() {
+      if entered.is_empty() and level_in(field) is some((water, side)) {
         <i class="follows">
           <span class="sr-only">"Blank, so "</span>
-          "{if field.ends_with("upstream") { line.upstream } else { line.downstream }}"
+          "{project.river.level(line.month, water, side)}"
         </i>
       } else {
         {entered}
