@@ -52,23 +52,23 @@ pub fn Line.entered(self, water: Water, side: Side) -> Level? {
   }
 }
 
-const level_columns = Water.all.flat_map(water => Side.all.map(side => (water, side)))
+const waters_and_sides = Water.all.flat_map(water => Side.all.map(side => (water, side)))
 
 // The grid knows a column by the path to its field in a Line, such as "low.upstream".
 fn field_for(water: Water, side: Side) -> Text { "{water.name}.{side.name}" }
 
 // The water and side whose levels a column has, or none for the month's and the fall's.
 pub fn level_in(field: Str) -> (Water, Side)? {
-  level_columns.first_where(((water, side)) => field_for(water, side) == field)
+  waters_and_sides.first_where(((water, side)) => field_for(water, side) == field)
 }
 
-pub fn columns() -> List<data_table.Column> {
-  [data_table.column("label", "Month", sortable: false, width: 92)]
-    + level_columns.map(
-      ((water, side)) => figures(field_for(water, side), "{water.label} {side.name}")
-    )
-    + [figures("fall", "Usual fall")]
-}
+const month_column = data_table.column("label", "Month", sortable: false, width: 92)
+
+const level_columns = waters_and_sides.map(
+  ((water, side)) => figures(field_for(water, side), "{water.label} {side.name}")
+)
+
+pub const columns = [month_column] + level_columns + [figures("fall", "Usual fall")]
 
 fn figures(field: Str, heading: Str) -> data_table.Column {
   data_table.column(field, heading, sortable: false, width: 78, numeric: true)

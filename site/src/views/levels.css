@@ -9,10 +9,8 @@
 /* A line sets each water's pair of columns apart. */
 .levels :global(:is(td, th):is(:nth-child(4), :nth-child(6), :nth-child(8))) { border-inline-start: 1px solid var(--border) }
 .levels :global(.grid-news) { display: none }
-.follows { position: relative; color: var(--muted-foreground); font-weight: 300 }
 .graph { container-type: inline-size }
 .level-warnings { display: grid; gap: 0.4rem; margin: 0; padding: 0; list-style: none }
-.news { min-height: 1lh; margin: 0 }
 
 @media (max-width: 75rem) {
   .levels { grid-template-columns: minmax(0, 1fr) }
