@@ -21,12 +21,29 @@ pub table PoolKind | label: Str | spans: Int {
 pub OpeningKind is Json
 pub PoolKind is Json
 
+// The ladder's sizes, and the range of each. Its types, the sliders and the search all go by these.
+pub table Dimension | label: Str      | least: Meters | most: Meters {
+  pool_length       | "Pool length"   | 1             | 6
+  pool_width        | "Pool width"    | 0.8           | 4
+  pool_depth        | "Pool depth"    | 0.4           | 2.5
+  opening_width     | "Opening width" | 0.1           | 0.8
+  notch_sill        | "Sill height"   | 0.1           | 1.5
+}
+
+pub fn Dimension.clamp(self, size: Meters) -> Meters { size.clamp(@least, @most) }
+
+// A slider and the search both move a size by this much.
+pub const size_step: Meters = 0.05
+
 pub type PoolCount = Int where 1 <= it <= max_pools
-pub type PoolLength = Meters where 1 <= it <= 6
-pub type PoolWidth = Meters where 0.8 <= it <= 4
-pub type PoolDepth = Meters where 0.4 <= it <= 2.5
-pub type OpeningWidth = Meters where 0.1 <= it <= 0.8
-pub type SillHeight = Meters where 0.1 <= it <= 1.5
+pub type PoolLength = Meters where Dimension.pool_length.least <= it <= Dimension.pool_length.most
+pub type PoolWidth = Meters where Dimension.pool_width.least <= it <= Dimension.pool_width.most
+pub type PoolDepth = Meters where Dimension.pool_depth.least <= it <= Dimension.pool_depth.most
+
+pub type OpeningWidth = Meters
+  where Dimension.opening_width.least <= it <= Dimension.opening_width.most
+
+pub type SillHeight = Meters where Dimension.notch_sill.least <= it <= Dimension.notch_sill.most
 
 // In `design_month`, every drop is the same and every pool is `pool_depth` deep.
 pub data Ladder {
@@ -41,6 +58,31 @@ pub data Ladder {
 } where 1 <= pools.size <= max_pools
 
 pub Ladder is Json
+
+pub fn Ladder.size_of(self, dimension: Dimension) -> Meters {
+  match dimension {
+    :pool_length => @pool_length
+    :pool_width => @pool_width
+    :pool_depth => @pool_depth
+    :opening_width => @opening_width
+    :notch_sill => @notch_sill
+  }
+}
+
+pub fn Ladder.resize(edit self, dimension: Dimension, size: Meters) {
+  claim @size_of(dimension) == size
+  claim every other: Dimension {
+    other == dimension or @size_of(other) == (old self).size_of(other)
+  }
+
+  match dimension {
+    :pool_length => @pool_length = size
+    :pool_width => @pool_width = size
+    :pool_depth => @pool_depth = size
+    :opening_width => @opening_width = size
+    :notch_sill => @notch_sill = size
+  }
+}
 
 pub fn Ladder.bend_count(self) -> Int { @pools.count(kind => kind == :bend) }
 

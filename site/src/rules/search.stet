@@ -1,14 +1,14 @@
 // Looks for a small ladder that passes many fish. It starts from a few oversized ladders, and trims
 // each for as long as it passes as many. That finds a good ladder, but maybe not the best.
 import ./design { Design }
-import ./ladder { Ladder, OpeningKind, PoolCount, evenly_spaced, max_pools }
+import ./ladder { Dimension, Ladder, OpeningKind, PoolCount, evenly_spaced, max_pools }
 import ./river { Month, Side }
 import ./species { Limits, Species }
 import ./units { Meters }
 import ./year { Year }
 
-// In centimeters, the step of the page's sliders.
-const step = 5
+// In centimeters.
+const step = ladder.size_step.units
 const spare_depths: [Meters] = [0, 0.15, 0.4, 0.9]
 
 pub fn passable(brief: Design, built: Ladder) -> Int {
@@ -108,15 +108,16 @@ fn drawdown(brief: Design) -> Meters {
 
 fn oversized(brief: Design, design_month: Month, opening: OpeningKind, spare: Meters) -> Ladder {
   over_sill = most_needed(brief, it => it.min_water_over_sill) + spare
-  pool_depth = max(most_needed(brief, it => it.min_pool_depth) + spare, over_sill).clamp(0.4, 2.5)
+  pool_depth =
+    Dimension.pool_depth.clamp(max(most_needed(brief, it => it.min_pool_depth) + spare, over_sill))
   Ladder {
     pools: with_rests(brief, max_pools),
-    pool_length: 6,
-    pool_width: 4,
+    pool_length: Dimension.pool_length.most,
+    pool_width: Dimension.pool_width.most,
     pool_depth,
     opening,
-    opening_width: most_needed(brief, it => it.min_opening_width).clamp(0.1, 0.8),
-    notch_sill: (pool_depth - over_sill).clamp(0.1, 1.5),
+    opening_width: Dimension.opening_width.clamp(most_needed(brief, it => it.min_opening_width)),
+    notch_sill: Dimension.notch_sill.clamp(pool_depth - over_sill),
     design_month,
   }
 }
@@ -143,8 +144,9 @@ pub fn trimmed(brief: Design, start: Ladder) -> Ladder {
   )
 }
 
-const shortest_pool = 120
-const largest_size = (600 - shortest_pool) / step
+// In centimeters. A shorter pool of the usual shape would be too narrow.
+const shortest_pool = Dimension.pool_width.least.units * 3 / 2
+const largest_size = (Dimension.pool_length.most.units - shortest_pool) / step
 
 // Pools keep the usual shape, which is two thirds as wide as it's long.
 fn sized(built: Ladder, size: Int) -> Ladder {

@@ -4,6 +4,7 @@ import storage
 import extra/undo { History }
 import ../rules/design { Design, read_kept }
 import ../rules/examples
+import ../rules/ladder { Dimension }
 import ../rules/species { SpeciesId }
 import ../rules/year { Year }
 
@@ -17,17 +18,11 @@ live store = storage.slot(
 
 var history = History<Design>.new()
 
+// What a slider sets.
+pub type Setting = pool_count | bend_count | size(Dimension)
+
 // The controls that change the design bit by bit, in a drag or a burst of typing.
-pub type Control =
-  | site_name
-  | graph
-  | pool_count
-  | bend_count
-  | pool_length
-  | pool_width
-  | pool_depth
-  | opening_width
-  | notch_sill
+pub type Control = site_name | graph | slider(Setting)
 
 // A step that's under way. It joins the history when it ends, if it has changed anything by then.
 data Adjustment { control: Control, from: Design }

@@ -1,9 +1,9 @@
 // The choices that make up a ladder.
-import ../rules/ladder { OpeningKind, PoolCount, max_pools }
+import ../rules/ladder { Dimension, OpeningKind, max_pools, size_step }
 import ../rules/river { Month }
 import ../rules/units { Meters }
 import ../rules/wording
-import ../state/project { Control }
+import ../state/project { Setting }
 
 pub view Controls() {
   <PoolControls/>
@@ -30,62 +30,30 @@ pub view Warnings() {
   }
 }
 
-// A drag may pass a count that's too small for the bends, so each move starts from where it began.
-fn slide_pool_count(count: PoolCount) {
-  pools = copy project.before_adjusting(:pool_count).ladder.pools
-  project.adjust(:pool_count, it => {
-    it.ladder.pools = copy pools
-    it.ladder.set_pool_count(count)
-  })
-}
-
 view PoolControls() {
   built = project.ladder
 
   <fieldset>
     <legend>"Pools"</legend>
     <Slider
-      control={:pool_count}
+      setting={:pool_count}
       label="Pool count"
       shown="{built.pools.size}"
       amount={built.pools.size}
       least={1}
       most={max_pools}
-      on.slide={slide_pool_count(value)}
     />
     <Slider
-      control={:bend_count}
+      setting={:bend_count}
       label="Resting bends"
       shown="{built.bend_count()}"
       amount={built.bend_count()}
       least={0}
       most={built.pools.size}
-      on.slide={project.adjust(:bend_count, it => it.ladder.set_bend_count(value))}
     />
-    <Length
-      control={:pool_length}
-      label="Pool length"
-      amount={built.pool_length}
-      least={1}
-      most={6}
-      on.slide={project.adjust(:pool_length, it => it.ladder.pool_length = value)}
-    />
-    <Length
-      control={:pool_width}
-      label="Pool width"
-      amount={built.pool_width}
-      least={0.8}
-      most={4}
-      on.slide={project.adjust(:pool_width, it => it.ladder.pool_width = value)}
-    />
-    <Length
-      control={:pool_depth}
-      label="Pool depth"
-      amount={built.pool_depth}
-      least={0.4}
-      most={2.5}
-      on.slide={project.adjust(:pool_depth, it => it.ladder.pool_depth = value)}
-    />
+    <SizeSlider dimension={:pool_length}/>
+    <SizeSlider dimension={:pool_width}/>
+    <SizeSlider dimension={:pool_depth}/>
   </fieldset>
 }
 
@@ -112,57 +80,36 @@ view OpeningControls() {
         </button>
       }
     </div>
-    <Length
-      control={:opening_width}
-      label="Opening width"
-      amount={built.opening_width}
-      least={0.1}
-      most={0.8}
-      on.slide={project.adjust(:opening_width, it => it.ladder.opening_width = value)}
-    />
+    <SizeSlider dimension={:opening_width}/>
     if built.opening == :notch {
-      <Length
-        control={:notch_sill}
-        label="Sill height"
-        amount={built.notch_sill}
-        least={0.1}
-        most={1.5}
-        on.slide={project.adjust(:notch_sill, it => it.ladder.notch_sill = value)}
-      />
+      <SizeSlider dimension={:notch_sill}/>
     }
   </fieldset>
 }
 
 // The slider counts in centimeters.
-view Length(
-  control: Control,
-  label: Str,
-  amount: Meters,
-  least: Meters,
-  most: Meters,
-  on.slide: Meters,
-) {
+view SizeSlider(dimension: Dimension) {
+  size = project.ladder.size_of(dimension)
+
   <Slider
-    control={control}
-    label={label}
-    shown="{amount} m"
-    amount={amount.units}
-    least={least.units}
-    most={most.units}
-    step={5}
-    on.slide={on.slide(Meters.units(value))}
+    setting={:size(dimension)}
+    label={dimension.label}
+    shown="{size} m"
+    amount={size.units}
+    least={dimension.least.units}
+    most={dimension.most.units}
+    step={size_step.units}
   />
 }
 
 view Slider(
-  control: Control,
+  setting: Setting,
   label: Str,
   shown: Str,
   amount: Int,
   least: Int,
   most: Int,
   step: Int = 1,
-  on.slide: Int,
 ) {
   <label class="slider">
     <span>{label}</span>
@@ -175,10 +122,25 @@ view Slider(
       max={most}
       step={step}
       value={amount}
-      on.input={on.slide(value)}
-      on.change={project.finish_adjusting(control)}
-      on.pointerup={project.finish_adjusting(control)}
-      on.pointercancel={project.finish_adjusting(control)}
+      on.input={slide(setting, value)}
+      on.change={let_go(setting)}
+      on.pointerup={let_go(setting)}
+      on.pointercancel={let_go(setting)}
     />
   </label>
 }
+
+fn slide(setting: Setting, amount: Int) {
+  first_pools = copy project.before_adjusting(:slider(setting)).ladder.pools
+  project.adjust(:slider(setting), it => match setting {
+    :pool_count => {
+      // A drag may pass a count that's too small for the bends, so each move starts afresh.
+      it.ladder.pools = copy first_pools
+      it.ladder.set_pool_count(amount)
+    }
+    :bend_count => it.ladder.set_bend_count(amount)
+    :size(dimension) => it.ladder.resize(dimension, Meters.units(amount))
+  })
+}
+
+fn let_go(setting: Setting) { project.finish_adjusting(:slider(setting)) }

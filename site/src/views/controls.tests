@@ -18,6 +18,25 @@ test "each control sets its own part of the ladder" {
   expect tab.texts(css(".slider b")) == ["9", "2", "3.50 m", "2.25 m", "1.40 m", "0.45 m", "0.70 m"]
 }
 
+test "each slider has just its range and its step" {
+  tab = open_design()
+  tab.click("Notches")
+  ranges = tab.texts(css(".slider span")).map(label => {
+    (least, most) = (tab.attribute(label, "min") else "", tab.attribute(label, "max") else "")
+    "{label}: {least} to {most} by {tab.attribute(label, "step") else ""}"
+  })
+
+  expect ranges == [
+    "Pool count: 1 to 40 by 1",
+    "Resting bends: 0 to 4 by 1",
+    "Pool length: 100 to 600 by 5",
+    "Pool width: 80 to 400 by 5",
+    "Pool depth: 40 to 250 by 5",
+    "Opening width: 10 to 80 by 5",
+    "Sill height: 10 to 150 by 5",
+  ]
+}
+
 test "every slider can go to both of its ends" {
   tab = open_design()
   tab.click("Notches")
