@@ -11,7 +11,20 @@ import ./year { Year }
 const step = ladder.size_step.units
 const spare_depths: [Meters] = [0, 0.15, 0.4, 0.9]
 
-pub fn passable(brief: Design, built: Ladder) -> Int {
+// What Suggest a ladder gives, which is the design's own ladder if no better one is found. Each try
+// is slow, so this asks `may_go_on` first, and returns none if it may not.
+pub fn suggestion(brief: Design, may_go_on: fn() -> Bool) -> Ladder? {
+  aims = within_reach(brief)
+  var best = brief.ladder
+  for start in starting_points(aims) {
+    if not may_go_on() { return none }
+    best = better_of(brief, best, trimmed(aims, start))
+  }
+
+  best
+}
+
+fn passable(brief: Design, built: Ladder) -> Int {
   claim if built.opening.leaves_no_wall(built.opening_width, built.pool_width) { result == 0 }
 
   flows = Year(built, brief.river)
@@ -37,7 +50,7 @@ fn volume(built: Ladder) -> F64 {
 }
 
 // The rival wins if it opens more migration months, or as many with less to dig.
-pub fn better_of(brief: Design, best: Ladder, rival: Ladder) -> Ladder {
+fn better_of(brief: Design, best: Ladder, rival: Ladder) -> Ladder {
   claim passable(brief, result) == max(passable(brief, best), passable(brief, rival))
   claim result == best or result == rival
 
@@ -53,7 +66,7 @@ pub fn better_of(brief: Design, best: Ladder, rival: Ladder) -> Ladder {
 
 // Leaves out each species that can't pass even a ladder that's made for it alone, since its needs
 // would only make the others' ladder larger.
-pub fn within_reach(brief: Design) -> Design {
+fn within_reach(brief: Design) -> Design {
   species = brief.species.filter(fish => {
     alone = Design { ..brief, species: [fish] }
     starting_points(alone).any(start => passable(alone, start) > 0)
@@ -62,7 +75,7 @@ pub fn within_reach(brief: Design) -> Design {
   Design { ..brief, species }
 }
 
-pub fn starting_points(brief: Design) -> List<Ladder> {
+fn starting_points(brief: Design) -> List<Ladder> {
   // The plain depths are tried too, so that one month that's beyond help doesn't deepen them all.
   extra = drawdown(brief)
   spares = spare_depths + spare_depths.map(it => it + extra).filter(it => not spare_depths.has(it))
@@ -132,7 +145,7 @@ fn with_rests(brief: Design, count: PoolCount) -> List<ladder.PoolKind> {
   evenly_spaced(count, count / longest_run)
 }
 
-pub fn trimmed(brief: Design, start: Ladder) -> Ladder {
+fn trimmed(brief: Design, start: Ladder) -> Ladder {
   target = passable(brief, start)
   too_few = (max_pools - 1).partition_point(
     i => passable(brief, Ladder { ..start, pools: with_rests(brief, i + 1) }) < target

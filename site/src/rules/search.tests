@@ -3,18 +3,26 @@ import ./river { Water }
 import ./samples { nine_pools, ranging_mill_weir, sample_design, set_water }
 import ./species { Species }
 
-fn suggestion(brief: Design) -> Ladder {
-  var best = brief.ladder
-  for start in starting_points(brief) { best = better_of(brief, best, trimmed(brief, start)) }
-  best
+fn suggested(brief: Design) -> Ladder {
+  suggestion(brief, () => true) else panic("nothing stops the search")
 }
 
 test "every example can be opened to all its fish" {
   set_time_limit(120s)
   brief = each(examples.all)
-  best = suggestion(brief)
+  best = suggested(brief)
   expect passable(brief, best) == brief.species.sum(fish => fish.season.size)
   expect best.pools.size < 30 and best.pool_length < 4
+}
+
+test "a search that's stopped partway tries no more, and suggests nothing" {
+  var tries_left = each(0, 1, starting_points(sample_design()).size - 1)
+  found = suggestion(sample_design(), () => {
+    tries_left -= 1
+    tries_left >= 0
+  })
+
+  expect found is none and tries_left == -1
 }
 
 test "any limits give ladders that can be built" (limits: Limits) {
@@ -73,7 +81,7 @@ test "where only the wall calls for wide pools, they're trimmed to twice the slo
   var brief = nine_pools(river.Levels { upstream: 10.1, downstream: 10 }, true)
   width = Meters.units(each(45, 60, 80))
   (brief.species[0].limits.min_opening_width, brief.species[0].limits.max_churn) = (width, 1000)
-  best = suggestion(brief)
+  best = suggested(brief)
   expect passable(brief, best) == 1
   expect best.opening_width == width and best.pool_width == width * 2
 }
@@ -85,7 +93,7 @@ test "each example with no low or high levels gets just this suggestion" {
     (examples.corrie_burn_dam, "27 of 2.70 by 1.80 by 0.80, 3 bends, notch 0.30, sill 0.40, july"),
     (examples.fenmouth_sluice, "9 of 3.00 by 2.00 by 1.00, 1 bends, slot 0.45, sill 0.50, july"),
   )
-  found = suggestion(example)
+  found = suggested(example)
   size = "{found.pools.size} of {found.pool_length} by {found.pool_width} by {found.pool_depth}"
   openings = "{found.opening.name} {found.opening_width}, sill {found.notch_sill}"
   expect "{size}, {found.bend_count()} bends, {openings}, {found.design_month.name}" == expected
@@ -94,7 +102,7 @@ test "each example with no low or high levels gets just this suggestion" {
 test "a suggestion is sized for all three waters" {
   set_time_limit(120s)
   brief = ranging_mill_weir()
-  found = suggestion(brief)
+  found = suggested(brief)
   expect passable(brief, found) == 23 and found.pools.size == 16
 }
 
@@ -104,16 +112,16 @@ test "a suggestion is deep enough for a river that sinks far, whichever water it
   water = each(Water.low, Water.high)
   brief.river.set(:july, water, :downstream, 8.7)
   if each(true, false) { brief.river.set(:july, water, :upstream, 9.7) }
-  expect passable(brief, brief.ladder) == 0 and passable(brief, suggestion(brief)) == 1
+  expect passable(brief, brief.ladder) == 0 and passable(brief, suggested(brief)) == 1
 }
 
 test "a low water that no ladder could serve, or that no fish meets, doesn't deepen the pools" {
   set_time_limit(120s)
   var brief = nine_pools(river.Levels { upstream: 11, downstream: 10 }, true)
   brief.species[0].season = [:june, :july]
-  depth = suggestion(brief).pool_depth
+  depth = suggested(brief).pool_depth
   brief.river.set(:january, :low, :downstream, 9.5)
   expect drawdown(brief) == 0
   brief.river.set(:july, :low, :upstream, 1.1)
-  expect suggestion(brief).pool_depth == depth
+  expect suggested(brief).pool_depth == depth
 }

@@ -1,24 +1,22 @@
 // The button that has the page look for a ladder.
 import icons { Icon }
 import widgets/toasts
+import ../rules/design { Design }
 import ../rules/search
 import ../state/project
+
+// The page goes on answering between tries, and a change made meanwhile is never overwritten.
+fn is_still_current(brief: Design) -> Bool {
+  await sleep(1ms)
+  project.current == brief
+}
 
 action look_for_ladder() {
   skip if running
 
   brief = copy project.current
-  aims = search.within_reach(brief)
-  var best = brief.ladder
-  for start in search.starting_points(aims) {
-    // The page goes on answering between tries, and a change made meanwhile is never overwritten.
-    await sleep(1ms)
-    if project.current != brief {
-      return toasts.show("The design changed, so the search stopped.")
-    }
-
-    best = search.better_of(brief, best, search.trimmed(aims, start))
-  }
+  found = await search.suggestion(brief, () => is_still_current(brief))
+  best = found else return toasts.show("The design changed, so the search stopped.")
 
   if best == brief.ladder {
     return toasts.show("No better ladder was found than this one.")
