@@ -13,9 +13,9 @@ pub table OpeningKind | label: Str | plural: Str {
 }
 
 // A resting bend spans two flights of the ladder, so it's one pool long and two wide.
-pub table PoolKind | label: Str | spans: Int {
-  straight         | "Pool"     | 1
-  bend             | "Bend"     | 2
+pub table PoolKind | spans: Int {
+  straight         | 1
+  bend             | 2
 }
 
 pub OpeningKind is Json

@@ -24,7 +24,6 @@ pub fn Year.new(built: Ladder, site: River) -> Year {
     every water: Water { result.at(month, water).levels == site.at(month, water) }
   }
 
-  claim every route in result.climbs { route.pools.size == built.pools.size }
   claim every route in result.climbs { has_openings_of(route, built) }
   claim every route in result.climbs { has_pools_of(route, built) }
 
@@ -33,7 +32,7 @@ pub fn Year.new(built: Ladder, site: River) -> Year {
     has_same_concrete(route, result.at(built.design_month, :usual))
   }
 
-  claim every route in result.climbs { is_in(route, Channel(built, site)) }
+  claim every route in result.climbs { has_concrete_of(route, Channel(built, site)) }
 
   // It's set for equal drops, and the pools' depth, at the design month's usual water.
   claim every route in result.climbs {
@@ -57,15 +56,22 @@ pub fn Year.new(built: Ladder, site: River) -> Year {
   usual = site.usual.map(levels => Climb(channel, levels))
   low = climbs_at(:low, channel, site, usual)
   high = climbs_at(:high, channel, site, usual)
-  Year { climbs: usual + low + high }
+  flows = Year { climbs: usual + low + high }
+  prove every route in flows.climbs { is_in(route, channel) }
+  prove is_in(flows.at(built.design_month, :usual), channel)
+  flows
 }
 
-// Whether a climb has a channel's openings and pools, with its concrete where the channel has it.
+// Whether a climb's sills and beds are where a channel has them.
+spec fn has_concrete_of(route: Climb, channel: Channel) -> Bool {
+  (every i, opening in route.openings { opening.sill == nearest_millimeter(channel.sill(i)) })
+    and (every i, pool in route.pools { pool.bed == nearest_millimeter(channel.bed_of_pool(i)) })
+}
+
 spec fn is_in(route: Climb, channel: Channel) -> Bool {
   has_openings_of(route, channel.ladder)
     and has_pools_of(route, channel.ladder)
-    and (every i, opening in route.openings { opening.sill == nearest_millimeter(channel.sill(i)) })
-    and (every i, pool in route.pools { pool.bed == nearest_millimeter(channel.bed_of_pool(i)) })
+    and has_concrete_of(route, channel)
 }
 
 // Settling the water is the slow part, so one that's the same as the usual isn't settled again.
