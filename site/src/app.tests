@@ -1,5 +1,5 @@
-import test_tabs { css, open_blank_tab, open_tab, role }
-import ./helpers { open_design }
+import test_tabs { css, open_blank_tab, open_tab, role, wait }
+import ./helpers { csv_file, open_design, score }
 import ./rules/examples
 import ./rules/river { Level, Month }
 import ./rules/samples { raise_river, sample_design, set_water }
@@ -14,6 +14,26 @@ test "the first visit has an example, and changes outlast a reload" {
   tab.type("Pool count", "14")
   tab.reload()
   expect tab.value("Site name") == "Tanner's Weir" and tab.value("Pool count") == "14"
+}
+
+test "README.md's example runs as it's shown" {
+  set_time_limit(120s)
+  tab = open_tab("/")
+  expect tab.value("Site name") == "Alder Mill Weir" and tab.value("Pool count") == "10"
+  expect tab.texts(css(".score")) == ["11 of 23 migration months are passable"]
+  tab.click("Atlantic salmon, July: stopped at Pool 1 (shallow)")
+  expect tab.has_text(
+    css(".outcome"),
+    "Atlantic salmon is stopped at Pool 1. The pool is 0.69 m deep, and it needs 0.80 m.",
+  )
+
+  tab.click("Suggest a ladder")
+  wait(1s)
+  expect tab.texts(css(".slider b")) == ["14", "2", "2.70 m", "1.80 m", "0.80 m", "0.30 m"]
+  expect tab.attribute("Slots", "aria-pressed") == "true" and tab.value("Design month") == "july"
+  expect score(tab) == "23 of 23"
+  expect csv_file(tab).contains("\nOpenings in July\r") and tab.is_enabled("Print")
+  expect tab.downloads().map(file => file.name) == ["Alder Mill Weir.csv"]
 }
 
 test "a saved design that can't be read is reported" {
