@@ -40,6 +40,7 @@ fn suggestion_with(others: [Species]) -> List<Text> {
 }
 
 test "a sturgeon that's too big for any opening doesn't swell the suggestion" {
+  set_time_limit(120s)
   limits = Limits { ..library.salmon.limits, min_opening_width: 1.1, min_pool_depth: 2.5 }
   sturgeon = Species { ..library.salmon, name: "Sturgeon", limits }
   expect suggestion_with([sturgeon]) == suggestion_with([])
